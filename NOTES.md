@@ -1,0 +1,13 @@
+# Notes
+
+## Open questions
+- How far does a loose prefix operator reach when it follows a tighter infix one? SPEC.md doesn't say. Here it reaches as far as it would anywhere else, so with a loose `not`, `a * not b + c` is `a * (not (b + c))`. A loose postfix operator mirrors that.
+- Where should a pair of parentheses go if it would do in two places? Here it goes around the whole operand, as in `(a * not b) + c` and not `a * (not b) + c`. That choice also gives the fewest pairs.
+
+## Rules that must always hold
+1. A tree that I print reads back as the same tree, as long as my two functions undo each other.
+2. I never see parentheses that I don't need. If I remove any printed pair, the rest reads differently or fails.
+3. Operators group the way my table says they do.
+4. A table that would be ambiguous is refused when I make it, and no other table is.
+5. Tokens that aren't an expression are refused, and the error points to the offending one.
+6. No expression is too long or too deeply nested to print or read.
