@@ -1,0 +1,32 @@
+import fixity { Ambiguous, Level, Table }
+
+fn verdict(levels: [Level<Text>]) -> Text {
+  _ = Table.new(levels) catch problem { return "{problem}" }
+  "accepted"
+}
+
+test "a symbol can't be both infix and postfix" {
+  expect Table<Text>.new([:left(["+", "!"]), :postfix(["!"])]) fails Ambiguous {
+    symbol: "!",
+    first: :infix,
+    second: :postfix,
+  }
+
+  expect verdict([:postfix(["!"]), :left(["+"]), :right(["!"])]) == "`!` is both postfix and infix"
+}
+
+test "a symbol can't have two precedences or two associativities" {
+  expect verdict([:left(["+"]), :left(["*", "+"])]) == "`+` is infix at two levels"
+  expect verdict([:right(["+"]), :non_associative(["+"])]) == "`+` is infix at two levels"
+  expect verdict([:prefix(["-"]), :prefix(["-"])]) == "`-` is prefix at two levels"
+  expect verdict([:postfix(["!"]), :postfix(["!"])]) == "`!` is postfix at two levels"
+}
+
+test "a prefix symbol may also be infix or postfix" {
+  expect verdict([:left(["-"]), :prefix(["-", "++"]), :postfix(["++"])]) == "accepted"
+}
+
+test "an empty table, an empty level and a repeat within a level are harmless" {
+  expect verdict([]) == "accepted"
+  expect verdict([:left([]), :left(["+", "+"]), :prefix(["-", "-"])]) == "accepted"
+}
