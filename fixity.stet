@@ -3,7 +3,22 @@
 
 pub module
 
-part operators
+part operators, reader
 
 // Where an operator stands: before its operand, between two of them, or after its operand.
 pub type Fixity = prefix | infix | postfix
+
+// A symbol names an operator. Its place among the tokens says whether it's prefix, infix or
+// postfix.
+pub type Token<Atom, Symbol> = atom(Atom) | symbol(Symbol) | open | close
+
+// One node of your tree, as this package sees it: an atom, or an operator and its operands.
+pub type Shape<Atom, Symbol, Node> =
+  | atom(Atom)
+  | prefix(Symbol, Node)
+  | infix(Symbol, Node, Node)
+  | postfix(Symbol, Node)
+
+// Inside the package, a tree is a list of steps in which each operator comes after its operands.
+// Loops over that list take the place of recursion, so a tree can be of any depth.
+type Step<Atom, Symbol> = atom(Atom) | prefix(Symbol) | infix(Symbol) | postfix(Symbol)

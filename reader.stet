@@ -1,0 +1,140 @@
+// The reader. It climbs precedence with a stack of its own, and then builds the user's tree.
+
+part of fixity
+
+// `at` is the index of the offending token, or the number of tokens if they ended too soon.
+pub data ReadError { at: Size, problem: Problem }
+
+pub table Problem   | message: Str {
+  expected_operand  | "expected an operand"
+  expected_operator | "expected an infix or postfix operator"
+  unknown_symbol    | "this symbol isn't an operator"
+  chained           | "this operator doesn't associate, so it needs parentheses"
+  unopened          | "this parenthesis was never opened"
+  unclosed          | "this parenthesis is never closed"
+}
+
+ReadError is Shown {
+  fn text(self) -> Text { "at token {@at}: {@problem.message}" }
+}
+
+// Reads all of the tokens as one expression. `build` makes each node from operands that it made
+// earlier, and isn't called at all unless the tokens are well formed. If it fails, so does this.
+pub fn Table.read<Symbol, Atom: Owned + Copy, Node, E>(
+  self,
+  tokens: [Token<Atom, Symbol>],
+  build: fn(take Shape<Atom, Symbol, Node>) -> Node fails E,
+) -> Node fails ReadError | E {
+  assemble(@parse(tokens), build)
+}
+
+// What has been read, and is waiting for the operand on its right to end. Each stands for one call
+// in a recursive reader. A group has the index of its opening parenthesis.
+type Waiting<Symbol> = group(Size) | prefix(Symbol, Power) | infix(Symbol, Power)
+
+fn Table.parse<Symbol, Atom: Owned + Copy>(
+  self,
+  tokens: [Token<Atom, Symbol>],
+) -> List<Step<Atom, Symbol>> fails ReadError {
+  var steps = List<Step<Atom, Symbol>>(), waiting = List<Waiting<Symbol>>(), has_operand = false
+  for at, token in tokens {
+    if not has_operand {
+      match token {
+        :atom(atom) => {
+          steps.push(:atom(atom))
+          has_operand = true
+        }
+        :symbol(symbol) => {
+          power = @prefixes.get(symbol) else fail @misplaced(symbol, at, :expected_operand)
+          waiting.push(:prefix(symbol, power))
+        }
+        :open => waiting.push(:group(at))
+        :close => fail ReadError { at, problem: :expected_operand }
+      }
+    } else {
+      match token {
+        :symbol(symbol) => {
+          follower = @followers.get(symbol) else fail @misplaced(symbol, at, :expected_operator)
+          apply_stronger(follower.left, edit waiting, edit steps)
+          if top_power(waiting) == follower.left { fail ReadError { at, problem: :chained } }
+          if follower.right is some(power) {
+            waiting.push(:infix(symbol, power))
+            has_operand = false
+          } else {
+            steps.push(:postfix(symbol))
+          }
+        }
+        :close => {
+          apply_stronger(loosest, edit waiting, edit steps)
+          if waiting.pop() is none { fail ReadError { at, problem: :unopened } }
+        }
+        :atom(_) | :open => fail ReadError { at, problem: :expected_operator }
+      }
+    }
+  }
+
+  if not has_operand {
+    fail ReadError { at: tokens.size, problem: :expected_operand }
+  }
+
+  apply_stronger(loosest, edit waiting, edit steps)
+  if waiting.last() is some(:group(at)) { fail ReadError { at, problem: :unclosed } }
+  steps
+}
+
+// The error for a symbol that has no meaning where it stands.
+fn Table.misplaced(self, symbol: Symbol, at: Size, expected: Problem) -> ReadError {
+  is_known = @prefixes.has(symbol) or @followers.has(symbol)
+  ReadError { at, problem: if is_known { expected } else { :unknown_symbol } }
+}
+
+// How strongly the latest operand is held from its left.
+fn top_power<Symbol>(waiting: [Waiting<Symbol>]) -> Int {
+  top = waiting.last() else return loosest
+  match top {
+    :prefix(_, power) | :infix(_, power) => power
+    :group(_) => loosest
+  }
+}
+
+// Gives the latest operand to each waiting operator that holds it more strongly than `power`, as
+// far back as the innermost open group.
+fn apply_stronger<Atom: Owned, Symbol: Owned>(
+  power: Size,
+  edit waiting: List<Waiting<Symbol>>,
+  edit steps: List<Step<Atom, Symbol>>,
+) {
+  while top_power(waiting) > power {
+    match waiting.pop() {
+      some(:prefix(symbol, _)) => steps.push(:prefix(symbol))
+      some(:infix(symbol, _)) => steps.push(:infix(symbol))
+      some(:group(_)) | none => never
+    }
+  }
+}
+
+fn assemble<Atom: Owned, Symbol: Owned, Node, E>(
+  take steps: List<Step<Atom, Symbol>>,
+  build: fn(take Shape<Atom, Symbol, Node>) -> Node fails E,
+) -> Node fails E {
+  var nodes = List<Node>()
+  for step in take steps {
+    shape: Shape<Atom, Symbol, Node> = match take step {
+      :atom(atom) => :atom(atom)
+      :prefix(symbol) => :prefix(symbol, pop_operand(edit nodes))
+      :infix(symbol) => {
+        right = pop_operand(edit nodes)
+        :infix(symbol, pop_operand(edit nodes), right)
+      }
+      :postfix(symbol) => :postfix(symbol, pop_operand(edit nodes))
+    }
+
+    nodes.push(build(shape))
+  }
+
+  pop_operand(edit nodes)
+}
+
+fn pop_operand<T>(edit operands: List<T>) -> T {
+  operands.pop() else panic("each operator's step comes after its operands")
+}

@@ -1,0 +1,38 @@
+// A user's tree type, a table and a spelling for tokens, which the tests share.
+
+import fixity { Shape, Table, Token }
+
+pub type Tree = leaf(Text) | before(Text, Tree) | between(Text, Tree, Tree) | after(Text, Tree)
+
+pub fn build(take shape: Shape<Text, Text, Tree>) -> Tree {
+  match take shape {
+    :atom(name) => :leaf(name)
+    :prefix(symbol, operand) => :before(symbol, operand)
+    :infix(symbol, left, right) => :between(symbol, left, right)
+    :postfix(symbol, operand) => :after(symbol, operand)
+  }
+}
+
+// It has every kind of level, and both a loose and a tight prefix and postfix operator.
+pub fn sample_table() -> Table<Text> {
+  Table<Text>.new([
+    :postfix(["?"]),
+    :left(["or"]),
+    :prefix(["not"]),
+    :non_associative(["<", "="]),
+    :left(["+", "-"]),
+    :left(["*"]),
+    :prefix(["-", "++"]),
+    :right(["^"]),
+    :postfix(["!", "++"]),
+  ])
+}
+
+// Each word is a token, and an atom is a single letter.
+pub fn tokens_of(text: Str) -> List<Token<Text, Text>> {
+  text.words().map(word => {
+    if word == "(" { return Token<Text, Text>.open }
+    if word == ")" { return :close }
+    if word.size == 1 and word[0].is_letter() { :atom(word) } else { :symbol(word) }
+  })
+}
