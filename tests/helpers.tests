@@ -13,6 +13,15 @@ pub fn build(take shape: Shape<Text, Text, Tree>) -> Tree {
   }
 }
 
+pub fn take_apart(tree: Tree) -> Shape<Text, Text, read Tree> {
+  match tree {
+    :leaf(name) => :atom(name)
+    :before(symbol, operand) => :prefix(symbol, operand)
+    :between(symbol, left, right) => :infix(symbol, left, right)
+    :after(symbol, operand) => :postfix(symbol, operand)
+  }
+}
+
 // It has every kind of level, and both a loose and a tight prefix and postfix operator.
 pub fn sample_table() -> Table<Text> {
   Table<Text>.new([
@@ -35,4 +44,14 @@ pub fn tokens_of(text: Str) -> List<Token<Text, Text>> {
     if word == ")" { return :close }
     if word.size == 1 and word[0].is_letter() { :atom(word) } else { :symbol(word) }
   })
+}
+
+pub fn spelled(tokens: [Token<Text, Text>]) -> Text {
+  words: List<Text> = tokens.map(token => match token {
+    :atom(word) | :symbol(word) => word
+    :open => "("
+    :close => ")"
+  })
+
+  words.join(" ")
 }

@@ -1,0 +1,153 @@
+// The printer. It flattens the user's tree, decides which operands need parentheses, and then lays
+// out the tokens.
+
+part of fixity
+
+// A tree used a symbol with a fixity that the table doesn't give it.
+pub data UnknownOperator<Symbol> { symbol: Symbol, fixity: Fixity }
+
+UnknownOperator<Symbol: Shown> is Shown {
+  fn text(self) -> Text { "the table has no {@fixity} operator `{@symbol}`" }
+}
+
+// Returns the tokens for a tree, with as few parentheses as will read back as that tree.
+// `take_apart` is called once for each node, and lends that node's operands.
+pub fn Table.print<Symbol, Atom: Owned + Copy, Node>(
+  self,
+  tree: Node,
+  take_apart: fn(Node) -> Shape<Atom, Symbol, read Node>,
+) -> List<Token<Atom, Symbol>> fails UnknownOperator<Symbol> {
+  steps = flatten(tree, take_apart)
+  lay_out(steps, @choose_groups(steps))
+}
+
+fn flatten<Atom: Owned, Symbol: Owned, Node>(
+  tree: Node,
+  take_apart: fn(Node) -> Shape<Atom, Symbol, read Node>,
+) -> List<Step<Atom, Symbol>> {
+  var steps = List<Step<Atom, Symbol>>(), unvisited = List<read Node>()
+  unvisited.push(tree)
+  while unvisited.pop() is some(node) {
+    match take_apart(node) {
+      :atom(atom) => steps.push(:atom(atom))
+      :prefix(symbol, operand) => {
+        steps.push(:prefix(symbol))
+        unvisited.push(operand)
+      }
+      :infix(symbol, left, right) => {
+        steps.push(:infix(symbol))
+        unvisited.push(left)
+        unvisited.push(right)
+      }
+      :postfix(symbol, operand) => {
+        steps.push(:postfix(symbol))
+        unvisited.push(operand)
+      }
+    }
+  }
+
+  steps.reverse()
+  steps
+}
+
+// The weakest power that's exposed at each end of a printed expression. A neighbor that's at least
+// as strong would take an operand away from it. Looking at the top operator isn't enough, since
+// `a * not b` ends in a loose `not` that would swallow a `+ c`.
+data Edges { left: Int = tightest, right: Int = tightest }
+
+// Which of a step's operands are in parentheses.
+data Groups { left: Bool = false, right: Bool = false }
+
+// Works from the leaves up, and groups an operand only when its own operator forces that. A pair
+// there covers both of the operand's edges, so no other choice takes fewer pairs.
+fn Table.choose_groups<Symbol, Atom: Owned>(self, steps: [Step<Atom, Symbol>]) -> List<Groups>
+    fails UnknownOperator<Symbol> {
+  var chosen = List<Groups>(), operands = List<Edges>()
+  for step in steps {
+    (left_power, right_power) = @powers_of(step)
+    var groups = Groups {}, edges = Edges {}
+    if right_power is some(power) {
+      operand = pop_operand(edit operands)
+      groups.right = operand.left <= power
+      edges.right = if groups.right { power } else { min(power, operand.right) }
+    }
+
+    if left_power is some(power) {
+      operand = pop_operand(edit operands)
+      groups.left = operand.right <= power
+      edges.left = if groups.left { power } else { min(power, operand.left) }
+    }
+
+    chosen.push(groups)
+    operands.push(edges)
+  }
+
+  chosen
+}
+
+// Returns a step's powers on its left and its right, with none for a side that has no operand.
+fn Table.powers_of<Symbol, Atom: Owned>(self, step: Step<Atom, Symbol>) -> (Power?, Power?)
+    fails UnknownOperator<Symbol> {
+  match step {
+    :atom(_) => (none, none)
+    :prefix(symbol) => {
+      power = @prefixes.get(symbol) else fail UnknownOperator { symbol, fixity: :prefix }
+      (none, power)
+    }
+    :infix(symbol) => @follower_powers(symbol, :infix)
+    :postfix(symbol) => @follower_powers(symbol, :postfix)
+  }
+}
+
+fn Table.follower_powers(self, symbol: Symbol, fixity: Fixity) -> (Power?, Power?)
+    fails UnknownOperator<Symbol> {
+  if @followers.get(symbol) is some(follower) and follower.fixity() == fixity {
+    return (follower.left, follower.right)
+  }
+
+  fail UnknownOperator { symbol, fixity }
+}
+
+// A part of the output that hasn't been written yet.
+type Slot<Atom, Symbol> = token(Token<Atom, Symbol>) | operand
+
+// Writes the tokens from right to left. Going backward, each step is the top of the rightmost
+// operand that's still to be written.
+fn lay_out<Atom: Owned + Copy, Symbol: Owned + Copy>(
+  steps: [Step<Atom, Symbol>],
+  chosen: [Groups],
+) -> List<Token<Atom, Symbol>> {
+  var tokens = List<Token<Atom, Symbol>>(), slots = List<Slot<Atom, Symbol>>()
+  for at, step in reverse steps {
+    add_slots(edit slots, step, chosen[at])
+
+    // This stops once it has removed the slot of the next step's operand.
+    while slots.pop() is some(:token(token)) { tokens.push(token) }
+  }
+
+  tokens.reverse()
+  tokens
+}
+
+fn add_slots<Atom: Owned + Copy, Symbol: Owned + Copy>(
+  edit slots: List<Slot<Atom, Symbol>>,
+  step: Step<Atom, Symbol>,
+  groups: Groups,
+) {
+  if step is :infix(_) | :postfix(_) { add_operand_slot(edit slots, groups.left) }
+  match step {
+    :atom(atom) => slots.push(:token(:atom(atom)))
+    :prefix(symbol) | :infix(symbol) | :postfix(symbol) => slots.push(:token(:symbol(symbol)))
+  }
+
+  if step is :infix(_) | :prefix(_) { add_operand_slot(edit slots, groups.right) }
+}
+
+fn add_operand_slot<Atom: Owned, Symbol: Owned>(
+  edit slots: List<Slot<Atom, Symbol>>,
+  is_grouped: Bool,
+) {
+  if is_grouped { slots.push(:token(:open)) }
+  slots.push(:operand)
+  if is_grouped { slots.push(:token(:close)) }
+}
