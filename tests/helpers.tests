@@ -1,6 +1,6 @@
 // A user's tree type, a table and a spelling for tokens, which the tests share.
 
-import fixity { Shape, Table, Token }
+import fixity { Level, Shape, Table, Token }
 
 pub type Tree = leaf(Text) | before(Text, Tree) | between(Text, Tree, Tree) | after(Text, Tree)
 
@@ -23,8 +23,8 @@ pub fn take_apart(tree: Tree) -> Shape<Text, Text, read Tree> {
 }
 
 // It has every kind of level, and both a loose and a tight prefix and postfix operator.
-pub fn sample_table() -> Table<Text> {
-  Table<Text>.new([
+pub fn sample_levels() -> List<Level<Text>> {
+  [
     :postfix(["?"]),
     :left(["or"]),
     :prefix(["not"]),
@@ -34,8 +34,10 @@ pub fn sample_table() -> Table<Text> {
     :prefix(["-", "++"]),
     :right(["^"]),
     :postfix(["!", "++"]),
-  ])
+  ]
 }
+
+pub fn sample_table() -> Table<Text> { Table.new(sample_levels()) }
 
 // Each word is a token, and an atom is a single letter.
 pub fn tokens_of(text: Str) -> List<Token<Text, Text>> {

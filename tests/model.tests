@@ -1,0 +1,142 @@
+// Compares the table and the reader with a slow, recursive model. The model searches the levels as
+// they were declared, and knows nothing of binding powers.
+
+import fixity { Fixity, Level, Problem, ReadError, Table, Token }
+import ./helpers { Tree, build, sample_levels, spelled, tokens_of }
+
+// The ranks of the levels that give a symbol this fixity.
+fn ranks_of(levels: [Level<Text>], symbol: Str, wanted: Fixity) -> List<Int> {
+  var ranks = List<Int>()
+  for rank, level in levels {
+    is_match = match level {
+      :left(symbols) | :right(symbols) | :non_associative(symbols) =>
+        wanted == :infix and symbols.has(symbol)
+      :prefix(symbols) => wanted == :prefix and symbols.has(symbol)
+      :postfix(symbols) => wanted == :postfix and symbols.has(symbol)
+    }
+
+    if is_match { ranks.push(rank) }
+  }
+
+  ranks
+}
+
+type Model { levels: [Level<Text>], tokens: [Token<Text, Text>], at: Size = 0 }
+
+fn Model.error(self, expected: Problem) -> ReadError {
+  is_unknown = @tokens.get(@at) is some(:symbol(symbol))
+    and Fixity.all.all(each_fixity => ranks_of(@levels, symbol, each_fixity).is_empty())
+
+  ReadError { at: @at, problem: if is_unknown { :unknown_symbol } else { expected } }
+}
+
+fn Model.rank_here(self, wanted: Fixity) -> Int? {
+  :symbol(symbol) = try @tokens.get(@at) else return none
+  ranks_of(@levels, symbol, wanted).first()
+}
+
+fn Model.next_word(edit self) -> Text {
+  @at += 1
+  spelled(@tokens[@at - 1..@at])
+}
+
+// Reads the right operand of an operator of rank `outer`, which is -1 if there's no such operator.
+fn Model.expression(edit self, outer: Int) -> Tree fails ReadError {
+  var tree = @operand()
+  while @at < @tokens.size and @tokens[@at] is not :close {
+    rank = @rank_here(:infix) else @rank_here(:postfix) else fail @error(:expected_operator)
+    level = @levels[rank]
+    if rank < outer or (rank == outer and level is :left(_)) { break }
+    if rank == outer and level is :non_associative(_) { fail @error(:chained) }
+    symbol = @next_word()
+    tree = if level is :postfix(_) {
+      :after(symbol, tree)
+    } else {
+      :between(symbol, tree, @expression(rank))
+    }
+  }
+
+  tree
+}
+
+fn Model.operand(edit self) -> Tree fails ReadError {
+  start = @at
+  if @tokens.get(start) is some(:atom(_)) { return :leaf(@next_word()) }
+  if @tokens.get(start) is some(:open) {
+    @at += 1
+    tree = @expression(-1)
+    if @at == @tokens.size { fail ReadError { at: start, problem: :unclosed } }
+    @at += 1
+    return tree
+  }
+
+  rank = @rank_here(:prefix) else fail @error(:expected_operand)
+  symbol = @next_word()
+  :before(symbol, @expression(rank))
+}
+
+type Outcome = tree(Tree) | error(ReadError)
+
+fn model_outcome(levels: [Level<Text>], tokens: [Token<Text, Text>]) -> Outcome {
+  var model = Model { levels, tokens }
+  tree = model.expression(-1) catch error { return :error(error) }
+  if model.at < tokens.size { :error(model.error(:unopened)) } else { :tree(tree) }
+}
+
+fn real_outcome(operators: Table<Text>, tokens: [Token<Text, Text>]) -> Outcome {
+  :tree(operators.read(tokens, build) catch error { return :error(error) })
+}
+
+// Tries each way to add up to `room` more tokens, but doesn't go on past one that's refused.
+fn compare_from(
+  levels: [Level<Text>],
+  operators: Table<Text>,
+  tokens: [Token<Text, Text>],
+  choices: [Token<Text, Text>],
+  room: Int,
+) {
+  outcome = model_outcome(levels, tokens)
+  expect real_outcome(operators, tokens) == outcome
+  is_stuck = outcome is :error(error) and error.at < tokens.size and error.problem != :unclosed
+  if room == 0 or is_stuck { return }
+  for choice in choices {
+    compare_from(levels, operators, tokens + [choice], choices, room - 1)
+  }
+}
+
+test "every short run of tokens gets the model's tree or the model's error" {
+  levels = sample_levels()
+  compare_from(levels, Table.new(levels), [], tokens_of("a ( ) ? not < - ^ ++ &"), 7)
+}
+
+type Sign = plus | minus | bang
+type Kind = left | right | non_associative | prefix | postfix
+
+fn level_of(kind: Kind, signs: [Sign]) -> Level<Text> {
+  symbols: List<Text> = signs.map(sign => sign.name)
+  match kind {
+    :left => :left(symbols)
+    :right => :right(symbols)
+    :non_associative => :non_associative(symbols)
+    :prefix => :prefix(symbols)
+    :postfix => :postfix(symbols)
+  }
+}
+
+fn is_ambiguous(levels: [Level<Text>], symbol: Str) -> Bool {
+  ranks_of(levels, symbol, :prefix).size > 1
+    or ranks_of(levels, symbol, :infix).size + ranks_of(levels, symbol, :postfix).size > 1
+}
+
+test "any table is refused if it's ambiguous, and otherwise reads as the model does" (
+  rows: List<(Kind, List<Sign>)>,
+) {
+  levels = rows.map(((kind, signs)) => level_of(kind, signs))
+  operators = Table.new(levels) catch problem {
+    expect is_ambiguous(levels, problem.symbol)
+    return
+  }
+
+  expect Sign.all.all(sign => not is_ambiguous(levels, sign.name))
+  compare_from(levels, operators, [], tokens_of("a ( ) plus minus bang"), 5)
+}
