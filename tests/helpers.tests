@@ -39,6 +39,19 @@ pub fn sample_levels() -> List<Level<Text>> {
 
 pub fn sample_table() -> Table<Text> { Table.new(sample_levels()) }
 
+pub type Kind = left | right | non_associative | prefix | postfix
+
+pub fn level_of(kind: Kind, symbols: [Str]) -> Level<Text> {
+  owned: List<Text> = symbols.map(symbol => "{symbol}")
+  match kind {
+    :left => :left(owned)
+    :right => :right(owned)
+    :non_associative => :non_associative(owned)
+    :prefix => :prefix(owned)
+    :postfix => :postfix(owned)
+  }
+}
+
 // Each word is a token, and an atom is a single letter.
 pub fn tokens_of(text: Str) -> List<Token<Text, Text>> {
   text.words().map(word => {

@@ -2,7 +2,7 @@
 // they were declared, and knows nothing of binding powers.
 
 import fixity { Fixity, Level, Problem, ReadError, Table, Token }
-import ./helpers { Tree, build, sample_levels, spelled, tokens_of }
+import ./helpers { Kind, Tree, build, level_of, sample_levels, spelled, tokens_of }
 
 // The ranks of the levels that give a symbol this fixity.
 fn ranks_of(levels: [Level<Text>], symbol: Str, wanted: Fixity) -> List<Int> {
@@ -110,18 +110,6 @@ test "every short run of tokens gets the model's tree or the model's error" {
 }
 
 type Sign = plus | minus | bang
-type Kind = left | right | non_associative | prefix | postfix
-
-fn level_of(kind: Kind, signs: [Sign]) -> Level<Text> {
-  symbols: List<Text> = signs.map(sign => sign.name)
-  match kind {
-    :left => :left(symbols)
-    :right => :right(symbols)
-    :non_associative => :non_associative(symbols)
-    :prefix => :prefix(symbols)
-    :postfix => :postfix(symbols)
-  }
-}
 
 fn is_ambiguous(levels: [Level<Text>], symbol: Str) -> Bool {
   ranks_of(levels, symbol, :prefix).size > 1
@@ -131,7 +119,7 @@ fn is_ambiguous(levels: [Level<Text>], symbol: Str) -> Bool {
 test "any table is refused if it's ambiguous, and otherwise reads as the model does" (
   rows: List<(Kind, List<Sign>)>,
 ) {
-  levels = rows.map(((kind, signs)) => level_of(kind, signs))
+  levels = rows.map(((kind, signs)) => level_of(kind, signs.map(sign => sign.name)))
   operators = Table.new(levels) catch problem {
     expect is_ambiguous(levels, problem.symbol)
     return
