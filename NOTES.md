@@ -11,3 +11,10 @@
 4. A table that would be ambiguous is refused when I make it, and no other table is.
 5. Tokens that aren't an expression are refused, and the error points to the offending one.
 6. No expression is too long or too deeply nested to print or read.
+
+## Other rules
+- A level may be empty, and may repeat a symbol, since neither is ambiguous.
+- The reader accepts spare parentheses, and `build` isn't told of them. Empty ones are an error.
+- Reading stops at the first token that can't continue an expression. If several parentheses are left open, the error points to the innermost, unless an operand is missing at the end too.
+- Of two non-associative operators that meet, the error points to the second.
+- `take_apart` has to describe a finite tree. Printing one that has a cycle runs out of memory.

@@ -1,2 +1,62 @@
 # fixity
-Prints and reads your own expression trees from one table of prefix, infix and postfix operators, with only the parentheses that are needed to get the same tree back.
+Prints and reads your own expression trees from one table of prefix, infix and postfix operators, with only the parentheses that are needed to get the same tree back. Both directions work on tokens, so spelling and spacing are up to you. Both take linear time, and a tree can be of any depth.
+
+Add it to your project with `stet add DIR local/fixity`, where DIR is this folder.
+
+```stet
+import local/fixity { Shape, Table, Token }
+
+type Sum = number(Int) | negate(Sum) | binary(Char, Sum, Sum)
+
+// `read Sum` lends the operands, so that they aren't copied.
+fn take_apart(sum: Sum) -> Shape<Int, Char, read Sum> {
+  match sum {
+    :number(n) => :atom(n)
+    :negate(operand) => :prefix('-', operand)
+    :binary(symbol, left, right) => :infix(symbol, left, right)
+  }
+}
+
+// The two `take`s move the operands into the new node, so that they aren't copied either.
+fn build(take shape: Shape<Int, Char, Sum>) -> Sum {
+  match take shape {
+    :atom(n) => :number(n)
+    :prefix(_, operand) => :negate(operand)
+    :infix(symbol, left, right) => :binary(symbol, left, right)
+    :postfix(_, _) => panic("the table has no postfix operators")
+  }
+}
+
+fn main() {
+  // The levels go from the loosest to the tightest.
+  operators = Table<Char>.new([:left(['+', '-']), :left(['*']), :prefix(['-'])])
+
+  // 1 + (2 * 3)
+  tokens: List<Token<Int, Char>> = [
+    :atom(1), :symbol('+'), :open, :atom(2), :symbol('*'), :atom(3), :close,
+  ]
+
+  sum = operators.read(tokens, build)
+  Console.print("{sum}")  // binary('+', number(1), binary('*', number(2), number(3)))
+  Console.print("{operators.print(sum, take_apart).size} tokens")  // 5 tokens, for 1 + 2 * 3
+}
+```
+
+demo/main.stet is a whole program that tidies spreadsheet formulas, from text to text, and puts a caret under a mistake. Try it with `stet run demo/main.stet -- '(A1*B1)+(C1%)'`.
+
+## The calls
+| Call | What it does | How it fails |
+|-|-|-|
+| `Table.new(levels)` | Makes a table. Each level is `:left`, `:right` or `:non_associative` for infix operators, or `:prefix` or `:postfix`. | `Ambiguous`, if a symbol is both infix and postfix, or has one fixity at two levels. A prefix symbol may also be infix, as `-` is, or postfix, as `++` is. |
+| `print(tree, take_apart)` | Returns the tree's tokens. | `UnknownOperator`, if the tree uses an operator that isn't in the table. |
+| `read(tokens, build)` | Returns the tree that the tokens spell. It only calls `build` if they're all well formed. | `ReadError`, whose `at` is the index of the offending token, or the number of tokens if they end too soon. A failure of `build` passes through. |
+
+A symbol can be of any type that can be a Map's key, and an atom of any type that you own and can copy. Whatever isn't an operator, such as a call with its arguments, is an atom of yours. If your nodes live in a list, use their indexes as the tree, with `read Int` for the operands.
+
+A loose prefix operator may follow a tighter infix one without parentheses, and reaches as far there as it would anywhere else. So if `not` is looser than `+` and `*`:
+
+| The tree | Prints as |
+|-|-|
+| `a * (not b)` | `a * not b` |
+| `a * (not (b + c))` | `a * not b + c` |
+| `(a * (not b)) + c` | `(a * not b) + c` |

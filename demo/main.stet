@@ -1,0 +1,119 @@
+// Tidies spreadsheet formulas. It reads each argument as a formula, and prints it again without the
+// parentheses that it doesn't need. With no arguments, it tidies a few samples.
+
+import fixity { Shape, Table, Token }
+
+type Formula =
+  | value(Text)  // A number or a cell.
+  | unary(Text, Formula)
+  | binary(Text, Formula, Formula)
+  | percent(Formula)
+
+fn formula_operators() -> Table<Text> {
+  Table<Text>.new([
+    :left(["or"]),
+    :left(["and"]),
+    :prefix(["not"]),
+    :non_associative(["=", "<", ">"]),
+    :left(["+", "-"]),
+    :left(["*", "/"]),
+    :prefix(["-"]),
+    :right(["^"]),
+    :postfix(["%"]),
+  ])
+}
+
+fn take_apart(formula: Formula) -> Shape<Text, Text, read Formula> {
+  match formula {
+    :value(text) => :atom(text)
+    :unary(symbol, operand) => :prefix(symbol, operand)
+    :binary(symbol, left, right) => :infix(symbol, left, right)
+    :percent(operand) => :postfix("%", operand)
+  }
+}
+
+fn build(take shape: Shape<Text, Text, Formula>) -> Formula {
+  match take shape {
+    :atom(text) => :value(text)
+    :prefix(symbol, operand) => :unary(symbol, operand)
+    :infix(symbol, left, right) => :binary(symbol, left, right)
+    :postfix(_, operand) => :percent(operand)
+  }
+}
+
+// Spelling and spacing are the caller's job, so the rest of this file is up to you.
+
+// A token's text, and the column where it starts.
+data Word { text: Text, column: Int }
+
+fn is_word_char(char: Char) -> Bool { char is 'a'..='z' | 'A'..='Z' | '0'..='9' | '.' }
+
+fn split_words(line: Str) -> List<Word> {
+  var words = List<Word>(), previous = ' '
+  for column, char in line.char_list() {
+    if is_word_char(char) and is_word_char(previous) {
+      words[words.size - 1].text.push_char(char)
+    } else if not char.is_space() {
+      words.push(Word { text: "{char}", column })
+    }
+
+    previous = char
+  }
+
+  words
+}
+
+fn token_of(word: Str) -> Token<Text, Text> {
+  match word {
+    "(" => :open
+    ")" => :close
+    "and" | "or" | "not" => :symbol(word)
+    else => if word.char_list().all(is_word_char) { :atom(word) } else { :symbol(word) }
+  }
+}
+
+fn spell(tokens: [Token<Text, Text>]) -> Text {
+  var line = "", wants_operand = true
+  for token in tokens {
+    match token {
+      :atom(text) => line.add(text)
+      :open => line.add("(")
+      :close => line.add(")")
+      :symbol("not") => line.add("not ")
+      :symbol(symbol) =>
+        line.add(if wants_operand or symbol == "%" { symbol } else { " {symbol} " })
+    }
+
+    wants_operand = token is not (:atom(_) | :close | :symbol("%"))
+  }
+
+  line
+}
+
+// Prints the line tidied, or else points to its mistake and returns false.
+fn tidy(operators: Table<Text>, line: Str) -> Bool {
+  words = split_words(line)
+  formula = operators.read(words.map(word => token_of(word.text)), build) catch error {
+    column = if error.at == words.size { line.char_count() } else { words[error.at].column }
+    Console.print("{line}\n{" ".repeat(column)}^ {error.problem.message}")
+    return false
+  }
+
+  Console.print("{line}  =>  {spell(operators.print(formula, take_apart))}")
+  true
+}
+
+fn main() -> u8 {
+  operators = formula_operators()
+  var lines: List<Text> = Env.args().map(argument => "{argument}")
+  if lines.is_empty() {
+    lines = ["((A1+B1)*(C1%))-(2^(-n))", "A1 = (not (B1 > 0))", "(A1 = (not B1)) = C1"]
+  }
+
+  var status: u8 = 0
+  for line in lines {
+    if not tidy(operators, line) { status = 1 }
+  }
+
+  status
+}

@@ -1,0 +1,18 @@
+import system { FakeStdout }
+
+fn tidied(line: Str) -> Text {
+  var stdout = FakeStdout.new()
+  _ = with Console = edit stdout { tidy(formula_operators(), line) }
+  stdout.out.utf8_lossy()
+}
+
+test "a formula is printed without its spare parentheses" {
+  expect tidied("((A1+B1)*(C1%))-(2^(-n))")
+    == "((A1+B1)*(C1%))-(2^(-n))  =>  (A1 + B1) * C1% - 2 ^ -n\n"
+  expect tidied("A1 = (not B1)") == "A1 = (not B1)  =>  A1 = not B1\n"
+}
+
+test "a mistake gets a caret under it" {
+  expect tidied("10 * (A1") == "10 * (A1\n     ^ this parenthesis is never closed\n"
+  expect tidied("10 *") == "10 *\n    ^ expected an operand\n"
+}
