@@ -46,8 +46,19 @@ pub type Table<Symbol: Key + Owned + Copy> {
 // Makes a table from its levels, which go from the loosest to the tightest. A symbol may be prefix
 // at one level, and either infix or postfix at one other.
 pub fn Table.new(levels: [Level<Symbol>]) -> Table<Symbol> fails Ambiguous<Symbol> {
+  claim fails == any i in 0..levels.size {
+    any j in 0..i { levels[i].clashes_with(levels[j]) }
+  }
+
+  claim if succeeds { result.has_exactly(levels) }
+
   var operators = Table<Symbol> { prefixes: Map(), followers: Map() }
   for rank, level in levels {
+    invariant operators.has_exactly(levels[..rank])
+    invariant every i in 0..rank {
+      every j in 0..i { not levels[i].clashes_with(levels[j]) }
+    }
+
     // Each level has two powers, so that an infix operator can be stronger on one side.
     weak = 2 * rank + 1
     strong = weak + 1
@@ -65,7 +76,21 @@ pub fn Table.new(levels: [Level<Symbol>]) -> Table<Symbol> fails Ambiguous<Symbo
 }
 
 fn Table.add_prefixes(edit self, symbols: [Symbol], power: Power) fails Ambiguous<Symbol> {
-  for symbol in symbols {
+  claim fails == any symbol in symbols {
+    (old @prefixes).get(symbol) is some(earlier) and earlier != power
+  }
+
+  claim if succeeds {
+    every symbol: Symbol {
+      @prefixes.get(symbol)
+        == if symbols.has(symbol) { some(power) } else { (old @prefixes).get(symbol) }
+    }
+  }
+
+  for at, symbol in symbols {
+    // Without this, the proof takes a long search.
+    invariant every done in symbols[..at] { ((old @prefixes).get(done) else power) == power }
+
     if @prefixes.get(symbol) is some(earlier) and earlier != power {
       fail Ambiguous { symbol, first: :prefix, second: :prefix }
     }
@@ -75,11 +100,70 @@ fn Table.add_prefixes(edit self, symbols: [Symbol], power: Power) fails Ambiguou
 }
 
 fn Table.add_followers(edit self, symbols: [Symbol], follower: Follower) fails Ambiguous<Symbol> {
-  for symbol in symbols {
+  claim fails == any symbol in symbols {
+    (old @followers).get(symbol) is some(earlier) and earlier != follower
+  }
+
+  claim if succeeds {
+    every symbol: Symbol {
+      @followers.get(symbol)
+        == if symbols.has(symbol) { some(follower) } else { (old @followers).get(symbol) }
+    }
+  }
+
+  for at, symbol in symbols {
+    // Without this, the proof takes a long search.
+    invariant every done in symbols[..at] { ((old @followers).get(done) else follower) == follower }
+
     if @followers.get(symbol) is some(earlier) and earlier != follower {
       fail Ambiguous { symbol, first: earlier.fixity(), second: follower.fixity() }
     }
 
     @followers[symbol] = follower
   }
+}
+
+spec fn Level.symbols(self) -> [Symbol] {
+  match self {
+    :left(symbols)
+      | :right(symbols)
+      | :non_associative(symbols)
+      | :prefix(symbols)
+      | :postfix(symbols) => symbols
+  }
+}
+
+// Whether two levels share a symbol that a reader would meet in the same place, which is either
+// before an operand or after one.
+spec fn Level.clashes_with<Symbol: Key>(self, other: Level<Symbol>) -> Bool {
+  (self is :prefix(_)) == (other is :prefix(_))
+    and any symbol in @symbols() { other.symbols().has(symbol) }
+}
+
+// Whether the table gives a symbol the meaning that it has in this level.
+spec fn Table.places(self, symbol: Symbol, rank: Int, level: Level<Symbol>) -> Bool {
+  if level is :prefix(_) {
+    return @prefixes.get(symbol) is some(power) and power == 2 * rank + 1
+  }
+
+  follower = @followers.get(symbol) else return false
+  follower.left == 2 * rank + (if level is :right(_) { 2 } else { 1 })
+    and if follower.right is some(right) {
+      level is not :postfix(_) and right == 2 * rank + (if level is :left(_) { 2 } else { 1 })
+    } else {
+      level is :postfix(_)
+    }
+}
+
+// Whether the table has every operator of these levels, and no others.
+spec fn Table.has_exactly(self, levels: [Level<Symbol>]) -> Bool {
+  (every rank, level in levels {
+    every symbol in level.symbols() { @places(symbol, rank, level) }
+  })
+    and (every symbol, _ in @prefixes {
+      any level in levels { level is :prefix(_) and level.symbols().has(symbol) }
+    })
+    and every symbol, _ in @followers {
+      any level in levels { level is not :prefix(_) and level.symbols().has(symbol) }
+    }
 }
