@@ -32,54 +32,103 @@ pub fn Table.read<Symbol, Atom: Owned + Copy, Node, E>(
 // in a recursive reader. A group has the index of its opening parenthesis.
 type Waiting<Symbol> = group(Size) | prefix(Symbol, Power) | infix(Symbol, Power)
 
+type Reader<Atom: Owned + Copy, Symbol: Key + Owned + Copy> {
+  steps: List<Step<Atom, Symbol>> = [],
+  waiting: List<Waiting<Symbol>> = [],
+  has_operand: Bool = false,
+}
+
 fn Table.parse<Symbol, Atom: Owned + Copy>(
   self,
   tokens: [Token<Atom, Symbol>],
 ) -> List<Step<Atom, Symbol>> fails ReadError {
-  var steps = List<Step<Atom, Symbol>>(), waiting = List<Waiting<Symbol>>(), has_operand = false
-  for at, token in tokens {
-    if not has_operand {
-      match token {
-        :atom(atom) => {
-          steps.push(:atom(atom))
-          has_operand = true
-        }
-        :symbol(symbol) => {
-          power = @prefixes.get(symbol) else fail @misplaced(symbol, at, :expected_operand)
-          waiting.push(:prefix(symbol, power))
-        }
-        :open => waiting.push(:group(at))
-        :close => fail ReadError { at, problem: :expected_operand }
-      }
+  claim fails == (@reading(tokens) is none)
+  claim if succeeds { identical(term_of(result), @reading(tokens)) }
+
+  var reader = Reader<Atom, Symbol> {}
+  for at in 0..tokens.size {
+    invariant reader.leads_to(self, tokens[at..], @reading(tokens))
+
+    if reader.has_operand {
+      reader.follow_operand(self, tokens, at)
     } else {
-      match token {
-        :symbol(symbol) => {
-          follower = @followers.get(symbol) else fail @misplaced(symbol, at, :expected_operator)
-          apply_stronger(follower.left, edit waiting, edit steps)
-          if top_power(waiting) == follower.left { fail ReadError { at, problem: :chained } }
-          if follower.right is some(power) {
-            waiting.push(:infix(symbol, power))
-            has_operand = false
-          } else {
-            steps.push(:postfix(symbol))
-          }
-        }
-        :close => {
-          apply_stronger(loosest, edit waiting, edit steps)
-          if waiting.pop() is none { fail ReadError { at, problem: :unopened } }
-        }
-        :atom(_) | :open => fail ReadError { at, problem: :expected_operator }
-      }
+      reader.start_operand(self, tokens, at)
     }
   }
 
-  if not has_operand {
+  if not reader.has_operand {
     fail ReadError { at: tokens.size, problem: :expected_operand }
   }
 
-  apply_stronger(loosest, edit waiting, edit steps)
-  if waiting.last() is some(:group(at)) { fail ReadError { at, problem: :unclosed } }
-  steps
+  proof @applying_keeps(reader.waiting, reader.steps, tokens[tokens.size..], @reading(tokens))
+  apply_stronger(loosest, edit reader.waiting, edit reader.steps)
+  if reader.waiting.last() is some(:group(at)) { fail ReadError { at, problem: :unclosed } }
+  reader.steps
+}
+
+// Reads a token where an operand has to start.
+fn Reader.start_operand(
+  edit self,
+  operators: Table<Symbol>,
+  tokens: [Token<Atom, Symbol>],
+  at: Size,
+) fails ReadError {
+  spec whole = operators.reading(tokens)
+
+  proved require at < tokens.size, not @has_operand, @leads_to(operators, tokens[at..], whole)
+
+  claim if succeeds { @leads_to(operators, tokens[at + 1..], whole) } else { whole is none }
+
+  match tokens[at] {
+    :atom(atom) => {
+      @steps.push(:atom(atom))
+      @has_operand = true
+    }
+    :symbol(symbol) => {
+      power =
+        operators.prefixes.get(symbol) else fail operators.misplaced(symbol, at, :expected_operand)
+      @waiting.push(:prefix(symbol, power))
+    }
+    :open => @waiting.push(:group(at))
+    :close => fail ReadError { at, problem: :expected_operand }
+  }
+}
+
+// Reads a token that comes after an operand.
+fn Reader.follow_operand(
+  edit self,
+  operators: Table<Symbol>,
+  tokens: [Token<Atom, Symbol>],
+  at: Size,
+) fails ReadError {
+  spec whole = operators.reading(tokens)
+
+  proved require at < tokens.size, @has_operand, @leads_to(operators, tokens[at..], whole)
+
+  claim if succeeds { @leads_to(operators, tokens[at + 1..], whole) } else { whole is none }
+
+  proof operators.applying_keeps(@waiting, @steps, tokens[at..], whole)
+  match tokens[at] {
+    :symbol(symbol) => {
+      follower = operators.followers.get(symbol)
+        else fail operators.misplaced(symbol, at, :expected_operator)
+      apply_stronger(follower.left, edit @waiting, edit @steps)
+      prove @leads_to(operators, tokens[at..], whole)
+      if top_power(@waiting) == follower.left { fail ReadError { at, problem: :chained } }
+      if follower.right is some(power) {
+        @waiting.push(:infix(symbol, power))
+        @has_operand = false
+      } else {
+        @steps.push(:postfix(symbol))
+      }
+    }
+    :close => {
+      apply_stronger(loosest, edit @waiting, edit @steps)
+      prove @leads_to(operators, tokens[at..], whole)
+      if @waiting.pop() is none { fail ReadError { at, problem: :unopened } }
+    }
+    :atom(_) | :open => fail ReadError { at, problem: :expected_operator }
+  }
 }
 
 // The error for a symbol that has no meaning where it stands.
@@ -100,11 +149,23 @@ fn top_power<Symbol>(waiting: [Waiting<Symbol>]) -> Int {
 // Gives the latest operand to each waiting operator that holds it more strongly than `power`, as
 // far back as the innermost open group.
 fn apply_stronger<Atom: Owned, Symbol: Owned>(
-  power: Size,
+  power: Int,
   edit waiting: List<Waiting<Symbol>>,
   edit steps: List<Step<Atom, Symbol>>,
 ) {
+  require power >= loosest
+
+  claim top_power(waiting) <= power
+  claim identical(waiting, still_waiting(old waiting, power))
+  claim identical(steps, with_applied(old steps, old waiting, power))
+
   while top_power(waiting) > power {
+    invariant identical(still_waiting(waiting, power), still_waiting(old waiting, power))
+    invariant identical(
+      with_applied(steps, waiting, power),
+      with_applied(old steps, old waiting, power),
+    )
+
     match waiting.pop() {
       some(:prefix(symbol, _)) => steps.push(:prefix(symbol))
       some(:infix(symbol, _)) => steps.push(:infix(symbol))

@@ -1,0 +1,245 @@
+// A recursive definition of reading, which the reader's loop is proved to follow.
+
+part of fixity
+
+// The tree that a list of steps stands for.
+spec type Term<Atom, Symbol> =
+  | atom(Atom)
+  | prefix(Symbol, Term<Atom, Symbol>)
+  | infix(Symbol, Term<Atom, Symbol>, Term<Atom, Symbol>)
+  | postfix(Symbol, Term<Atom, Symbol>)
+
+// The terms that the steps leave side by side, or none if an operator lacks an operand.
+spec fn terms_of<Atom, Symbol>(steps: [Step<Atom, Symbol>]) -> [Term<Atom, Symbol>]? {
+  step = steps.last() else return []
+  terms = try terms_of(steps[..steps.size - 1])
+  last = terms.size - 1
+  match step {
+    :atom(atom) => terms + [:atom(atom)]
+    :prefix(symbol) => if last < 0 { none } else { terms[..last] + [:prefix(symbol, terms[last])] }
+    :postfix(symbol) => if last < 0 {
+      none
+    } else {
+      terms[..last] + [:postfix(symbol, terms[last])]
+    }
+    :infix(symbol) => if last < 1 {
+      none
+    } else {
+      terms[..last - 1] + [:infix(symbol, terms[last - 1], terms[last])]
+    }
+  }
+}
+
+spec fn term_of<Atom, Symbol>(steps: [Step<Atom, Symbol>]) -> Term<Atom, Symbol>? {
+  terms = try terms_of(steps)
+  if terms.size == 1 { terms[0] } else { none }
+}
+
+// All that's to the left of an operand, from the inside out.
+spec type Context<Atom, Symbol> =
+  | outermost
+  | group(Context<Atom, Symbol>)
+  | prefix(Context<Atom, Symbol>, Symbol)
+  | infix(Context<Atom, Symbol>, Term<Atom, Symbol>, Symbol)
+
+spec fn Context.depth(self) -> Int {
+  claim result >= 0
+
+  match self {
+    :outermost => 0
+    :group(outer) | :prefix(outer, _) | :infix(outer, _, _) => outer.depth() + 1
+  }
+}
+
+spec fn Table.prefix_power(self, symbol: Symbol) -> Int {
+  if @prefixes.get(symbol) is some(power) { power } else { loosest }
+}
+
+spec fn Table.left_power(self, symbol: Symbol) -> Int {
+  if @followers.get(symbol) is some(follower) { follower.left } else { loosest }
+}
+
+spec fn Table.right_power(self, symbol: Symbol) -> Int {
+  if @followers.get(symbol) is some(follower) and follower.right is some(power) {
+    power
+  } else {
+    loosest
+  }
+}
+
+// How strongly an operand is held by what comes before it.
+spec fn Table.hold<Symbol, Atom>(self, context: Context<Atom, Symbol>) -> Int {
+  match context {
+    :outermost | :group(_) => loosest
+    :prefix(_, symbol) => @prefix_power(symbol)
+    :infix(_, _, symbol) => @right_power(symbol)
+  }
+}
+
+// How strongly an operand is pulled by what comes after it.
+spec fn Table.pull<Symbol, Atom>(self, rest: [Token<Atom, Symbol>]) -> Int {
+  if rest.first() is some(:symbol(symbol)) { @left_power(symbol) } else { loosest }
+}
+
+// The whole expression, given that the rest starts with an operand.
+spec fn Table.read_operand<Symbol, Atom>(
+  self,
+  context: Context<Atom, Symbol>,
+  rest: [Token<Atom, Symbol>],
+) -> Term<Atom, Symbol>? {
+  decreases (rest.size, context.depth())
+
+  match try rest.first() {
+    :atom(atom) => @read_onward(context, :atom(atom), rest[1..])
+    :symbol(symbol) => if @prefixes.has(symbol) {
+      @read_operand(:prefix(context, symbol), rest[1..])
+    } else {
+      none
+    }
+    :open => @read_operand(:group(context), rest[1..])
+    :close => none
+  }
+}
+
+// The whole expression, given that the rest follows this term.
+spec fn Table.read_onward<Symbol, Atom>(
+  self,
+  context: Context<Atom, Symbol>,
+  term: Term<Atom, Symbol>,
+  rest: [Token<Atom, Symbol>],
+) -> Term<Atom, Symbol>? {
+  decreases (rest.size, context.depth())
+
+  if @hold(context) > @pull(rest) {
+    return match context {
+      :prefix(outer, symbol) => @read_onward(outer, :prefix(symbol, term), rest)
+      :infix(outer, left, symbol) => @read_onward(outer, :infix(symbol, left, term), rest)
+      :outermost | :group(_) => none
+    }
+  }
+
+  token = rest.first() else return if context is :outermost { term } else { none }
+  match token {
+    :symbol(symbol) => {
+      follower = try @followers.get(symbol)
+      if @hold(context) == follower.left { return none }
+      if follower.right is none {
+        return @read_onward(context, :postfix(symbol, term), rest[1..])
+      }
+
+      @read_operand(:infix(context, term, symbol), rest[1..])
+    }
+    :close => if context is :group(outer) { @read_onward(outer, term, rest[1..]) } else { none }
+    :atom(_) | :open => none
+  }
+}
+
+spec fn Table.reading<Symbol, Atom>(self, tokens: [Token<Atom, Symbol>]) -> Term<Atom, Symbol>? {
+  @read_operand(:outermost, tokens)
+}
+
+// The context that the reader's stack stands for, given the left operands of its infix operators.
+spec fn Table.context_of<Symbol, Atom>(
+  self,
+  waiting: [Waiting<Symbol>],
+  lefts: [Term<Atom, Symbol>],
+) -> Context<Atom, Symbol>? {
+  top = waiting.last() else return if lefts.is_empty() { :outermost } else { none }
+  below = waiting[..waiting.size - 1]
+  match top {
+    :group(_) => :group(try @context_of(below, lefts))
+    :prefix(symbol, power) => {
+      if power != @prefix_power(symbol) { return none }
+      :prefix(try @context_of(below, lefts), symbol)
+    }
+    :infix(symbol, power) => {
+      if power != @right_power(symbol) or lefts.is_empty() { return none }
+      :infix(try @context_of(below, lefts[..lefts.size - 1]), lefts[lefts.size - 1], symbol)
+    }
+  }
+}
+
+// Whether the reader's state stands for a context, and perhaps an operand, from which the rest of
+// the tokens lead to `whole`.
+spec fn Table.leads_to<Symbol, Atom>(
+  self,
+  waiting: [Waiting<Symbol>],
+  steps: [Step<Atom, Symbol>],
+  has_operand: Bool,
+  rest: [Token<Atom, Symbol>],
+  whole: Term<Atom, Symbol>?,
+) -> Bool {
+  terms = terms_of(steps) else return false
+  if not has_operand {
+    return @context_of(waiting, terms) is some(context)
+      and identical(@read_operand(context, rest), whole)
+  }
+
+  terms.size > 0
+    and @context_of(waiting, terms[..terms.size - 1]) is some(context)
+    and identical(@read_onward(context, terms[terms.size - 1], rest), whole)
+}
+
+spec fn Reader.leads_to(
+  self,
+  operators: Table<Symbol>,
+  rest: [Token<Atom, Symbol>],
+  whole: Term<Atom, Symbol>?,
+) -> Bool {
+  operators.leads_to(@waiting, @steps, @has_operand, rest, whole)
+}
+
+// What `apply_stronger` leaves on the stack.
+spec fn still_waiting<Symbol>(waiting: [Waiting<Symbol>], power: Int) -> [Waiting<Symbol>] {
+  top = waiting.last() else return waiting
+  match top {
+    :prefix(_, held) | :infix(_, held) if held > power =>
+      still_waiting(waiting[..waiting.size - 1], power)
+    else => waiting
+  }
+}
+
+// What `apply_stronger` makes of the steps.
+spec fn with_applied<Atom, Symbol>(
+  steps: [Step<Atom, Symbol>],
+  waiting: [Waiting<Symbol>],
+  power: Int,
+) -> [Step<Atom, Symbol>] {
+  decreases waiting.size
+
+  top = waiting.last() else return steps
+  below = waiting[..waiting.size - 1]
+  match top {
+    :prefix(symbol, held) if held > power => with_applied(steps + [:prefix(symbol)], below, power)
+    :infix(symbol, held) if held > power => with_applied(steps + [:infix(symbol)], below, power)
+    else => steps
+  }
+}
+
+// Applying the operators that are stronger than the next token doesn't change where reading leads.
+proof fn Table.applying_keeps<Symbol, Atom>(
+  self,
+  waiting: [Waiting<Symbol>],
+  steps: [Step<Atom, Symbol>],
+  rest: [Token<Atom, Symbol>],
+  whole: Term<Atom, Symbol>?,
+) {
+  require @leads_to(waiting, steps, true, rest, whole)
+  decreases waiting.size
+
+  claim @leads_to(
+    still_waiting(waiting, @pull(rest)),
+    with_applied(steps, waiting, @pull(rest)),
+    true,
+    rest,
+    whole,
+  )
+
+  if waiting.last() is some(:prefix(symbol, held)) and held > @pull(rest) {
+    @applying_keeps(waiting[..waiting.size - 1], steps + [:prefix(symbol)], rest, whole)
+  }
+
+  if waiting.last() is some(:infix(symbol, held)) and held > @pull(rest) {
+    @applying_keeps(waiting[..waiting.size - 1], steps + [:infix(symbol)], rest, whole)
+  }
+}
