@@ -25,6 +25,10 @@ pub fn Table.read<Symbol, Atom: Owned + Copy, Node, E>(
   tokens: [Token<Atom, Symbol>],
   build: fn(take Shape<Atom, Symbol, Node>) -> Node fails E,
 ) -> Node fails ReadError | E {
+  claim if succeeds {
+    @reading(tokens) is some(term) and is_built(term, result, build)
+  }
+
   assemble(@parse(tokens), build)
 }
 
@@ -178,8 +182,19 @@ fn assemble<Atom: Owned, Symbol: Owned, Node, E>(
   take steps: List<Step<Atom, Symbol>>,
   build: fn(take Shape<Atom, Symbol, Node>) -> Node fails E,
 ) -> Node fails E {
+  proved require term_of(steps) is not none
+
+  claim if succeeds {
+    term_of(steps) is some(term) and is_built(term, result, build)
+  }
+
   var nodes = List<Node>()
-  for step in take steps {
+  for at, step in take steps {
+    invariant terms_of((old steps)[..at]) is some(terms)
+      and terms.size == nodes.size
+      and every i, term in terms { is_built(term, nodes[i], build) }
+
+    proof start_has_terms(old steps, at + 1)
     shape: Shape<Atom, Symbol, Node> = match take step {
       :atom(atom) => :atom(atom)
       :prefix(symbol) => :prefix(symbol, pop_operand(edit nodes))

@@ -243,3 +243,32 @@ proof fn Table.applying_keeps<Symbol, Atom>(
     @applying_keeps(waiting[..waiting.size - 1], steps + [:infix(symbol)], rest, whole)
   }
 }
+
+// The user's tree for a term.
+spec fn built<Atom, Symbol, Node, E>(
+  term: Term<Atom, Symbol>,
+  build: fn(take Shape<Atom, Symbol, Node>) -> Node fails E,
+) -> Node fails E {
+  match term {
+    :atom(atom) => build(:atom(atom))
+    :prefix(symbol, operand) => build(:prefix(symbol, built(operand, build)))
+    :infix(symbol, left, right) => build(:infix(symbol, built(left, build), built(right, build)))
+    :postfix(symbol, operand) => build(:postfix(symbol, built(operand, build)))
+  }
+}
+
+spec fn is_built<Atom, Symbol, Node, E>(
+  term: Term<Atom, Symbol>,
+  node: Node,
+  build: fn(take Shape<Atom, Symbol, Node>) -> Node fails E,
+) -> Bool {
+  identical(built(term, build) catch _ { return false }, node)
+}
+
+proof fn start_has_terms<Atom, Symbol>(steps: [Step<Atom, Symbol>], count: Int) {
+  require 0 <= count <= steps.size, terms_of(steps) is not none
+
+  claim terms_of(steps[..count]) is not none
+
+  if count < steps.size { start_has_terms(steps[..steps.size - 1], count) }
+}
