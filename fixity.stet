@@ -3,7 +3,7 @@
 
 pub module
 
-part operators, reader, printer, proofs/reading
+part operators, reader, printer, proofs/reading, proofs/printing
 
 // Where an operator stands: before its operand, between two of them, or after its operand.
 pub type Fixity = prefix | infix | postfix

@@ -17,6 +17,10 @@ pub fn Table.print<Symbol, Atom: Owned + Copy, Node>(
   tree: Node,
   take_apart: fn(Node) -> Shape<Atom, Symbol, read Node>,
 ) -> List<Token<Atom, Symbol>> fails UnknownOperator<Symbol> {
+  claim term_of(flatten(tree, take_apart)) is some(term)
+    and describes(term, tree, take_apart)
+    and if succeeds { @knows(term) and identical(result, @printed(term)) } else { not @knows(term) }
+
   steps = flatten(tree, take_apart)
   lay_out(steps, @choose_groups(steps))
 }
@@ -25,9 +29,14 @@ fn flatten<Atom: Owned, Symbol: Owned, Node>(
   tree: Node,
   take_apart: fn(Node) -> Shape<Atom, Symbol, read Node>,
 ) -> List<Step<Atom, Symbol>> {
+  claim term_of(result) is some(term) and describes(term, tree, take_apart)
+
   var steps = List<Step<Atom, Symbol>>(), unvisited = List<read Node>()
   unvisited.push(tree)
   while unvisited.pop() is some(node) {
+    invariant left_to_visit(tree, steps.reversed(), take_apart) is some(nodes)
+      and identical(nodes, unvisited)
+
     match take_apart(node) {
       :atom(atom) => steps.push(:atom(atom))
       :prefix(symbol, operand) => {
@@ -47,6 +56,7 @@ fn flatten<Atom: Owned, Symbol: Owned, Node>(
   }
 
   steps.reverse()
+  proof walk_describes(tree, steps, steps.size, take_apart)
   steps
 }
 
@@ -62,8 +72,33 @@ data Groups { left: Bool = false, right: Bool = false }
 // there covers both of the operand's edges, so no other choice takes fewer pairs.
 fn Table.choose_groups<Symbol, Atom: Owned>(self, steps: [Step<Atom, Symbol>]) -> List<Groups>
     fails UnknownOperator<Symbol> {
+  proved require term_of(steps) is not none
+
+  claim if succeeds {
+    result.size == steps.size
+      and term_of(steps) is some(term)
+      and @knows(term)
+      and identical(runs_of(steps, result), some([@printed(term)]))
+  }
+
+  claim if fails { term_of(steps) is some(term) and not @knows(term) }
+
   var chosen = List<Groups>(), operands = List<Edges>()
-  for step in steps {
+  for at, step in steps {
+    invariant chosen.size == at
+    invariant terms_of(steps[..at]) is some(terms)
+      and runs_of(steps[..at], chosen) is some(runs)
+      and terms.size == operands.size
+      and runs.size == operands.size
+      and every i, term in terms {
+        @knows(term)
+          and identical(runs[i], @printed(term))
+          and operands[i].left == @left_edge(term)
+          and operands[i].right == @right_edge(term)
+      }
+
+    proof start_has_terms(steps, at + 1)
+    proof @knows_each_step(steps, at)
     (left_power, right_power) = @powers_of(step)
     var groups = Groups {}, edges = Edges {}
     if right_power is some(power) {
@@ -117,12 +152,30 @@ fn lay_out<Atom: Owned + Copy, Symbol: Owned + Copy>(
   steps: [Step<Atom, Symbol>],
   chosen: [Groups],
 ) -> List<Token<Atom, Symbol>> {
-  var tokens = List<Token<Atom, Symbol>>(), slots = List<Slot<Atom, Symbol>>()
-  for at, step in reverse steps {
-    add_slots(edit slots, step, chosen[at])
+  spec whole = (runs_of(steps, chosen) else [[]])[0]
 
-    // This stops once it has removed the slot of the next step's operand.
-    while slots.pop() is some(:token(token)) { tokens.push(token) }
+  proved require chosen.size == steps.size, runs_of(steps, chosen) is some(runs) and runs.size == 1
+
+  claim identical(result, whole)
+
+  var tokens = List<Token<Atom, Symbol>>(), slots: List<Slot<Atom, Symbol>> = [:operand]
+  for at, step in reverse steps {
+    invariant slots.last() is not some(:token(_))
+    invariant runs_of(steps[..at], chosen[..at]) is some(runs)
+      and filled(slots, runs) is some(front)
+      and identical(front + tokens.reversed(), whole)
+
+    _ = slots.pop()
+    proof filling_a_step(slots, runs_of(steps[..at], chosen[..at]) else [], step, chosen[at])
+    add_slots(edit slots, step, chosen[at])
+    while slots.last() is some(:token(token)) {
+      invariant runs_of(steps[..at], chosen[..at]) is some(runs)
+        and filled(slots, runs) is some(front)
+        and identical(front + tokens.reversed(), whole)
+
+      tokens.push(token)
+      _ = slots.pop()
+    }
   }
 
   tokens.reverse()
@@ -134,6 +187,8 @@ fn add_slots<Atom: Owned + Copy, Symbol: Owned + Copy>(
   step: Step<Atom, Symbol>,
   groups: Groups,
 ) {
+  claim identical(slots, old slots + step_slots(step, groups))
+
   if step is :infix(_) | :postfix(_) { add_operand_slot(edit slots, groups.left) }
   match step {
     :atom(atom) => slots.push(:token(:atom(atom)))

@@ -1,0 +1,238 @@
+// A recursive definition of printing, which the printer's loops are proved to follow.
+
+part of fixity
+
+// Whether the table has each of a term's operators.
+spec fn Table.knows<Symbol, Atom>(self, term: Term<Atom, Symbol>) -> Bool {
+  match term {
+    :atom(_) => true
+    :prefix(symbol, operand) => @prefixes.has(symbol) and @knows(operand)
+    :infix(symbol, left, right) => @right_power(symbol) > loosest and @knows(left) and @knows(right)
+    :postfix(symbol, operand) =>
+      @followers.has(symbol) and @right_power(symbol) == loosest and @knows(operand)
+  }
+}
+
+spec fn Table.left_edge<Symbol, Atom>(self, term: Term<Atom, Symbol>) -> Int {
+  match term {
+    :atom(_) | :prefix(_, _) => tightest
+    :infix(symbol, operand, _) | :postfix(symbol, operand) => {
+      power = @left_power(symbol)
+      if @right_edge(operand) <= power { power } else { min(power, @left_edge(operand)) }
+    }
+  }
+}
+
+spec fn Table.right_edge<Symbol, Atom>(self, term: Term<Atom, Symbol>) -> Int {
+  match term {
+    :atom(_) | :postfix(_, _) => tightest
+    :prefix(symbol, operand) => {
+      power = @prefix_power(symbol)
+      if @left_edge(operand) <= power { power } else { min(power, @right_edge(operand)) }
+    }
+    :infix(symbol, _, operand) => {
+      power = @right_power(symbol)
+      if @left_edge(operand) <= power { power } else { min(power, @right_edge(operand)) }
+    }
+  }
+}
+
+spec fn grouped_if<Atom, Symbol>(
+  is_grouped: Bool,
+  tokens: [Token<Atom, Symbol>],
+) -> [Token<Atom, Symbol>] {
+  if is_grouped { [:open] + tokens + [:close] } else { tokens }
+}
+
+spec fn Table.printed<Symbol, Atom>(self, term: Term<Atom, Symbol>) -> [Token<Atom, Symbol>] {
+  match term {
+    :atom(atom) => [:atom(atom)]
+    :prefix(symbol, operand) => [:symbol(symbol)]
+      + grouped_if(@left_edge(operand) <= @prefix_power(symbol), @printed(operand))
+    :infix(symbol, left, right) => grouped_if(
+      @right_edge(left) <= @left_power(symbol),
+      @printed(left),
+    )
+      + [:symbol(symbol)]
+      + grouped_if(@left_edge(right) <= @right_power(symbol), @printed(right))
+    :postfix(symbol, operand) =>
+      grouped_if(@right_edge(operand) <= @left_power(symbol), @printed(operand)) + [:symbol(symbol)]
+  }
+}
+
+// The tokens of each operand that the steps leave side by side, or none if an operator lacks one.
+spec fn runs_of<Atom, Symbol>(
+  steps: [Step<Atom, Symbol>],
+  chosen: [Groups],
+) -> [[Token<Atom, Symbol>]]? {
+  step = steps.last() else return []
+  groups = try chosen.last()
+  try with_step(try runs_of(steps[..steps.size - 1], chosen[..chosen.size - 1]), step, groups)
+}
+
+spec fn with_step<Atom, Symbol>(
+  runs: [[Token<Atom, Symbol>]],
+  step: Step<Atom, Symbol>,
+  groups: Groups,
+) -> [[Token<Atom, Symbol>]]? {
+  last = runs.size - 1
+  match step {
+    :atom(atom) => runs + [[:atom(atom)]]
+    :prefix(symbol) if last >= 0 =>
+      runs[..last] + [[:symbol(symbol)] + grouped_if(groups.right, runs[last])]
+    :postfix(symbol) if last >= 0 =>
+      runs[..last] + [grouped_if(groups.left, runs[last]) + [:symbol(symbol)]]
+    :infix(symbol) if last >= 1 => runs[..last - 1] + [
+      grouped_if(groups.left, runs[last - 1])
+        + [:symbol(symbol)]
+        + grouped_if(groups.right, runs[last]),
+    ]
+    else => none
+  }
+}
+
+// The slots' tokens, with one run in each operand's slot, or none if their numbers differ.
+spec fn filled<Atom, Symbol>(
+  slots: [Slot<Atom, Symbol>],
+  runs: [[Token<Atom, Symbol>]],
+) -> [Token<Atom, Symbol>]? {
+  slot = slots.last() else return if runs.is_empty() { [] } else { none }
+  before = slots[..slots.size - 1]
+  match slot {
+    :token(token) => (try filled(before, runs)) + [token]
+    :operand => if runs.is_empty() {
+      none
+    } else {
+      (try filled(before, runs[..runs.size - 1])) + runs[runs.size - 1]
+    }
+  }
+}
+
+spec fn operand_slots<Atom, Symbol>(is_grouped: Bool) -> [Slot<Atom, Symbol>] {
+  if is_grouped { [:token(:open), :operand, :token(:close)] } else { [:operand] }
+}
+
+spec fn step_slots<Atom, Symbol>(step: Step<Atom, Symbol>, groups: Groups) -> [Slot<Atom, Symbol>] {
+  match step {
+    :atom(atom) => [:token(:atom(atom))]
+    :prefix(symbol) => [:token(:symbol(symbol))] + operand_slots(groups.right)
+    :infix(symbol) =>
+      operand_slots(groups.left) + [:token(:symbol(symbol))] + operand_slots(groups.right)
+    :postfix(symbol) => operand_slots(groups.left) + [:token(:symbol(symbol))]
+  }
+}
+
+proof fn filling_an_operand<Atom, Symbol>(
+  slots: [Slot<Atom, Symbol>],
+  runs: [[Token<Atom, Symbol>]],
+  is_grouped: Bool,
+) {
+  require runs.size > 0
+
+  claim if filled(slots, runs[..runs.size - 1]) is some(front) {
+    identical(
+      filled(slots + operand_slots(is_grouped), runs),
+      some(front + grouped_if(is_grouped, runs[runs.size - 1])),
+    )
+  }
+
+  unfold filled(slots + operand_slots(is_grouped), runs) 4
+}
+
+// The last operand's slot can be replaced with the slots of its top step.
+proof fn filling_a_step<Atom, Symbol>(
+  slots: [Slot<Atom, Symbol>],
+  runs: [[Token<Atom, Symbol>]],
+  step: Step<Atom, Symbol>,
+  groups: Groups,
+) {
+  claim if with_step(runs, step, groups) is some(joined)
+      and filled(slots + [:operand], joined) is some(front) {
+    identical(filled(slots + step_slots(step, groups), runs), some(front))
+  }
+
+  if step is :prefix(symbol) and runs.size > 0 {
+    filling_an_operand(slots + [:token(:symbol(symbol))], runs, groups.right)
+  }
+
+  if step is :postfix(_) and runs.size > 0 { filling_an_operand(slots, runs, groups.left) }
+  if step is :infix(symbol) and runs.size > 1 {
+    filling_an_operand(slots, runs[..runs.size - 1], groups.left)
+    filling_an_operand(
+      slots + operand_slots(groups.left) + [:token(:symbol(symbol))],
+      runs,
+      groups.right,
+    )
+  }
+}
+
+// Whether taking the user's node apart, all the way down, gives this term.
+spec fn describes<Atom, Symbol, Node>(
+  term: Term<Atom, Symbol>,
+  node: Node,
+  take_apart: fn(Node) -> Shape<Atom, Symbol, read Node>,
+) -> Bool {
+  shape = take_apart(node)
+  match term {
+    :atom(atom) => shape is :atom(found) and identical(found, atom)
+    :prefix(symbol, operand) => shape is :prefix(found, inner)
+      and identical(found, symbol)
+      and describes(operand, inner, take_apart)
+    :postfix(symbol, operand) => shape is :postfix(found, inner)
+      and identical(found, symbol)
+      and describes(operand, inner, take_apart)
+    :infix(symbol, left, right) => shape is :infix(found, first, second)
+      and identical(found, symbol)
+      and describes(left, first, take_apart)
+      and describes(right, second, take_apart)
+  }
+}
+
+// The nodes that are left to visit once these last steps are known, or none if the tree has others.
+spec fn left_to_visit<Atom, Symbol, Node>(
+  tree: Node,
+  steps: [Step<Atom, Symbol>],
+  take_apart: fn(Node) -> Shape<Atom, Symbol, read Node>,
+) -> [Node]? {
+  step = steps.first() else return [tree]
+  nodes = try left_to_visit(tree, steps[1..], take_apart)
+  node = try nodes.last()
+  others = nodes[..nodes.size - 1]
+  match take_apart(node) {
+    :atom(atom) if identical(step, :atom(atom)) => others
+    :prefix(symbol, operand) if identical(step, :prefix(symbol)) => others + [operand]
+    :infix(symbol, left, right) if identical(step, :infix(symbol)) => others + [left, right]
+    :postfix(symbol, operand) if identical(step, :postfix(symbol)) => others + [operand]
+    else => none
+  }
+}
+
+// Wherever a finished walk is cut, the steps before the cut describe the nodes that were left.
+proof fn walk_describes<Atom, Symbol, Node>(
+  tree: Node,
+  steps: [Step<Atom, Symbol>],
+  cut: Int,
+  take_apart: fn(Node) -> Shape<Atom, Symbol, read Node>,
+) {
+  require 0 <= cut <= steps.size,
+    left_to_visit(tree, steps, take_apart) is some(left) and left.is_empty()
+  decreases cut
+
+  claim left_to_visit(tree, steps[cut..], take_apart) is some(nodes)
+    and terms_of(steps[..cut]) is some(terms)
+    and terms.size == nodes.size
+    and every i, term in terms { describes(term, nodes[i], take_apart) }
+
+  if cut > 0 { walk_describes(tree, steps, cut - 1, take_apart) }
+}
+
+// If the table knows the terms that some steps make, it has the operator of each step.
+proof fn Table.knows_each_step<Symbol, Atom: Owned>(self, steps: [Step<Atom, Symbol>], at: Int) {
+  require 0 <= at < steps.size
+
+  claim if terms_of(steps) is some(terms) and (every term in terms { @knows(term) }) {
+    @powers_of(steps[at]) succeeds
+  }
+
+  if at < steps.size - 1 { @knows_each_step(steps[..steps.size - 1], at) }
+}
