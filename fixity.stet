@@ -3,7 +3,8 @@
 
 pub module
 
-part operators, reader, printer, proofs/reading, proofs/printing
+part operators, reader, printer, laws
+part proofs/reading, proofs/printing, proofs/round_trip
 
 // Where an operator stands: before its operand, between two of them, or after its operand.
 pub type Fixity = prefix | infix | postfix

@@ -1,0 +1,29 @@
+// What `print` and `read` promise together. None of this is compiled, and proofs/ has the lemmas.
+
+part of fixity
+
+// Whether building each node from its own parts gives that node.
+pub spec fn rebuilds<Atom, Symbol, Node>(
+  take_apart: fn(Node) -> Shape<Atom, Symbol, read Node>,
+  build: fn(take Shape<Atom, Symbol, Node>) -> Node,
+) -> Bool {
+  every node: Node { identical(build(owned(take_apart(node))), node) }
+}
+
+// A printed tree reads back as itself.
+pub proof fn Table.printing_reads_back<Symbol, Atom: Owned + Copy, Node>(
+  self,
+  tree: Node,
+  take_apart: fn(Node) -> Shape<Atom, Symbol, read Node>,
+  build: fn(take Shape<Atom, Symbol, Node>) -> Node,
+) {
+  require rebuilds(take_apart, build)
+
+  claim if @print(tree, take_apart) returns tokens { identical(@read(tokens, build), tree) }
+
+  if term_of(flatten(tree, take_apart)) is some(term) and @knows(term) {
+    @edges_are_powers(term)
+    @term_reads_back(:outermost, term, [])
+    described_is_built(term, tree, take_apart, build)
+  }
+}
