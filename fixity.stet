@@ -4,7 +4,7 @@
 pub module
 
 part operators, reader, printer, laws
-part proofs/reading, proofs/printing, proofs/round_trip
+part proofs/reading, proofs/printing, proofs/round_trip, proofs/fewest
 
 // Where an operator stands: before its operand, between two of them, or after its operand.
 pub type Fixity = prefix | infix | postfix

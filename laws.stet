@@ -27,3 +27,35 @@ pub proof fn Table.printing_reads_back<Symbol, Atom: Owned + Copy, Node>(
     described_is_built(term, tree, take_apart, build)
   }
 }
+
+// Whether taking a new node apart gives the parts that it was built from.
+pub spec fn keeps_parts<Atom, Symbol, Node>(
+  take_apart: fn(Node) -> Shape<Atom, Symbol, read Node>,
+  build: fn(take Shape<Atom, Symbol, Node>) -> Node,
+) -> Bool {
+  every shape: Shape<Atom, Symbol, Node> { identical(owned(take_apart(build(shape))), shape) }
+}
+
+// No tokens that read as a tree are fewer than the ones that it prints as.
+pub proof fn Table.printing_is_shortest<Symbol, Atom: Owned + Copy, Node>(
+  self,
+  tree: Node,
+  other: [Token<Atom, Symbol>],
+  take_apart: fn(Node) -> Shape<Atom, Symbol, read Node>,
+  build: fn(take Shape<Atom, Symbol, Node>) -> Node,
+) {
+  require keeps_parts(take_apart, build)
+
+  claim if @print(tree, take_apart) returns tokens
+      and @read(other, build) returns found
+      and identical(found, tree) {
+    tokens.size <= other.size
+  }
+
+  @operand_is_no_shorter(:outermost, other)
+  if term_of(flatten(tree, take_apart)) is some(term)
+      and @reading(other) is some(other_term)
+      and identical(built(other_term, build), tree) {
+    built_is_described(other_term, term, take_apart, build)
+  }
+}

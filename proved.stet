@@ -30,3 +30,17 @@ pub proof fn reads_back(operators: Table<Int>, tree: Tree) {
 
   operators.printing_reads_back(tree, take_apart, build)
 }
+
+// Without any two of the printed tokens, such as a pair of parentheses, the rest reads differently
+// or fails.
+pub proof fn needs_each_pair(operators: Table<Int>, tree: Tree, open: Size, close: Size) {
+  claim if operators.print(tree, take_apart) returns tokens
+      and open < close < tokens.size
+      and operators.read(tokens.without(close).without(open), build) returns found {
+    found != tree
+  }
+
+  if operators.print(tree, take_apart) returns tokens and open < close < tokens.size {
+    operators.printing_is_shortest(tree, tokens.without(close).without(open), take_apart, build)
+  }
+}
