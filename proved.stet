@@ -1,7 +1,7 @@
 // The laws, for a real tree type and its two functions. That shows that what the laws ask of a user
 // can be met. This file has no "pub module" line, so the package's users can't import it.
 
-import ./fixity { Shape, Table }
+import ./fixity { Level, Shape, Table, Token }
 
 pub type Tree = leaf(Int) | before(Int, Tree) | between(Int, Tree, Tree) | after(Int, Tree)
 
@@ -42,5 +42,82 @@ pub proof fn needs_each_pair(operators: Table<Int>, tree: Tree, open: Size, clos
 
   if operators.print(tree, take_apart) returns tokens and open < close < tokens.size {
     operators.printing_is_shortest(tree, tokens.without(close).without(open), take_apart, build)
+  }
+}
+
+// The rest say how two operators share the operand between them, in terms of the declared levels.
+
+spec fn has_infix(level: Level<Int>, symbol: Int) -> Bool {
+  level is :left(symbols) | :right(symbols) | :non_associative(symbols) and symbols.has(symbol)
+}
+
+pub proof fn infix_then_infix(levels: [Level<Int>], i: Size, j: Size, first: Int, second: Int) {
+  spec a = Tree.leaf(1)
+  spec b = Tree.leaf(2)
+  spec c = Tree.leaf(3)
+  spec tokens = [Token<Int, Int>.atom(1), :symbol(first), :atom(2), :symbol(second), :atom(3)]
+
+  require i < levels.size,
+    j < levels.size,
+    has_infix(levels[i], first),
+    has_infix(levels[j], second)
+
+  claim if Table.new(levels) returns operators {
+    if i == j and levels[i] is :non_associative(_) {
+      operators.read(tokens, build) fails
+    } else if i > j or (i == j and levels[i] is :left(_)) {
+      operators.read(tokens, build) == :between(second, :between(first, a, b), c)
+    } else {
+      operators.read(tokens, build) == :between(first, a, :between(second, b, c))
+    }
+  }
+}
+
+pub proof fn prefix_then_infix(levels: [Level<Int>], i: Size, j: Size, first: Int, second: Int) {
+  spec tokens = [Token<Int, Int>.symbol(first), :atom(1), :symbol(second), :atom(2)]
+
+  require i < levels.size, j < levels.size
+  require levels[i] is :prefix(symbols) and symbols.has(first), has_infix(levels[j], second)
+
+  claim if Table.new(levels) returns operators {
+    operators.read(tokens, build)
+      == if i > j {
+        Tree.between(second, :before(first, :leaf(1)), :leaf(2))
+      } else {
+        :before(first, :between(second, :leaf(1), :leaf(2)))
+      }
+  }
+}
+
+pub proof fn infix_then_postfix(levels: [Level<Int>], i: Size, j: Size, first: Int, second: Int) {
+  spec tokens = [Token<Int, Int>.atom(1), :symbol(first), :atom(2), :symbol(second)]
+
+  require i < levels.size, j < levels.size
+  require has_infix(levels[i], first), levels[j] is :postfix(symbols) and symbols.has(second)
+
+  claim if Table.new(levels) returns operators {
+    operators.read(tokens, build)
+      == if i > j {
+        Tree.after(second, :between(first, :leaf(1), :leaf(2)))
+      } else {
+        :between(first, :leaf(1), :after(second, :leaf(2)))
+      }
+  }
+}
+
+pub proof fn prefix_then_postfix(levels: [Level<Int>], i: Size, j: Size, first: Int, second: Int) {
+  spec tokens = [Token<Int, Int>.symbol(first), :atom(1), :symbol(second)]
+
+  require i < levels.size, j < levels.size
+  require levels[i] is :prefix(symbols) and symbols.has(first)
+  require levels[j] is :postfix(symbols) and symbols.has(second)
+
+  claim if Table.new(levels) returns operators {
+    operators.read(tokens, build)
+      == if i > j {
+        Tree.after(second, :before(first, :leaf(1)))
+      } else {
+        :before(first, :after(second, :leaf(1)))
+      }
   }
 }
