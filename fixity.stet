@@ -3,6 +3,8 @@
 
 pub module
 
+must only panic explicitly
+
 part operators, reader, printer, laws
 part proofs/reading, proofs/printing, proofs/round_trip, proofs/fewest
 

@@ -25,6 +25,7 @@ pub fn Table.read<Symbol, Atom: Owned + Copy, Node, E>(
   tokens: [Token<Atom, Symbol>],
   build: fn(take Shape<Atom, Symbol, Node>) -> Node fails E,
 ) -> Node fails ReadError | E {
+  claim (fails ReadError) == (@reading(tokens) is none)
   claim if succeeds {
     @reading(tokens) is some(term) and is_built(term, result, build)
   }
@@ -46,6 +47,7 @@ fn Table.parse<Symbol, Atom: Owned + Copy>(
   self,
   tokens: [Token<Atom, Symbol>],
 ) -> List<Step<Atom, Symbol>> fails ReadError {
+  claim terminates
   claim fails == (@reading(tokens) is none)
   claim if succeeds { identical(term_of(result), @reading(tokens)) }
 
@@ -212,5 +214,7 @@ fn assemble<Atom: Owned, Symbol: Owned, Node, E>(
 }
 
 fn pop_operand<T>(edit operands: List<T>) -> T {
+  proved require not operands.is_empty()
+
   operands.pop() else panic("each operator's step comes after its operands")
 }
