@@ -72,32 +72,22 @@ data Groups { left: Bool = false, right: Bool = false }
 // there covers both of the operand's edges, so no other choice takes fewer pairs.
 fn Table.choose_groups<Symbol, Atom: Owned>(self, steps: [Step<Atom, Symbol>]) -> List<Groups>
     fails UnknownOperator<Symbol> {
-  proved require term_of(steps) is not none
-
-  claim if succeeds {
-    result.size == steps.size
-      and term_of(steps) is some(term)
-      and @knows(term)
-      and identical(runs_of(steps, result), some([@printed(term)]))
+  claim if succeeds { result.size == steps.size }
+  claim if term_of(steps) is some(term) {
+    if succeeds {
+      @knows(term) and identical(runs_of(steps, result), some([@printed(term)]))
+    } else {
+      not @knows(term)
+    }
   }
-
-  claim if fails { term_of(steps) is some(term) and not @knows(term) }
 
   var chosen = List<Groups>(), operands = List<Edges>()
   for at, step in steps {
     invariant chosen.size == at
-    invariant terms_of(steps[..at]) is some(terms)
-      and runs_of(steps[..at], chosen) is some(runs)
-      and terms.size == operands.size
-      and runs.size == operands.size
-      and every i, term in terms {
-        @knows(term)
-          and identical(runs[i], @printed(term))
-          and operands[i].left == @left_edge(term)
-          and operands[i].right == @right_edge(term)
-      }
+    invariant if terms_of(steps[..at]) is some(terms) {
+      runs_of(steps[..at], chosen) is some(runs) and @prints_each(terms, runs, operands)
+    }
 
-    proof start_has_terms(steps, at + 1)
     proof @knows_each_step(steps, at)
     (left_power, right_power) = @powers_of(step)
     var groups = Groups {}, edges = Edges {}
@@ -152,26 +142,23 @@ fn lay_out<Atom: Owned + Copy, Symbol: Owned + Copy>(
   steps: [Step<Atom, Symbol>],
   chosen: [Groups],
 ) -> List<Token<Atom, Symbol>> {
-  spec whole = (runs_of(steps, chosen) else [[]])[0]
+  spec whole = only_run(steps, chosen)
 
-  proved require chosen.size == steps.size, runs_of(steps, chosen) is some(runs) and runs.size == 1
+  require chosen.size == steps.size
 
-  claim identical(result, whole)
+  claim if whole is some(run) { identical(result, run) }
 
   var tokens = List<Token<Atom, Symbol>>(), slots: List<Slot<Atom, Symbol>> = [:operand]
   for at, step in reverse steps {
     invariant slots.last() is not some(:token(_))
-    invariant runs_of(steps[..at], chosen[..at]) is some(runs)
-      and filled(slots, runs) is some(front)
-      and identical(front + tokens.reversed(), whole)
+    invariant will_write(whole, slots, runs_of(steps[..at], chosen[..at]), tokens)
 
+    // The step's own slots replace that of the operand.
     _ = slots.pop()
     proof filling_a_step(slots, runs_of(steps[..at], chosen[..at]) else [], step, chosen[at])
     add_slots(edit slots, step, chosen[at])
     while slots.last() is some(:token(token)) {
-      invariant runs_of(steps[..at], chosen[..at]) is some(runs)
-        and filled(slots, runs) is some(front)
-        and identical(front + tokens.reversed(), whole)
+      invariant will_write(whole, slots, runs_of(steps[..at], chosen[..at]), tokens)
 
       tokens.push(token)
       _ = slots.pop()

@@ -25,6 +25,7 @@ pub fn Table.read<Symbol, Atom: Owned + Copy, Node, E>(
   tokens: [Token<Atom, Symbol>],
   build: fn(take Shape<Atom, Symbol, Node>) -> Node fails E,
 ) -> Node fails ReadError | E {
+  claim never panics  // Unless `build` does.
   claim (fails ReadError) == (@reading(tokens) is none)
   claim if succeeds {
     @reading(tokens) is some(term) and is_built(term, result, build)
@@ -81,9 +82,11 @@ fn Reader.start_operand(
 ) fails ReadError {
   spec whole = operators.reading(tokens)
 
-  proved require at < tokens.size, not @has_operand, @leads_to(operators, tokens[at..], whole)
+  require at < tokens.size, not @has_operand
 
-  claim if succeeds { @leads_to(operators, tokens[at + 1..], whole) } else { whole is none }
+  claim if (old self).leads_to(operators, tokens[at..], whole) {
+    if succeeds { @leads_to(operators, tokens[at + 1..], whole) } else { whole is none }
+  }
 
   match tokens[at] {
     :atom(atom) => {
@@ -109,17 +112,20 @@ fn Reader.follow_operand(
 ) fails ReadError {
   spec whole = operators.reading(tokens)
 
-  proved require at < tokens.size, @has_operand, @leads_to(operators, tokens[at..], whole)
+  require at < tokens.size, @has_operand
 
-  claim if succeeds { @leads_to(operators, tokens[at + 1..], whole) } else { whole is none }
+  claim if (old self).leads_to(operators, tokens[at..], whole) {
+    if succeeds { @leads_to(operators, tokens[at + 1..], whole) } else { whole is none }
+  }
 
+  spec was_on_track = @leads_to(operators, tokens[at..], whole)
   proof operators.applying_keeps(@waiting, @steps, tokens[at..], whole)
   match tokens[at] {
     :symbol(symbol) => {
       follower = operators.followers.get(symbol)
         else fail operators.misplaced(symbol, at, :expected_operator)
       apply_stronger(follower.left, edit @waiting, edit @steps)
-      prove @leads_to(operators, tokens[at..], whole)
+      prove if was_on_track { @leads_to(operators, tokens[at..], whole) }
       if top_power(@waiting) == follower.left { fail ReadError { at, problem: :chained } }
       if follower.right is some(power) {
         @waiting.push(:infix(symbol, power))
@@ -130,7 +136,7 @@ fn Reader.follow_operand(
     }
     :close => {
       apply_stronger(loosest, edit @waiting, edit @steps)
-      prove @leads_to(operators, tokens[at..], whole)
+      prove if was_on_track { @leads_to(operators, tokens[at..], whole) }
       if @waiting.pop() is none { fail ReadError { at, problem: :unopened } }
     }
     :atom(_) | :open => fail ReadError { at, problem: :expected_operator }
@@ -184,17 +190,15 @@ fn assemble<Atom: Owned, Symbol: Owned, Node, E>(
   take steps: List<Step<Atom, Symbol>>,
   build: fn(take Shape<Atom, Symbol, Node>) -> Node fails E,
 ) -> Node fails E {
-  proved require term_of(steps) is not none
-
-  claim if succeeds {
-    term_of(steps) is some(term) and is_built(term, result, build)
-  }
+  claim if succeeds and term_of(steps) is some(term) { is_built(term, result, build) }
 
   var nodes = List<Node>()
   for at, step in take steps {
-    invariant terms_of((old steps)[..at]) is some(terms)
-      and terms.size == nodes.size
-      and every i, term in terms { is_built(term, nodes[i], build) }
+    // This one is apart, so that it also holds for a `build` that has effects.
+    invariant if terms_of((old steps)[..at]) is some(terms) { terms.size == nodes.size }
+    invariant if terms_of((old steps)[..at]) is some(terms) {
+      every i, term in terms { is_built(term, nodes[i], build) }
+    }
 
     proof start_has_terms(old steps, at + 1)
     shape: Shape<Atom, Symbol, Node> = match take step {
@@ -214,7 +218,5 @@ fn assemble<Atom: Owned, Symbol: Owned, Node, E>(
 }
 
 fn pop_operand<T>(edit operands: List<T>) -> T {
-  proved require not operands.is_empty()
-
   operands.pop() else panic("each operator's step comes after its operands")
 }

@@ -91,6 +91,29 @@ spec fn with_step<Atom, Symbol>(
   }
 }
 
+spec fn only_run<Atom, Symbol>(
+  steps: [Step<Atom, Symbol>],
+  chosen: [Groups],
+) -> [Token<Atom, Symbol>]? {
+  runs = try runs_of(steps, chosen)
+  if runs.size == 1 { runs[0] } else { none }
+}
+
+// Whether each term prints as its run, and has the edges that were worked out for it.
+spec fn Table.prints_each<Symbol, Atom>(
+  self,
+  terms: [Term<Atom, Symbol>],
+  runs: [[Token<Atom, Symbol>]],
+  edges: [Edges],
+) -> Bool {
+  runs.size == terms.size and edges.size == terms.size and every i, term in terms {
+    @knows(term)
+      and identical(runs[i], @printed(term))
+      and edges[i].left == @left_edge(term)
+      and edges[i].right == @right_edge(term)
+  }
+}
+
 // The slots' tokens, with one run in each operand's slot, or none if their numbers differ.
 spec fn filled<Atom, Symbol>(
   slots: [Slot<Atom, Symbol>],
@@ -106,6 +129,19 @@ spec fn filled<Atom, Symbol>(
       (try filled(before, runs[..runs.size - 1])) + runs[runs.size - 1]
     }
   }
+}
+
+// Whether the slots, and then what has been written backward, make up the whole output.
+spec fn will_write<Atom, Symbol>(
+  whole: [Token<Atom, Symbol>]?,
+  slots: [Slot<Atom, Symbol>],
+  pending: [[Token<Atom, Symbol>]]?,
+  backward: [Token<Atom, Symbol>],
+) -> Bool {
+  output = whole else return true
+  pending is some(runs)
+    and filled(slots, runs) is some(front)
+    and identical(front + backward.reversed(), output)
 }
 
 spec fn operand_slots<Atom, Symbol>(is_grouped: Bool) -> [Slot<Atom, Symbol>] {

@@ -224,16 +224,17 @@ proof fn Table.applying_keeps<Symbol, Atom>(
   rest: [Token<Atom, Symbol>],
   whole: Term<Atom, Symbol>?,
 ) {
-  require @leads_to(waiting, steps, true, rest, whole)
   decreases waiting.size
 
-  claim @leads_to(
-    still_waiting(waiting, @pull(rest)),
-    with_applied(steps, waiting, @pull(rest)),
-    true,
-    rest,
-    whole,
-  )
+  claim if @leads_to(waiting, steps, true, rest, whole) {
+    @leads_to(
+      still_waiting(waiting, @pull(rest)),
+      with_applied(steps, waiting, @pull(rest)),
+      true,
+      rest,
+      whole,
+    )
+  }
 
   if waiting.last() is some(:prefix(symbol, held)) and held > @pull(rest) {
     @applying_keeps(waiting[..waiting.size - 1], steps + [:prefix(symbol)], rest, whole)
@@ -266,9 +267,9 @@ spec fn is_built<Atom, Symbol, Node, E>(
 }
 
 proof fn start_has_terms<Atom, Symbol>(steps: [Step<Atom, Symbol>], count: Int) {
-  require 0 <= count <= steps.size, terms_of(steps) is not none
+  require 0 <= count <= steps.size
 
-  claim terms_of(steps[..count]) is not none
+  claim if terms_of(steps) is not none { terms_of(steps[..count]) is not none }
 
   if count < steps.size { start_has_terms(steps[..steps.size - 1], count) }
 }
