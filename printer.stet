@@ -88,6 +88,7 @@ fn Table.choose_groups<Symbol, Atom: Owned>(self, steps: [Step<Atom, Symbol>]) -
       runs_of(steps[..at], chosen) is some(runs) and @prints_each(terms, runs, operands)
     }
 
+    proof start_has_terms(steps, at + 1)
     proof @knows_each_step(steps, at)
     (left_power, right_power) = @powers_of(step)
     var groups = Groups {}, edges = Edges {}

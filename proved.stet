@@ -45,6 +45,13 @@ pub proof fn needs_each_pair(operators: Table<Int>, tree: Tree, open: Size, clos
   }
 }
 
+// `print` can only promise this for a `take_apart` that never panics itself.
+pub fn tokens_for(operators: Table<Int>, tree: Tree) -> List<Token<Int, Int>>? {
+  claim never panics
+
+  operators.print(tree, take_apart) catch _ { return none }
+}
+
 // The rest say how two operators share the operand between them, in terms of the declared levels.
 
 spec fn has_infix(level: Level<Int>, symbol: Int) -> Bool {
