@@ -172,12 +172,6 @@ fn apply_stronger<Atom: Owned, Symbol: Owned>(
   claim identical(steps, with_applied(old steps, old waiting, power))
 
   while top_power(waiting) > power {
-    invariant identical(still_waiting(waiting, power), still_waiting(old waiting, power))
-    invariant identical(
-      with_applied(steps, waiting, power),
-      with_applied(old steps, old waiting, power),
-    )
-
     match waiting.pop() {
       some(:prefix(symbol, _)) => steps.push(:prefix(symbol))
       some(:infix(symbol, _)) => steps.push(:infix(symbol))

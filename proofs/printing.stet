@@ -171,8 +171,6 @@ proof fn filling_an_operand<Atom, Symbol>(
       some(front + grouped_if(is_grouped, runs[runs.size - 1])),
     )
   }
-
-  unfold filled(slots + operand_slots(is_grouped), runs) 4
 }
 
 // The last operand's slot can be replaced with the slots of its top step.

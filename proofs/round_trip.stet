@@ -64,6 +64,8 @@ proof fn Table.operand_reads_back<Symbol, Atom>(
   )
 
   @edges_are_powers(term)
+
+  // Inside a group the neighbors are the loosest, and outside one the caller has checked them.
   if is_grouped {
     @term_reads_back(:group(context), term, [:close] + rest)
   } else {
