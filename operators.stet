@@ -87,10 +87,7 @@ fn Table.add_prefixes(edit self, symbols: [Symbol], power: Power) fails Ambiguou
     }
   }
 
-  for at, symbol in symbols {
-    // Without this, the proof takes a long search.
-    invariant every done in symbols[..at] { ((old @prefixes).get(done) else power) == power }
-
+  for symbol in symbols {
     if @prefixes.get(symbol) is some(earlier) and earlier != power {
       fail Ambiguous { symbol, first: :prefix, second: :prefix }
     }
@@ -111,10 +108,7 @@ fn Table.add_followers(edit self, symbols: [Symbol], follower: Follower) fails A
     }
   }
 
-  for at, symbol in symbols {
-    // Without this, the proof takes a long search.
-    invariant every done in symbols[..at] { ((old @followers).get(done) else follower) == follower }
-
+  for symbol in symbols {
     if @followers.get(symbol) is some(earlier) and earlier != follower {
       fail Ambiguous { symbol, first: earlier.fixity(), second: follower.fixity() }
     }
