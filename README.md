@@ -60,3 +60,19 @@ A loose prefix operator may follow a tighter infix one without parentheses, and 
 | `a * (not b)` | `a * not b` |
 | `a * (not (b + c))` | `a * not b + c` |
 | `(a * (not b)) + c` | `(a * not b) + c` |
+
+## What's proved
+These hold for every table and every tree:
+- A printed tree reads back as the same tree, if building a node from its own parts gives that node.
+- No shorter run of tokens reads as that tree, if a new node comes apart into the parts that it was built from. So without any printed pair of parentheses, the rest reads differently or fails.
+- `print` refuses a tree only if it uses an operator that isn't in the table.
+- A table is refused exactly when a symbol is prefix at two levels, or is infix or postfix at two.
+- Two operators with an atom between them group as their levels and associativity say, and a non-associative pair is refused.
+- `read` doesn't panic unless `build` does.
+
+The proofs take your two functions to have no effects, and use Int for symbols and atoms. laws.stet states the first two for any such functions, and proved.stet applies them to an ordinary recursive tree, for which `print` is also proved not to panic.
+
+## What's only tested
+- How longer expressions group, and which token and problem an error names. The reader is compared with a recursive model, on every short run of tokens and on generated tables.
+- Other types of symbol and atom, functions that have effects, and a `build` that fails.
+- That `print` ends, and that depth is no limit. A script reads and prints trees that are a million operators deep.
