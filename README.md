@@ -70,7 +70,7 @@ These hold for every table and every tree:
 - Two operators with an atom between them group as their levels and associativity say, and a non-associative pair is refused.
 - `read` doesn't panic unless `build` does.
 
-The proofs take your two functions to have no effects, and use Int for symbols and atoms. laws.stet states the first two for any such functions, and proved.stet applies them to an ordinary recursive tree, for which `print` is also proved not to panic.
+The proofs take your two functions to have no effects, and use Int for symbols and atoms. The first two are checked for the ordinary recursive tree in proved.stet, for which `print` is also proved not to panic. To prove them for your own tree, cite the lemmas in laws.stet as that file does.
 
 ## What's only tested
 - How longer expressions group, and which token and problem an error names. The reader is compared with a recursive model, on every short run of tokens and on generated tables.

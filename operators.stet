@@ -36,9 +36,10 @@ fn Follower.fixity(self) -> Fixity {
   if @right is none { :postfix } else { :infix }
 }
 
-// A reader always knows whether it has just seen an operand, so a symbol can have one meaning in
-// each of these maps.
+// A language's operators, which drive both `print` and `read`.
 pub type Table<Symbol: Key + Owned + Copy> {
+  // A reader always knows whether it has just seen an operand, so a symbol can have one meaning in
+  // each of these maps.
   prefixes: Map<Symbol, Power>,
   followers: Map<Symbol, Follower>,
 }

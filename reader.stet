@@ -2,9 +2,11 @@
 
 part of fixity
 
-// `at` is the index of the offending token, or the number of tokens if they ended too soon.
+// The tokens aren't an expression. `at` is the index of the offending token, or the number of
+// tokens if they ended too soon.
 pub data ReadError { at: Size, problem: Problem }
 
+// What's wrong at that token. A `message` is worded to stand beside a pointer to it.
 pub table Problem   | message: Str {
   expected_operand  | "expected an operand"
   expected_operator | "expected an infix or postfix operator"
