@@ -38,7 +38,9 @@ fn main() {
 
   sum = operators.read(tokens, build)
   Console.print("{sum}")  // binary('+', number(1), binary('*', number(2), number(3)))
-  Console.print("{operators.print(sum, take_apart).size} tokens")  // 5 tokens, for 1 + 2 * 3
+
+  // 1 + 2 * 3
+  Console.print("{operators.print(sum, take_apart).size} tokens")  // 5 tokens
 }
 ```
 
@@ -76,3 +78,4 @@ The proofs take your two functions to have no effects, and use Int for symbols a
 - How longer expressions group, and which token and problem an error names. The reader is compared with a recursive model, on every short run of tokens and on generated tables.
 - Other types of symbol and atom, functions that have effects, and a `build` that fails.
 - That `print` ends, and that depth is no limit. A script reads and prints trees that are a million operators deep.
+- The example above. A script pastes it into a new project, and checks what it prints.
