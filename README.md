@@ -67,7 +67,7 @@ A loose prefix operator may follow a tighter infix one without parentheses, and 
 These hold for every table and every tree:
 - A printed tree reads back as the same tree, if building a node from its own parts gives that node.
 - No shorter run of tokens reads as that tree, if a new node comes apart into the parts that it was built from. So without any printed pair of parentheses, the rest reads differently or fails.
-- `print` refuses a tree only if it uses an operator that isn't in the table.
+- `print` refuses a tree exactly when it uses an operator that no level declares, and the error names such an operator.
 - A table is refused exactly when a symbol is prefix at two levels, or is infix or postfix at two.
 - Two operators with an atom between them group as their levels and associativity say, and a non-associative pair is refused.
 - `read` doesn't panic unless `build` does.

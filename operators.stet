@@ -52,6 +52,13 @@ pub fn Table.new(levels: [Level<Symbol>]) -> Table<Symbol> fails Ambiguous<Symbo
   }
 
   claim if succeeds { result.has_exactly(levels) }
+  claim if succeeds {
+    every symbol: Symbol {
+      every fixity: Fixity {
+        result.has(symbol, fixity) == any level in levels { level.declares(symbol, fixity) }
+      }
+    }
+  }
 
   var operators = Table<Symbol> { prefixes: Map(), followers: Map() }
   for rank, level in levels {
@@ -125,6 +132,24 @@ spec fn Level.symbols(self) -> [Symbol] {
       | :non_associative(symbols)
       | :prefix(symbols)
       | :postfix(symbols) => symbols
+  }
+}
+
+// Whether a level lists the symbol, and gives it this fixity.
+pub spec fn Level.declares<Symbol: Key>(self, symbol: Symbol, fixity: Fixity) -> Bool {
+  @symbols().has(symbol) and match self {
+    :left(_) | :right(_) | :non_associative(_) => fixity == :infix
+    :prefix(_) => fixity == :prefix
+    :postfix(_) => fixity == :postfix
+  }
+}
+
+// Whether the table has this operator, which it does if one of its levels declared it.
+pub spec fn Table.has(self, symbol: Symbol, fixity: Fixity) -> Bool {
+  match fixity {
+    :prefix => @prefixes.has(symbol)
+    :infix => @followers.get(symbol) is some(follower) and follower.right is not none
+    :postfix => @followers.get(symbol) is some(follower) and follower.right is none
   }
 }
 

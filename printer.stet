@@ -21,6 +21,13 @@ pub fn Table.print<Symbol, Atom: Owned + Copy, Node>(
     and describes(term, tree, take_apart)
     and if succeeds { @knows(term) and identical(result, @printed(term)) } else { not @knows(term) }
 
+  // The error names an operator that the tree uses and the table lacks.
+  claim if fails UnknownOperator { symbol, fixity } {
+    term_of(flatten(tree, take_apart)) is some(term)
+      and term.uses(symbol, fixity)
+      and not @has(symbol, fixity)
+  }
+
   steps = flatten(tree, take_apart)
   lay_out(steps, @choose_groups(steps))
 }
@@ -81,6 +88,10 @@ fn Table.choose_groups<Symbol, Atom: Owned>(self, steps: [Step<Atom, Symbol>]) -
     }
   }
 
+  claim if fails UnknownOperator { symbol, fixity } and term_of(steps) is some(term) {
+    term.uses(symbol, fixity) and not @has(symbol, fixity)
+  }
+
   var chosen = List<Groups>(), operands = List<Edges>()
   for at, step in steps {
     invariant chosen.size == at
@@ -90,6 +101,7 @@ fn Table.choose_groups<Symbol, Atom: Owned>(self, steps: [Step<Atom, Symbol>]) -
 
     proof start_has_terms(steps, at + 1)
     proof @knows_each_step(steps, at)
+    proof uses_each_step(steps, at)
     (left_power, right_power) = @powers_of(step)
     var groups = Groups {}, edges = Edges {}
     if right_power is some(power) {

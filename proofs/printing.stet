@@ -270,3 +270,37 @@ proof fn Table.knows_each_step<Symbol, Atom: Owned>(self, steps: [Step<Atom, Sym
 
   if at < steps.size - 1 { @knows_each_step(steps[..steps.size - 1], at) }
 }
+
+// Whether any of a term's nodes has this operator.
+spec fn Term.uses(self, symbol: Symbol, fixity: Fixity) -> Bool {
+  match self {
+    :atom(_) => false
+    :prefix(top, operand) =>
+      (fixity == :prefix and identical(top, symbol)) or operand.uses(symbol, fixity)
+    :infix(top, left, right) => (fixity == :infix and identical(top, symbol))
+      or left.uses(symbol, fixity)
+      or right.uses(symbol, fixity)
+    :postfix(top, operand) =>
+      (fixity == :postfix and identical(top, symbol)) or operand.uses(symbol, fixity)
+  }
+}
+
+spec fn Step.operator(self) -> (Symbol, Fixity)? {
+  match self {
+    :atom(_) => none
+    :prefix(symbol) => (symbol, :prefix)
+    :infix(symbol) => (symbol, :infix)
+    :postfix(symbol) => (symbol, :postfix)
+  }
+}
+
+// Each step's operator is in one of the terms that the steps make.
+proof fn uses_each_step<Atom, Symbol>(steps: [Step<Atom, Symbol>], at: Int) {
+  require 0 <= at < steps.size
+
+  claim if terms_of(steps) is some(terms) and steps[at].operator() is some((symbol, fixity)) {
+    any term in terms { term.uses(symbol, fixity) }
+  }
+
+  if at < steps.size - 1 { uses_each_step(steps[..steps.size - 1], at) }
+}

@@ -1,8 +1,8 @@
-// Compares the table and the reader with a slow, recursive model. The model searches the levels as
-// they were declared, and knows nothing of binding powers.
+// Compares the table, the reader and the printer's refusals with a slow, recursive model. The model
+// searches the levels as they were declared, and knows nothing of binding powers.
 
-import fixity { Fixity, Level, Problem, ReadError, Table, Token }
-import ./helpers { Kind, Tree, build, level_of, sample_levels, spelled, tokens_of }
+import fixity { Fixity, Level, Problem, ReadError, Table, Token, UnknownOperator }
+import ./helpers { Kind, Tree, build, level_of, sample_levels, spelled, take_apart, tokens_of }
 
 // The ranks of the levels that give a symbol this fixity.
 fn ranks_of(levels: [Level<Text>], symbol: Str, wanted: Fixity) -> List<Int> {
@@ -127,4 +127,41 @@ test "any table is refused if it's ambiguous, and otherwise reads as the model d
 
   expect Sign.all.all(sign => not is_ambiguous(levels, sign.name))
   compare_from(levels, operators, [], tokens_of("a ( ) plus minus bang"), 5)
+}
+
+fn operators_in(tree: Tree) -> List<(Text, Fixity)> {
+  match tree {
+    :leaf(_) => []
+    :before(symbol, operand) => operators_in(operand) + [(symbol, :prefix)]
+    :between(symbol, left, right) => operators_in(left) + operators_in(right) + [(symbol, :infix)]
+    :after(symbol, operand) => operators_in(operand) + [(symbol, :postfix)]
+  }
+}
+
+// Each way to put a new operator on top of a tree, whether or not the table has it.
+fn grown(tree: Tree, symbol: Str) -> List<Tree> {
+  [
+    :before(symbol, tree),
+    :between(symbol, tree, :before("-", :leaf("a"))),
+    :between(symbol, :after("!", :leaf("a")), tree),
+    :after(symbol, tree),
+  ]
+}
+
+test "a tree is refused exactly if the table lacks one of its operators, and the error names one" {
+  levels = sample_levels()
+  operators = Table.new(levels)
+  var trees: List<Tree> = [:leaf("a")]
+  for _ in 0..3 {
+    trees = trees.flat_map(tree => ["not", "-", "++", "!", "&"].flat_map(top => grown(tree, top)))
+    for tree in trees {
+      lacking = operators_in(tree).filter(((top, kind)) => ranks_of(levels, top, kind).is_empty())
+      _ = operators.print(tree, take_apart) catch UnknownOperator { symbol, fixity } {
+        expect lacking.has((symbol, fixity))
+        continue
+      }
+
+      expect lacking.is_empty()
+    }
+  }
 }
