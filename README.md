@@ -6,7 +6,7 @@ Add it to your project with `stet add DIR local/fixity`, where DIR is this folde
 ```stet
 import local/fixity { Shape, Table, Token }
 
-type Sum = number(Int) | negate(Sum) | binary(Char, Sum, Sum)
+pub type Sum = number(Int) | negate(Sum) | binary(Char, Sum, Sum)
 
 // `read Sum` lends the operands, so that they aren't copied.
 fn take_apart(sum: Sum) -> Shape<Int, Char, read Sum> {
@@ -27,9 +27,13 @@ fn build(take shape: Shape<Int, Char, Sum>) -> Sum {
   }
 }
 
-fn main() {
+fn sum_operators() -> Table<Char> {
   // The levels go from the loosest to the tightest.
-  operators = Table<Char>.new([:left(['+', '-']), :left(['*']), :prefix(['-'])])
+  Table<Char>.new([:left(['+', '-']), :left(['*']), :prefix(['-'])])
+}
+
+fn main() {
+  operators = sum_operators()
 
   // 1 + (2 * 3)
   tokens: List<Token<Int, Char>> = [
@@ -66,16 +70,34 @@ A loose prefix operator may follow a tighter infix one without parentheses, and 
 ## What's proved
 These hold for every table and every tree:
 - A printed tree reads back as the same tree, if building a node from its own parts gives that node.
-- No shorter run of tokens reads as that tree, if a new node comes apart into the parts that it was built from. So without any printed pair of parentheses, the rest reads differently or fails.
+- No shorter run of tokens reads as that tree, if a new node comes apart into the parts that it was built from. That's only asked of atoms and the table's own operators. So without any printed pair of parentheses, the rest reads differently or fails.
 - `print` refuses a tree exactly when it uses an operator that no level declares, and the error names such an operator.
 - A table is refused exactly when a symbol is prefix at two levels, or is infix or postfix at two.
 - Two operators with an atom between them group as their levels and associativity say, and a non-associative pair is refused.
 - `read` doesn't panic unless `build` does.
 
-The proofs take your two functions to have no effects, and use Int for symbols and atoms. The first two are checked for the ordinary recursive tree in proved.stet, for which `print` is also proved not to panic. To prove them for your own tree, cite the lemmas in laws.stet as that file does.
+The proofs take your two functions to have no effects, and use Int for symbols and atoms. The first two are checked for the ordinary recursive tree in proved.stet, for which `print` is also proved not to panic.
+
+To prove those two for your own tree, cite the lemmas in laws.stet, and run `stet prove`. For the example above:
+
+```stet
+pub proof fn sums_print_well(sum: Sum, other: [Token<Int, Char>]) {
+  spec operators = sum_operators()
+
+  claim if operators.print(sum, take_apart) returns tokens { operators.read(tokens, build) == sum }
+  claim if operators.print(sum, take_apart) returns tokens
+      and operators.read(other, build) returns found
+      and found == sum {
+    tokens.size <= other.size
+  }
+
+  operators.printing_reads_back(sum, take_apart, build)
+  operators.printing_is_shortest(sum, other, take_apart, build)
+}
+```
 
 ## What's only tested
 - How longer expressions group, and which token and problem an error names. The reader is compared with a recursive model, on every short run of tokens and on generated tables.
 - Other types of symbol and atom, functions that have effects, and a `build` that fails.
 - That `print` ends, and that depth is no limit. A script reads and prints trees that are a million operators deep.
-- The example above. A script pastes it into a new project, and checks what it prints.
+- The examples above. A script pastes them into a new project, checks what they print, and runs their proof.

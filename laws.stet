@@ -28,12 +28,27 @@ pub proof fn Table.printing_reads_back<Symbol, Atom: Owned + Copy, Node>(
   }
 }
 
-// Whether taking a new node apart gives the parts that it was built from.
-pub spec fn keeps_parts<Atom, Symbol, Node>(
+// Whether `read` could ask for a node of this shape.
+spec fn Table.allows<Symbol, Atom, Node>(self, shape: Shape<Atom, Symbol, Node>) -> Bool {
+  match shape {
+    :atom(_) => true
+    :prefix(symbol, _) => @has(symbol, :prefix)
+    :infix(symbol, _, _) => @has(symbol, :infix)
+    :postfix(symbol, _) => @has(symbol, :postfix)
+  }
+}
+
+// Whether taking a new node apart gives the parts that it was built from. That's only asked of
+// atoms and this table's operators, so `build` may do anything with others, and needn't store a
+// symbol that can be only one thing.
+pub spec fn Table.keeps_parts<Symbol, Atom, Node>(
+  self,
   take_apart: fn(Node) -> Shape<Atom, Symbol, read Node>,
   build: fn(take Shape<Atom, Symbol, Node>) -> Node,
 ) -> Bool {
-  every shape: Shape<Atom, Symbol, Node> { identical(owned(take_apart(build(shape))), shape) }
+  every shape: Shape<Atom, Symbol, Node> {
+    if @allows(shape) { identical(owned(take_apart(build(shape))), shape) }
+  }
 }
 
 // No tokens that read as a tree are fewer than the ones that it prints as.
@@ -44,7 +59,7 @@ pub proof fn Table.printing_is_shortest<Symbol, Atom: Owned + Copy, Node>(
   take_apart: fn(Node) -> Shape<Atom, Symbol, read Node>,
   build: fn(take Shape<Atom, Symbol, Node>) -> Node,
 ) {
-  require keeps_parts(take_apart, build)
+  require @keeps_parts(take_apart, build)
 
   claim if @print(tree, take_apart) returns tokens
       and @read(other, build) returns found
@@ -53,9 +68,10 @@ pub proof fn Table.printing_is_shortest<Symbol, Atom: Owned + Copy, Node>(
   }
 
   @operand_is_no_shorter(:outermost, other)
+  @operand_is_known(:outermost, other)
   if term_of(flatten(tree, take_apart)) is some(term)
       and @reading(other) is some(other_term)
       and identical(built(other_term, build), tree) {
-    built_is_described(other_term, term, take_apart, build)
+    @built_is_described(other_term, term, take_apart, build)
   }
 }

@@ -3,7 +3,7 @@
 
 import fixity { Shape, Table, Token }
 
-type Formula =
+pub type Formula =
   | value(Text)  // A number or a cell.
   | unary(Text, Formula)
   | binary(Text, Formula, Formula)
@@ -39,6 +39,24 @@ fn build(take shape: Shape<Text, Text, Formula>) -> Formula {
     :infix(symbol, left, right) => :binary(symbol, left, right)
     :postfix(_, operand) => :percent(operand)
   }
+}
+
+// The package's two laws hold for these formulas, though `build` doesn't store a postfix symbol.
+pub proof fn tidying_is_safe_and_shortest(formula: Formula, other: [Token<Text, Text>]) {
+  spec operators = formula_operators()
+
+  claim if operators.print(formula, take_apart) returns tokens {
+    operators.read(tokens, build) == formula
+  }
+
+  claim if operators.print(formula, take_apart) returns tokens
+      and operators.read(other, build) returns found
+      and found == formula {
+    tokens.size <= other.size
+  }
+
+  operators.printing_reads_back(formula, take_apart, build)
+  operators.printing_is_shortest(formula, other, take_apart, build)
 }
 
 // Spelling and spacing are the caller's job, so the rest of this file is up to you.

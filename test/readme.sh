@@ -1,6 +1,6 @@
 #!/bin/sh
 # Follows README.md as a new user would. It adds the package to an empty project, and pastes in the
-# code, which has to print what the comment after each `Console.print` says.
+# code, which has to print what the comment after each `Console.print` says, and pass its proofs.
 set -eu
 
 package=$PWD
@@ -16,3 +16,16 @@ sed -n 's|.*Console\.print(.*)  // ||p' main.stet > expected.txt
 test -s expected.txt
 stet run main.stet > printed.txt
 diff expected.txt printed.txt
+
+stet prove --thorough
+
+# The example's `build` takes any prefix operator for `-`. With a second one in the table, `+ 1`
+# and `- 1` would read as the same tree, so the law of the shortest tokens mustn't apply.
+sed "s/:prefix(\['-'\])/:prefix(['-', '+'])/" main.stet > changed.txt
+mv changed.txt main.stet
+if stet prove > report.txt 2>&1; then
+  echo "the laws were proved for a tree that can't tell two operators apart"
+  exit 1
+fi
+
+grep keeps_parts report.txt
