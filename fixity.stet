@@ -5,7 +5,7 @@ pub module
 
 must only panic explicitly
 
-part operators, reader, printer, laws
+part operators, reader, printer, grammar, laws
 part proofs/reading, proofs/printing, proofs/round_trip, proofs/fewest
 
 // Where an operator stands: before its operand, between two of them, or after its operand.

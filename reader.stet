@@ -33,6 +33,10 @@ pub fn Table.read<Symbol, Atom: Owned + Copy, Node, E>(
     @reading(tokens) is some(term) and is_built(term, result, build)
   }
 
+  claim if fails ReadError { at, problem } {
+    at <= tokens.size and if problem == :unclosed { left_open(tokens).last() == at }
+  }
+
   assemble(@parse(tokens), build)
 }
 
@@ -53,10 +57,14 @@ fn Table.parse<Symbol, Atom: Owned + Copy>(
   claim terminates
   claim fails == (@reading(tokens) is none)
   claim if succeeds { identical(term_of(result), @reading(tokens)) }
+  claim if fails ReadError { at, problem } {
+    at <= tokens.size and if problem == :unclosed { left_open(tokens).last() == at }
+  }
 
   var reader = Reader<Atom, Symbol> {}
   for at in 0..tokens.size {
     invariant reader.leads_to(self, tokens[at..], @reading(tokens))
+    invariant groups_in(reader.waiting) == left_open(tokens[..at])
 
     if reader.has_operand {
       reader.follow_operand(self, tokens, at)
@@ -90,6 +98,12 @@ fn Reader.start_operand(
     if succeeds { @leads_to(operators, tokens[at + 1..], whole) } else { whole is none }
   }
 
+  claim if succeeds and groups_in(old @waiting) == left_open(tokens[..at]) {
+    groups_in(@waiting) == left_open(tokens[..at + 1])
+  }
+
+  claim if fails error { error.at == at and error.problem != :unclosed }
+
   match tokens[at] {
     :atom(atom) => {
       @steps.push(:atom(atom))
@@ -119,6 +133,12 @@ fn Reader.follow_operand(
   claim if (old self).leads_to(operators, tokens[at..], whole) {
     if succeeds { @leads_to(operators, tokens[at + 1..], whole) } else { whole is none }
   }
+
+  claim if succeeds and groups_in(old @waiting) == left_open(tokens[..at]) {
+    groups_in(@waiting) == left_open(tokens[..at + 1])
+  }
+
+  claim if fails error { error.at == at and error.problem != :unclosed }
 
   spec was_on_track = @leads_to(operators, tokens[at..], whole)
   proof operators.applying_keeps(@waiting, @steps, tokens[at..], whole)

@@ -1,6 +1,8 @@
 // Tidies spreadsheet formulas. It reads each argument as a formula, and prints it again without the
 // parentheses that it doesn't need. With no arguments, it tidies a few samples.
 
+must only panic explicitly
+
 import fixity { Shape, Table, Token }
 
 pub type Formula =

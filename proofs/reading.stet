@@ -189,8 +189,17 @@ spec fn Reader.leads_to(
   operators.leads_to(@waiting, @steps, @has_operand, rest, whole)
 }
 
+// Where each group on the stack was opened.
+spec fn groups_in<Symbol>(waiting: [Waiting<Symbol>]) -> [Int] {
+  top = waiting.last() else return []
+  below = groups_in(waiting[..waiting.size - 1])
+  if top is :group(at) { below + [at] } else { below }
+}
+
 // What `apply_stronger` leaves on the stack.
 spec fn still_waiting<Symbol>(waiting: [Waiting<Symbol>], power: Int) -> [Waiting<Symbol>] {
+  claim groups_in(result) == groups_in(waiting)
+
   top = waiting.last() else return waiting
   match top {
     :prefix(_, held) | :infix(_, held) if held > power =>
