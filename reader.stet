@@ -63,9 +63,9 @@ fn Table.parse<Symbol, Atom: Owned + Copy>(
 
   var reader = Reader<Atom, Symbol> {}
   for at in 0..tokens.size {
-    invariant reader.leads_to(self, tokens[at..], @reading(tokens))
-    invariant groups_in(reader.waiting) == left_open(tokens[..at])
+    invariant reader.has_read(self, tokens[..at])
 
+    proof @reading_resumes(tokens[..at + 1], tokens[at + 1..])
     if reader.has_operand {
       reader.follow_operand(self, tokens, at)
     } else {
@@ -73,11 +73,16 @@ fn Table.parse<Symbol, Atom: Owned + Copy>(
     }
   }
 
+  proof @reading_resumes(tokens, [])
   if not reader.has_operand {
     fail ReadError { at: tokens.size, problem: :expected_operand }
   }
 
-  proof @applying_keeps(reader.waiting, reader.steps, tokens[tokens.size..], @reading(tokens))
+  proof @applying_settles(reader.waiting, reader.steps, loosest)
+  proof if @progress(tokens) is some(progress) and progress.operand is some(term) {
+    @settling_keeps(progress.context, term, [])
+  }
+
   apply_stronger(loosest, edit reader.waiting, edit reader.steps)
   if reader.waiting.last() is some(:group(at)) { fail ReadError { at, problem: :unclosed } }
   reader.steps
@@ -90,16 +95,14 @@ fn Reader.start_operand(
   tokens: [Token<Atom, Symbol>],
   at: Size,
 ) fails ReadError {
-  spec whole = operators.reading(tokens)
-
   require at < tokens.size, not @has_operand
 
-  claim if (old self).leads_to(operators, tokens[at..], whole) {
-    if succeeds { @leads_to(operators, tokens[at + 1..], whole) } else { whole is none }
-  }
-
-  claim if succeeds and groups_in(old @waiting) == left_open(tokens[..at]) {
-    groups_in(@waiting) == left_open(tokens[..at + 1])
+  claim if (old self).has_read(operators, tokens[..at]) {
+    if succeeds {
+      @has_read(operators, tokens[..at + 1])
+    } else {
+      operators.progress(tokens[..at + 1]) is none
+    }
   }
 
   claim if fails error { error.at == at and error.problem != :unclosed }
@@ -126,28 +129,24 @@ fn Reader.follow_operand(
   tokens: [Token<Atom, Symbol>],
   at: Size,
 ) fails ReadError {
-  spec whole = operators.reading(tokens)
-
   require at < tokens.size, @has_operand
 
-  claim if (old self).leads_to(operators, tokens[at..], whole) {
-    if succeeds { @leads_to(operators, tokens[at + 1..], whole) } else { whole is none }
-  }
-
-  claim if succeeds and groups_in(old @waiting) == left_open(tokens[..at]) {
-    groups_in(@waiting) == left_open(tokens[..at + 1])
+  claim if (old self).has_read(operators, tokens[..at]) {
+    if succeeds {
+      @has_read(operators, tokens[..at + 1])
+    } else {
+      operators.progress(tokens[..at + 1]) is none
+    }
   }
 
   claim if fails error { error.at == at and error.problem != :unclosed }
 
-  spec was_on_track = @leads_to(operators, tokens[at..], whole)
-  proof operators.applying_keeps(@waiting, @steps, tokens[at..], whole)
+  proof operators.applying_settles(@waiting, @steps, operators.pull([tokens[at]]))
   match tokens[at] {
     :symbol(symbol) => {
       follower = operators.followers.get(symbol)
         else fail operators.misplaced(symbol, at, :expected_operator)
       apply_stronger(follower.left, edit @waiting, edit @steps)
-      prove if was_on_track { @leads_to(operators, tokens[at..], whole) }
       if top_power(@waiting) == follower.left { fail ReadError { at, problem: :chained } }
       if follower.right is some(power) {
         @waiting.push(:infix(symbol, power))
@@ -158,7 +157,6 @@ fn Reader.follow_operand(
     }
     :close => {
       apply_stronger(loosest, edit @waiting, edit @steps)
-      prove if was_on_track { @leads_to(operators, tokens[at..], whole) }
       if @waiting.pop() is none { fail ReadError { at, problem: :unopened } }
     }
     :atom(_) | :open => fail ReadError { at, problem: :expected_operator }

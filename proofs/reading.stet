@@ -138,6 +138,133 @@ spec fn Table.reading<Symbol, Atom>(self, tokens: [Token<Atom, Symbol>]) -> Term
   @read_operand(:outermost, tokens)
 }
 
+// How far some tokens get: a context, and the operand in it if they end with one.
+spec data Progress<Atom, Symbol> { context: Context<Atom, Symbol>, operand: Term<Atom, Symbol>? }
+
+// Gives a term to each operator before it that holds it more strongly than `pull`.
+spec fn Table.settled<Symbol, Atom>(
+  self,
+  context: Context<Atom, Symbol>,
+  term: Term<Atom, Symbol>,
+  pull: Int,
+) -> (Context<Atom, Symbol>, Term<Atom, Symbol>) {
+  decreases context.depth()
+
+  claim if pull >= loosest { @hold(result.0) <= pull }
+
+  match context {
+    :prefix(outer, symbol) if @hold(context) > pull => @settled(outer, :prefix(symbol, term), pull)
+    :infix(outer, left, symbol) if @hold(context) > pull =>
+      @settled(outer, :infix(symbol, left, term), pull)
+    else => (context, term)
+  }
+}
+
+// The progress after one more token, or none if it can't come next.
+spec fn Table.advanced<Symbol, Atom>(
+  self,
+  progress: Progress<Atom, Symbol>,
+  token: Token<Atom, Symbol>,
+) -> Progress<Atom, Symbol>? {
+  operand = progress.operand else return match token {
+    :atom(atom) => Progress { context: progress.context, operand: :atom(atom) }
+    :symbol(symbol) if @prefixes.has(symbol) => Progress {
+      context: :prefix(progress.context, symbol),
+      operand: none,
+    }
+    :open => Progress { context: :group(progress.context), operand: none }
+    :symbol(_) | :close => none
+  }
+
+  (context, term) = @settled(progress.context, operand, @pull([token]))
+  match token {
+    :symbol(symbol) => {
+      follower = try @followers.get(symbol)
+      if @hold(context) == follower.left { return none }
+      if follower.right is none { return Progress { context, operand: :postfix(symbol, term) } }
+      Progress { context: :infix(context, term, symbol), operand: none }
+    }
+    :close => if context is :group(outer) {
+      Progress { context: outer, operand: term }
+    } else {
+      none
+    }
+    :atom(_) | :open => none
+  }
+}
+
+spec fn Table.progress<Symbol, Atom>(
+  self,
+  tokens: [Token<Atom, Symbol>],
+) -> Progress<Atom, Symbol>? {
+  token = tokens.last() else return Progress { context: :outermost, operand: none }
+  @advanced(try @progress(tokens[..tokens.size - 1]), token)
+}
+
+// The whole expression, given that the rest follows this progress.
+spec fn Table.resumed<Symbol, Atom>(
+  self,
+  progress: Progress<Atom, Symbol>?,
+  rest: [Token<Atom, Symbol>],
+) -> Term<Atom, Symbol>? {
+  Progress { context, operand } = try progress
+  if operand is some(term) {
+    @read_onward(context, term, rest)
+  } else {
+    @read_operand(context, rest)
+  }
+}
+
+proof fn Table.settling_keeps<Symbol, Atom>(
+  self,
+  context: Context<Atom, Symbol>,
+  term: Term<Atom, Symbol>,
+  rest: [Token<Atom, Symbol>],
+) {
+  spec after = @settled(context, term, @pull(rest))
+
+  decreases context.depth()
+
+  claim identical(@read_onward(after.0, after.1, rest), @read_onward(context, term, rest))
+
+  if context is :prefix(outer, symbol) { @settling_keeps(outer, :prefix(symbol, term), rest) }
+  if context is :infix(outer, left, symbol) {
+    @settling_keeps(outer, :infix(symbol, left, term), rest)
+  }
+}
+
+proof fn Table.advancing_keeps<Symbol, Atom>(
+  self,
+  progress: Progress<Atom, Symbol>,
+  token: Token<Atom, Symbol>,
+  rest: [Token<Atom, Symbol>],
+) {
+  claim identical(@resumed(@advanced(progress, token), rest), @resumed(progress, [token] + rest))
+
+  prove identical(([token] + rest)[1..], rest)
+  prove @pull([token] + rest) == @pull([token])
+
+  if progress.operand is some(term) { @settling_keeps(progress.context, term, [token] + rest) }
+}
+
+// Reading can stop after any tokens, and go on from their progress.
+proof fn Table.reading_resumes<Symbol, Atom>(
+  self,
+  tokens: [Token<Atom, Symbol>],
+  rest: [Token<Atom, Symbol>],
+) {
+  decreases tokens.size
+
+  claim identical(@reading(tokens + rest), @resumed(@progress(tokens), rest))
+
+  if tokens.last() is some(token) {
+    earlier = tokens[..tokens.size - 1]
+    @reading_resumes(earlier, [token] + rest)
+    prove identical(earlier + ([token] + rest), tokens + rest)
+    if @progress(earlier) is some(progress) { @advancing_keeps(progress, token, rest) }
+  }
+}
+
 // The context that the reader's stack stands for, given the left operands of its infix operators.
 spec fn Table.context_of<Symbol, Atom>(
   self,
@@ -159,34 +286,27 @@ spec fn Table.context_of<Symbol, Atom>(
   }
 }
 
-// Whether the reader's state stands for a context, and perhaps an operand, from which the rest of
-// the tokens lead to `whole`.
-spec fn Table.leads_to<Symbol, Atom>(
+// The progress that the reader's state stands for.
+spec fn Table.progress_of<Symbol, Atom>(
   self,
   waiting: [Waiting<Symbol>],
   steps: [Step<Atom, Symbol>],
   has_operand: Bool,
-  rest: [Token<Atom, Symbol>],
-  whole: Term<Atom, Symbol>?,
-) -> Bool {
-  terms = terms_of(steps) else return false
+) -> Progress<Atom, Symbol>? {
+  terms = try terms_of(steps)
   if not has_operand {
-    return @context_of(waiting, terms) is some(context)
-      and identical(@read_operand(context, rest), whole)
+    return Progress { context: try @context_of(waiting, terms), operand: none }
   }
 
-  terms.size > 0
-    and @context_of(waiting, terms[..terms.size - 1]) is some(context)
-    and identical(@read_onward(context, terms[terms.size - 1], rest), whole)
+  operand = try terms.last()
+  Progress { context: try @context_of(waiting, terms[..terms.size - 1]), operand }
 }
 
-spec fn Reader.leads_to(
-  self,
-  operators: Table<Symbol>,
-  rest: [Token<Atom, Symbol>],
-  whole: Term<Atom, Symbol>?,
-) -> Bool {
-  operators.leads_to(@waiting, @steps, @has_operand, rest, whole)
+// Whether the reader is where these tokens lead.
+spec fn Reader.has_read(self, operators: Table<Symbol>, tokens: [Token<Atom, Symbol>]) -> Bool {
+  operators.progress(tokens) is some(progress)
+    and identical(operators.progress_of(@waiting, @steps, @has_operand), some(progress))
+    and groups_in(@waiting) == left_open(tokens)
 }
 
 // Where each group on the stack was opened.
@@ -225,32 +345,29 @@ spec fn with_applied<Atom, Symbol>(
   }
 }
 
-// Applying the operators that are stronger than the next token doesn't change where reading leads.
-proof fn Table.applying_keeps<Symbol, Atom>(
+// What `apply_stronger` does to the reader's state is to settle its operand.
+proof fn Table.applying_settles<Symbol, Atom>(
   self,
   waiting: [Waiting<Symbol>],
   steps: [Step<Atom, Symbol>],
-  rest: [Token<Atom, Symbol>],
-  whole: Term<Atom, Symbol>?,
+  power: Int,
 ) {
   decreases waiting.size
 
-  claim if @leads_to(waiting, steps, true, rest, whole) {
-    @leads_to(
-      still_waiting(waiting, @pull(rest)),
-      with_applied(steps, waiting, @pull(rest)),
-      true,
-      rest,
-      whole,
+  claim if @progress_of(waiting, steps, true) is some(before) and before.operand is some(operand) {
+    (context, term) = @settled(before.context, operand, power)
+    identical(
+      @progress_of(still_waiting(waiting, power), with_applied(steps, waiting, power), true),
+      some(Progress { context, operand: term }),
     )
   }
 
-  if waiting.last() is some(:prefix(symbol, held)) and held > @pull(rest) {
-    @applying_keeps(waiting[..waiting.size - 1], steps + [:prefix(symbol)], rest, whole)
+  if waiting.last() is some(:prefix(symbol, held)) and held > power {
+    @applying_settles(waiting[..waiting.size - 1], steps + [:prefix(symbol)], power)
   }
 
-  if waiting.last() is some(:infix(symbol, held)) and held > @pull(rest) {
-    @applying_keeps(waiting[..waiting.size - 1], steps + [:infix(symbol)], rest, whole)
+  if waiting.last() is some(:infix(symbol, held)) and held > power {
+    @applying_settles(waiting[..waiting.size - 1], steps + [:infix(symbol)], power)
   }
 }
 
