@@ -33,9 +33,7 @@ pub fn Table.read<Symbol, Atom: Owned + Copy, Node, E>(
     @reading(tokens) is some(term) and is_built(term, result, build)
   }
 
-  claim if fails ReadError { at, problem } {
-    at <= tokens.size and if problem == :unclosed { left_open(tokens).last() == at }
-  }
+  claim if fails ReadError(error) { error.at <= tokens.size and @is_error_for(tokens, error) }
 
   assemble(@parse(tokens), build)
 }
@@ -57,15 +55,14 @@ fn Table.parse<Symbol, Atom: Owned + Copy>(
   claim terminates
   claim fails == (@reading(tokens) is none)
   claim if succeeds { identical(term_of(result), @reading(tokens)) }
-  claim if fails ReadError { at, problem } {
-    at <= tokens.size and if problem == :unclosed { left_open(tokens).last() == at }
-  }
+  claim if fails error { @is_error_for(tokens, error) }
 
   var reader = Reader<Atom, Symbol> {}
   for at in 0..tokens.size {
     invariant reader.has_read(self, tokens[..at])
 
     proof @reading_resumes(tokens[..at + 1], tokens[at + 1..])
+    proof @start_can_begin(tokens, at + 1)
     if reader.has_operand {
       reader.follow_operand(self, tokens, at)
     } else {
@@ -98,14 +95,13 @@ fn Reader.start_operand(
   require at < tokens.size, not @has_operand
 
   claim if (old self).has_read(operators, tokens[..at]) {
-    if succeeds {
-      @has_read(operators, tokens[..at + 1])
+    if fails error {
+      not operators.can_begin(tokens[..at + 1])
+        and error == ReadError { at, problem: operators.problem_with(tokens[..at], tokens[at]) }
     } else {
-      operators.progress(tokens[..at + 1]) is none
+      @has_read(operators, tokens[..at + 1])
     }
   }
-
-  claim if fails error { error.at == at and error.problem != :unclosed }
 
   match tokens[at] {
     :atom(atom) => {
@@ -132,14 +128,13 @@ fn Reader.follow_operand(
   require at < tokens.size, @has_operand
 
   claim if (old self).has_read(operators, tokens[..at]) {
-    if succeeds {
-      @has_read(operators, tokens[..at + 1])
+    if fails error {
+      not operators.can_begin(tokens[..at + 1])
+        and error == ReadError { at, problem: operators.problem_with(tokens[..at], tokens[at]) }
     } else {
-      operators.progress(tokens[..at + 1]) is none
+      @has_read(operators, tokens[..at + 1])
     }
   }
-
-  claim if fails error { error.at == at and error.problem != :unclosed }
 
   proof operators.applying_settles(@waiting, @steps, operators.pull([tokens[at]]))
   match tokens[at] {

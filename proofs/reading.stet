@@ -265,6 +265,14 @@ proof fn Table.reading_resumes<Symbol, Atom>(
   }
 }
 
+proof fn Table.start_can_begin<Symbol, Atom>(self, tokens: [Token<Atom, Symbol>], count: Int) {
+  require 0 <= count <= tokens.size
+
+  claim if @can_begin(tokens) { @can_begin(tokens[..count]) }
+
+  if count < tokens.size { @start_can_begin(tokens[..tokens.size - 1], count) }
+}
+
 // The context that the reader's stack stands for, given the left operands of its infix operators.
 spec fn Table.context_of<Symbol, Atom>(
   self,
@@ -307,6 +315,7 @@ spec fn Reader.has_read(self, operators: Table<Symbol>, tokens: [Token<Atom, Sym
   operators.progress(tokens) is some(progress)
     and identical(operators.progress_of(@waiting, @steps, @has_operand), some(progress))
     and groups_in(@waiting) == left_open(tokens)
+    and @has_operand == not operators.wants_operand(tokens)
 }
 
 // Where each group on the stack was opened.
