@@ -26,9 +26,23 @@ pub spec fn Table.wants_operand<Symbol, Atom>(self, tokens: [Token<Atom, Symbol>
   }
 }
 
-// Whether some expression begins with these tokens.
+// Whether some expression begins with these tokens, as `errors_are_where_reading_is_stuck` shows.
 pub spec fn Table.can_begin<Symbol, Atom>(self, tokens: [Token<Atom, Symbol>]) -> Bool {
   @progress(tokens) is not none
+}
+
+spec fn closes<Atom, Symbol>(count: Int) -> [Token<Atom, Symbol>] {
+  if count <= 0 { [] } else { [:close] + closes(count - 1) }
+}
+
+// The tokens, then an atom if an operand is missing, and then each parenthesis that's missing.
+pub spec fn Table.completed<Symbol, Atom>(
+  self,
+  tokens: [Token<Atom, Symbol>],
+  atom: Atom,
+) -> [Token<Atom, Symbol>] {
+  operand: [Token<Atom, Symbol>] = if @wants_operand(tokens) { [:atom(atom)] } else { [] }
+  tokens + (operand + closes(left_open(tokens).size))
 }
 
 // What's wrong with a token, given that it can't come after the earlier ones.

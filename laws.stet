@@ -68,10 +68,40 @@ pub proof fn Table.printing_is_shortest<Symbol, Atom: Owned + Copy, Node>(
   }
 
   @operand_is_no_shorter(:outermost, other)
-  @operand_is_known(:outermost, other)
+  @reading_is_known(other)
   if term_of(flatten(tree, take_apart)) is some(term)
       and @reading(other) is some(other_term)
       and identical(built(other_term, build), tree) {
     @built_is_described(other_term, term, take_apart, build)
+  }
+}
+
+// An error is neither early nor late. The tokens before it can be completed to an expression, and
+// nothing can be added to mend those up to and including it. An unclosed parenthesis is the
+// exception, and is only blamed if closing the open ones is all that's needed.
+pub proof fn Table.errors_are_where_reading_is_stuck<Symbol, Atom: Owned + Copy, Node>(
+  self,
+  tokens: [Token<Atom, Symbol>],
+  other: [Token<Atom, Symbol>],
+  atom: Atom,
+  build: fn(take Shape<Atom, Symbol, Node>) -> Node,
+) {
+  claim if @read(tokens, build) fails ReadError { at, problem } {
+    good = if problem == :unclosed { tokens } else { tokens[..at] }
+    if identical(other, @completed(good, atom)) { @read(other, build) succeeds }
+  }
+
+  claim if @read(tokens, build) fails ReadError { at, problem }
+      and problem != :unclosed
+      and at < tokens.size
+      and at < other.size
+      and identical(other[..at + 1], tokens[..at + 1]) {
+    @read(other, build) fails
+  }
+
+  if @read(tokens, build) fails ReadError { at, .. } {
+    @completed_reads(tokens, atom)
+    @completed_reads(tokens[..at], atom)
+    if at < other.size { @reading_resumes(other[..at + 1], other[at + 1..]) }
   }
 }

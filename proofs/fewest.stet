@@ -85,62 +85,6 @@ proof fn Table.onward_is_no_shorter<Symbol, Atom>(
   }
 }
 
-spec fn Table.knows_context<Symbol, Atom>(self, context: Context<Atom, Symbol>) -> Bool {
-  match context {
-    :outermost => true
-    :group(outer) => @knows_context(outer)
-    :prefix(outer, symbol) => @knows_context(outer) and @has(symbol, :prefix)
-    :infix(outer, left, symbol) => @knows_context(outer) and @knows(left) and @has(symbol, :infix)
-  }
-}
-
-// What's read has only the table's operators.
-proof fn Table.operand_is_known<Symbol, Atom>(
-  self,
-  context: Context<Atom, Symbol>,
-  rest: [Token<Atom, Symbol>],
-) {
-  decreases (rest.size, context.depth())
-
-  claim if @knows_context(context) and @read_operand(context, rest) is some(whole) { @knows(whole) }
-
-  if rest.first() is some(:atom(atom)) { @onward_is_known(context, :atom(atom), rest[1..]) }
-  if rest.first() is some(:symbol(symbol)) {
-    @operand_is_known(:prefix(context, symbol), rest[1..])
-  }
-
-  if rest.first() is some(:open) { @operand_is_known(:group(context), rest[1..]) }
-}
-
-proof fn Table.onward_is_known<Symbol, Atom>(
-  self,
-  context: Context<Atom, Symbol>,
-  term: Term<Atom, Symbol>,
-  rest: [Token<Atom, Symbol>],
-) {
-  decreases (rest.size, context.depth())
-
-  claim if @knows_context(context)
-      and @knows(term)
-      and @read_onward(context, term, rest) is some(whole) {
-    @knows(whole)
-  }
-
-  if context is :prefix(outer, symbol) { @onward_is_known(outer, :prefix(symbol, term), rest) }
-  if context is :infix(outer, left, symbol) {
-    @onward_is_known(outer, :infix(symbol, left, term), rest)
-  }
-
-  if rest.first() is some(:symbol(symbol)) {
-    @onward_is_known(context, :postfix(symbol, term), rest[1..])
-    @operand_is_known(:infix(context, term, symbol), rest[1..])
-  }
-
-  if rest.first() is some(:close) and context is :group(outer) {
-    @onward_is_known(outer, term, rest[1..])
-  }
-}
-
 // Two terms can't stand for one node, if each node comes apart as it was built.
 proof fn Table.built_is_described<Symbol, Atom, Node>(
   self,
