@@ -73,7 +73,7 @@ These hold for every table and every tree:
 - No shorter run of tokens reads as that tree, if a new node comes apart into the parts that it was built from. That's only asked of atoms and the table's own operators. So without any printed pair of parentheses, the rest reads differently or fails.
 - `print` refuses a tree exactly when it uses an operator that no level declares, and the error names such an operator.
 - A table is refused exactly when a symbol is prefix at two levels, or is infix or postfix at two.
-- Two operators with an atom between them group as their levels and associativity say, and a non-associative pair is refused.
+- Expressions of any length group as their levels and associativity say, and other tokens are refused. `spells` in grammar.stet states that rule from the levels alone, and `read` is proved to accept exactly the tokens that spell a tree, and to build that tree.
 - A `ReadError` points to the first token that can't continue an expression: the tokens before it can be completed to one, and nothing can mend them once it's added. If there's no such token, it points just past the end if an operand is missing, and otherwise to the innermost open parenthesis. So `at` is never more than the number of tokens. Its `problem` is the one that `problem_with` in grammar.stet defines.
 - `read` doesn't panic unless `build` does.
 
@@ -98,7 +98,6 @@ pub proof fn sums_print_well(sum: Sum, other: [Token<Int, Char>]) {
 ```
 
 ## What's only tested
-- How longer expressions group. The reader is compared with a recursive model, on every short run of tokens and on generated tables.
 - Other types of symbol and atom, functions that have effects, and a `build` that fails.
 - That `print` ends, and that depth is no limit. A script reads and prints trees that are a million operators deep.
 - The examples above. A script pastes them into a new project, checks what they print, and runs their proof.

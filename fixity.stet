@@ -7,6 +7,7 @@ must only panic explicitly
 
 part operators, reader, printer, grammar, laws
 part proofs/reading, proofs/printing, proofs/round_trip, proofs/fewest, proofs/errors
+part proofs/grouping
 
 // Where an operator stands: before its operand, between two of them, or after its operand.
 pub type Fixity = prefix | infix | postfix

@@ -3,6 +3,94 @@
 
 part of fixity
 
+// An expression's tree, apart from any user's type.
+pub spec type Term<Atom, Symbol> =
+  | atom(Atom)
+  | prefix(Symbol, Term<Atom, Symbol>)
+  | infix(Symbol, Term<Atom, Symbol>, Term<Atom, Symbol>)
+  | postfix(Symbol, Term<Atom, Symbol>)
+
+// The user's tree for a term.
+pub spec fn built<Atom, Symbol, Node, E>(
+  term: Term<Atom, Symbol>,
+  build: fn(take Shape<Atom, Symbol, Node>) -> Node fails E,
+) -> Node fails E {
+  match term {
+    :atom(atom) => build(:atom(atom))
+    :prefix(symbol, operand) => build(:prefix(symbol, built(operand, build)))
+    :infix(symbol, left, right) => build(:infix(symbol, built(left, build), built(right, build)))
+    :postfix(symbol, operand) => build(:postfix(symbol, built(operand, build)))
+  }
+}
+
+// An operator's rank is the index of its level, so a higher one is tighter. A parenthesis or an end
+// of the tokens has this rank.
+const no_rank = -1
+
+spec fn rank_of<Symbol: Key>(levels: [Level<Symbol>], symbol: Symbol, fixity: Fixity) -> Int? {
+  levels.find_where(level => level.declares(symbol, fixity))
+}
+
+// Whether an infix operator gets the operand that it shares with the operator before it.
+spec fn wins_left<Symbol>(levels: [Level<Symbol>], rank: Int, before: Int) -> Bool {
+  rank > before or (rank == before and levels.get(rank) is some(:right(_)))
+}
+
+// Whether an infix operator gets the operand that it shares with the operator after it.
+spec fn wins_right<Symbol>(levels: [Level<Symbol>], rank: Int, after: Int) -> Bool {
+  rank > after or (rank == after and levels.get(rank) is some(:left(_)))
+}
+
+// Whether the tokens are a way to write the term, between neighbors of these ranks. An operator has
+// to win each of its operands from the neighbor on that side, unless parentheses come between.
+spec fn spells_between<Atom, Symbol: Key>(
+  levels: [Level<Symbol>],
+  tokens: [Token<Atom, Symbol>],
+  term: Term<Atom, Symbol>,
+  before: Int,
+  after: Int,
+) -> Bool {
+  decreases tokens.size
+
+  last = tokens.size - 1
+  if last < 0 { return false }
+  if last > 0
+      and tokens[0] is :open
+      and tokens[last] is :close
+      and spells_between(levels, tokens[1..last], term, no_rank, no_rank) {
+    return true
+  }
+
+  match term {
+    :atom(atom) => last == 0 and identical(tokens[0], :atom(atom))
+    :prefix(symbol, operand) => rank_of(levels, symbol, :prefix) is some(rank)
+      and rank > after
+      and identical(tokens[0], :symbol(symbol))
+      and spells_between(levels, tokens[1..], operand, rank, after)
+    :postfix(symbol, operand) => rank_of(levels, symbol, :postfix) is some(rank)
+      and rank > before
+      and identical(tokens[last], :symbol(symbol))
+      and spells_between(levels, tokens[..last], operand, before, rank)
+    :infix(symbol, left, right) => rank_of(levels, symbol, :infix) is some(rank)
+      and wins_left(levels, rank, before)
+      and wins_right(levels, rank, after)
+      and any at in 0..tokens.size {
+        identical(tokens[at], :symbol(symbol))
+          and spells_between(levels, tokens[..at], left, before, rank)
+          and spells_between(levels, tokens[at + 1..], right, rank, after)
+      }
+  }
+}
+
+// Whether the tokens are a way to write the term as a whole expression.
+pub spec fn spells<Atom, Symbol: Key>(
+  levels: [Level<Symbol>],
+  tokens: [Token<Atom, Symbol>],
+  term: Term<Atom, Symbol>,
+) -> Bool {
+  spells_between(levels, tokens, term, no_rank, no_rank)
+}
+
 // The indexes of the parentheses that these tokens leave open, from the outermost to the innermost.
 pub spec fn left_open<Atom, Symbol>(tokens: [Token<Atom, Symbol>]) -> [Int] {
   claim every at in result { 0 <= at < tokens.size and tokens[at] is :open }

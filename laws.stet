@@ -105,3 +105,38 @@ pub proof fn Table.errors_are_where_reading_is_stuck<Symbol, Atom: Owned + Copy,
     if at < other.size { @reading_resumes(other[..at + 1], other[at + 1..]) }
   }
 }
+
+// Tokens that spell a term, by the levels that were declared, read as that term's tree.
+pub proof fn spelled_terms_are_read<Symbol: Key + Owned + Copy, Atom: Owned + Copy, Node>(
+  levels: [Level<Symbol>],
+  tokens: [Token<Atom, Symbol>],
+  term: Term<Atom, Symbol>,
+  build: fn(take Shape<Atom, Symbol, Node>) -> Node,
+) {
+  require spells(levels, tokens, term)
+
+  claim if Table.new(levels) returns operators {
+    identical(operators.read(tokens, build), built(term, build))
+  }
+
+  if Table.new(levels) returns operators {
+    operators.spelled_is_read(levels, :outermost, tokens, term, [], no_rank, no_rank)
+  }
+}
+
+// Nothing else is read. So tokens that spell no term are refused.
+pub proof fn only_spelled_terms_are_read<Symbol: Key + Owned + Copy, Atom: Owned + Copy, Node>(
+  levels: [Level<Symbol>],
+  tokens: [Token<Atom, Symbol>],
+  build: fn(take Shape<Atom, Symbol, Node>) -> Node,
+) {
+  claim if Table.new(levels) returns operators and operators.read(tokens, build) returns tree {
+    operators.reading(tokens) is some(term)
+      and spells(levels, tokens, term)
+      and identical(tree, built(term, build))
+  }
+
+  if Table.new(levels) returns operators {
+    operators.operand_is_spelled(levels, tokens, 0, :outermost)
+  }
+}

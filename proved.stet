@@ -53,6 +53,7 @@ pub fn tokens_for(operators: Table<Int>, tree: Tree) -> List<Token<Int, Int>>? {
 }
 
 // The rest say how two operators share the operand between them, in terms of the declared levels.
+// They don't use `spells`, so they'd catch a slip that it shared with the reader.
 
 spec fn has_infix(level: Level<Int>, symbol: Int) -> Bool {
   level is :left(symbols) | :right(symbols) | :non_associative(symbols) and symbols.has(symbol)

@@ -2,13 +2,6 @@
 
 part of fixity
 
-// The tree that a list of steps stands for.
-spec type Term<Atom, Symbol> =
-  | atom(Atom)
-  | prefix(Symbol, Term<Atom, Symbol>)
-  | infix(Symbol, Term<Atom, Symbol>, Term<Atom, Symbol>)
-  | postfix(Symbol, Term<Atom, Symbol>)
-
 // The terms that the steps leave side by side, or none if an operator lacks an operand.
 spec fn terms_of<Atom, Symbol>(steps: [Step<Atom, Symbol>]) -> [Term<Atom, Symbol>]? {
   step = steps.last() else return []
@@ -377,19 +370,6 @@ proof fn Table.applying_settles<Symbol, Atom>(
 
   if waiting.last() is some(:infix(symbol, held)) and held > power {
     @applying_settles(waiting[..waiting.size - 1], steps + [:infix(symbol)], power)
-  }
-}
-
-// The user's tree for a term.
-spec fn built<Atom, Symbol, Node, E>(
-  term: Term<Atom, Symbol>,
-  build: fn(take Shape<Atom, Symbol, Node>) -> Node fails E,
-) -> Node fails E {
-  match term {
-    :atom(atom) => build(:atom(atom))
-    :prefix(symbol, operand) => build(:prefix(symbol, built(operand, build)))
-    :infix(symbol, left, right) => build(:infix(symbol, built(left, build), built(right, build)))
-    :postfix(symbol, operand) => build(:postfix(symbol, built(operand, build)))
   }
 }
 
