@@ -74,7 +74,7 @@ These hold for every table and every tree:
 - `print` refuses a tree exactly when it uses an operator that no level declares, and the error names such an operator.
 - A table is refused exactly when a symbol is prefix at two levels, or is infix or postfix at two.
 - Expressions of any length group as their levels and associativity say, and other tokens are refused. `spells` in grammar.stet states that rule from the levels alone, and `read` is proved to accept exactly the tokens that spell a tree, and to build that tree.
-- A `ReadError` points to the first token that can't continue an expression: the tokens before it can be completed to one, and nothing can mend them once it's added. If there's no such token, it points just past the end if an operand is missing, and otherwise to the innermost open parenthesis. So `at` is never more than the number of tokens. Its `problem` is the one that `problem_with` in grammar.stet defines.
+- A `ReadError` points to the first token that can't continue an expression: the tokens before it can be completed to one, and nothing can mend them once it's added. If there's no such token, it points just past the end if an operand is missing, and otherwise to the innermost open parenthesis. So `at` is never more than the number of tokens. Its `problem` is the one that `problem_with` in grammar.stet defines, and only a non-associative operator is ever `chained`.
 - `read` doesn't panic unless `build` does.
 
 The proofs take your two functions to have no effects, and use Int for symbols and atoms. The first two are checked for the ordinary recursive tree in proved.stet, for which `print` is also proved not to panic.

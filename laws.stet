@@ -140,3 +140,23 @@ pub proof fn only_spelled_terms_are_read<Symbol: Key + Owned + Copy, Atom: Owned
     operators.operand_is_spelled(levels, tokens, 0, :outermost)
   }
 }
+
+// Only a non-associative operator is ever said to be chained.
+pub proof fn chained_is_non_associative<Symbol: Key + Owned + Copy, Atom: Owned + Copy, Node>(
+  levels: [Level<Symbol>],
+  tokens: [Token<Atom, Symbol>],
+  build: fn(take Shape<Atom, Symbol, Node>) -> Node,
+) {
+  claim if Table.new(levels) returns operators
+      and operators.read(tokens, build) fails ReadError { at, problem: :chained } {
+    tokens.get(at) is some(:symbol(symbol))
+      and rank_of(levels, symbol, :infix) is some(rank)
+      and levels[rank] is :non_associative(_)
+  }
+
+  if Table.new(levels) returns operators
+      and operators.read(tokens, build) fails ReadError { at, .. }
+      and at < tokens.size {
+    operators.chained_is_a_tie(levels, tokens[..at], tokens[at])
+  }
+}

@@ -178,6 +178,33 @@ proof fn Table.neighbors_follow_ranks<Symbol, Atom>(
   if rest.first() is some(:symbol(symbol)) { @powers_follow_ranks(levels, symbol) }
 }
 
+// A chained operator ties with the one before it, and only a non-associative level has such powers.
+proof fn Table.chained_is_a_tie<Symbol, Atom>(
+  self,
+  levels: [Level<Symbol>],
+  earlier: [Token<Atom, Symbol>],
+  token: Token<Atom, Symbol>,
+) {
+  require @is_for(levels)
+
+  claim if @progress(earlier) is some(progress)
+      and @advanced(progress, token) is none
+      and @problem_with(earlier, token) == :chained {
+    token is :symbol(symbol)
+      and rank_of(levels, symbol, :infix) is some(rank)
+      and levels[rank] is :non_associative(_)
+  }
+
+  @progress_is_known(earlier)
+  if @progress(earlier) is some(progress)
+      and progress.operand is some(term)
+      and token is :symbol(symbol) {
+    (context, _) = @settled(progress.context, term, @pull([token]))
+    @powers_follow_ranks(levels, symbol)
+    if context is :prefix(_, other) | :infix(_, _, other) { @powers_follow_ranks(levels, other) }
+  }
+}
+
 // If what has been read so far is spelled, so is whatever the whole is read as.
 proof fn Table.operand_is_spelled<Symbol, Atom>(
   self,
