@@ -72,7 +72,7 @@ These hold for every table and every tree:
 - A printed tree reads back as the same tree, if building a node from its own parts gives that node.
 - No shorter run of tokens reads as that tree, if a new node comes apart into the parts that it was built from. That's only asked of atoms and the table's own operators. So without any printed pair of parentheses, the rest reads differently or fails.
 - `print` refuses a tree exactly when it uses an operator that no level declares, and the error names such an operator.
-- A table is refused exactly when a symbol is prefix at two levels, or is infix or postfix at two.
+- A table is refused exactly when a symbol is prefix at two levels, or is infix or postfix at two. The error names such a symbol, and its fixities at those levels.
 - Expressions of any length group as their levels and associativity say, and other tokens are refused. `spells` in grammar.stet states that rule from the levels alone, and `read` is proved to accept exactly the tokens that spell a tree, and to build that tree.
 - A `ReadError` points to the first token that can't continue an expression: the tokens before it can be completed to one, and nothing can mend them once it's added. If there's no such token, it points just past the end if an operand is missing, and otherwise to the innermost open parenthesis. So `at` is never more than the number of tokens. Its `problem` is the one that `problem_with` in grammar.stet defines, and only a non-associative operator is ever `chained`.
 - `read` doesn't panic unless `build` does.

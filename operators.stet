@@ -51,6 +51,13 @@ pub fn Table.new(levels: [Level<Symbol>]) -> Table<Symbol> fails Ambiguous<Symbo
     any j in 0..i { levels[i].clashes_with(levels[j]) }
   }
 
+  // The error names the symbol that clashes, and its two fixities in the order of their levels.
+  claim if fails Ambiguous { symbol, first, second } {
+    (first == :prefix) == (second == :prefix) and any i in 0..levels.size {
+      levels[i].declares(symbol, second) and any j in 0..i { levels[j].declares(symbol, first) }
+    }
+  }
+
   claim if succeeds { result.has_exactly(levels) }
   claim if succeeds {
     every symbol: Symbol {
@@ -88,6 +95,10 @@ fn Table.add_prefixes(edit self, symbols: [Symbol], power: Power) fails Ambiguou
     (old @prefixes).get(symbol) is some(earlier) and earlier != power
   }
 
+  claim if fails Ambiguous { symbol, first, second } {
+    symbols.has(symbol) and (old @prefixes).has(symbol) and first == :prefix and second == :prefix
+  }
+
   claim if succeeds {
     every symbol: Symbol {
       @prefixes.get(symbol)
@@ -107,6 +118,13 @@ fn Table.add_prefixes(edit self, symbols: [Symbol], power: Power) fails Ambiguou
 fn Table.add_followers(edit self, symbols: [Symbol], follower: Follower) fails Ambiguous<Symbol> {
   claim fails == any symbol in symbols {
     (old @followers).get(symbol) is some(earlier) and earlier != follower
+  }
+
+  claim if fails Ambiguous { symbol, first, second } {
+    symbols.has(symbol)
+      and (old @followers).get(symbol) is some(earlier)
+      and first == earlier.fixity()
+      and second == follower.fixity()
   }
 
   claim if succeeds {
