@@ -1,7 +1,8 @@
 // Reads and prints expressions that are a million operators deep, in each direction that a tree can
-// grow. Recursion would run out of stack here, and quadratic work would take hours.
+// grow. Recursion would run out of stack here, and quadratic work would take hours. Refusing
+// such an expression mustn't recurse either.
 
-import fixity { Shape, Table, Token }
+import fixity { ReadError, Shape, Table, Token, UnknownOperator }
 
 const depth = 1_000_000
 
@@ -34,6 +35,31 @@ fn token_of(char: Char) -> Token<Char, Char> {
   }
 }
 
+fn error_in(operators: Table<Char>, text: Str) -> ReadError? {
+  _ = operators.read(text.char_list().map(token_of), build) catch error { return error }
+  none
+}
+
+fn unknown_in(operators: Table<Char>, tree: Tree) -> UnknownOperator<Char>? {
+  _ = operators.print(tree, take_apart) catch error { return error }
+  none
+}
+
+fn refuses_deep_mistakes(operators: Table<Char>) -> Bool {
+  opens = "(".repeat(depth)
+  closes = ")".repeat(depth)
+  var tree = Tree.before('?', :leaf)
+  for _ in 0..depth { tree = :after('!', tree) }
+
+  error_in(operators, "{opens}x{closes}") is none
+    and error_in(operators, "{opens}x") == ReadError { at: depth - 1, problem: :unclosed }
+    and error_in(operators, "{opens}x{closes})")
+      == ReadError { at: 2 * depth + 1, problem: :unopened }
+    and error_in(operators, "x^".repeat(depth))
+      == ReadError { at: 2 * depth, problem: :expected_operand }
+    and unknown_in(operators, tree) == UnknownOperator<Char> { symbol: '?', fixity: :prefix }
+}
+
 fn main() -> u8 {
   operators = Table<Char>.new([:prefix(['~']), :left(['-']), :right(['^']), :postfix(['!'])])
 
@@ -54,6 +80,11 @@ fn main() -> u8 {
       Log.line("`{before}x-x{after}` came back changed")
       return 1
     }
+  }
+
+  if not refuses_deep_mistakes(operators) {
+    Log.line("a deep expression got the wrong error")
+    return 1
   }
 
   0

@@ -1,7 +1,7 @@
 // Compares the table, the reader and the printer's refusals with a slow, recursive model. The model
 // searches the levels as they were declared, and knows nothing of binding powers.
 
-import fixity { Fixity, Level, Problem, ReadError, Table, Token, UnknownOperator }
+import fixity { Fixity, Level, Problem, ReadError, Shape, Table, Token, UnknownOperator }
 import ./helpers { Kind, Tree, build, level_of, sample_levels, spelled, take_apart, tokens_of }
 
 // The ranks of the levels that give a symbol this fixity.
@@ -84,7 +84,17 @@ fn model_outcome(levels: [Level<Text>], tokens: [Token<Text, Text>]) -> Outcome 
 }
 
 fn real_outcome(operators: Table<Text>, tokens: [Token<Text, Text>]) -> Outcome {
-  :tree(operators.read(tokens, build) catch error { return :error(error) })
+  var built = 0
+  tree = operators.read(tokens, (take shape: Shape<Text, Text, Tree>) => {
+    built += 1
+    build(shape)
+  }) catch error {
+    expect built == 0
+    return :error(error)
+  }
+
+  expect built == tokens.count(token => token is :atom(_) | :symbol(_))
+  :tree(tree)
 }
 
 // Tries each way to add up to `room` more tokens, but doesn't go on past one that's refused.
