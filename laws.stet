@@ -100,6 +100,7 @@ pub proof fn Table.errors_are_where_reading_is_stuck<Symbol, Atom: Owned + Copy,
   }
 
   if @read(tokens, build) fails ReadError { at, .. } {
+    // What can begin an expression can be completed, and what can't leaves no progress to resume.
     @completed_reads(tokens, atom)
     @completed_reads(tokens[..at], atom)
     if at < other.size { @reading_resumes(other[..at + 1], other[at + 1..]) }

@@ -49,8 +49,6 @@ proof fn Table.powers_follow_ranks(self, levels: [Level<Symbol>], symbol: Symbol
   } else {
     not @has(symbol, :postfix)
   }
-
-  unfold @is_for(levels)
 }
 
 // Tokens that spell a term between their neighbors are read as that one operand.
@@ -79,14 +77,12 @@ proof fn Table.spelled_is_read<Symbol, Atom>(
       and run[last] is :close
       and spells_between(levels, run[1..last], term, no_rank, no_rank) {
     @spelled_is_read(levels, :group(context), run[1..last], term, [:close] + rest, no_rank, no_rank)
-    prove identical((run + rest)[1..], run[1..last] + ([:close] + rest))
     return
   }
 
   if term is :prefix(symbol, operand) and rank_of(levels, symbol, :prefix) is some(rank) {
     @powers_follow_ranks(levels, symbol)
     @spelled_is_read(levels, :prefix(context, symbol), run[1..], operand, rest, rank, after)
-    prove identical((run + rest)[1..], run[1..] + rest)
   }
 
   if term is :postfix(symbol, operand) and rank_of(levels, symbol, :postfix) is some(rank) {
@@ -173,9 +169,6 @@ proof fn Table.neighbors_follow_ranks<Symbol, Atom>(
 
   claim @hold(context) == hold_of(levels, rank_before(levels, context))
   claim @pull(rest) == pull_of(levels, rank_after(levels, rest))
-
-  if context is :prefix(_, symbol) | :infix(_, _, symbol) { @powers_follow_ranks(levels, symbol) }
-  if rest.first() is some(:symbol(symbol)) { @powers_follow_ranks(levels, symbol) }
 }
 
 // A chained operator ties with the one before it, and only a non-associative level has such powers.
@@ -195,7 +188,6 @@ proof fn Table.chained_is_a_tie<Symbol, Atom>(
       and levels[rank] is :non_associative(_)
   }
 
-  @progress_is_known(earlier)
   if @progress(earlier) is some(progress)
       and progress.operand is some(term)
       and token is :symbol(symbol) {
@@ -223,7 +215,6 @@ proof fn Table.operand_is_spelled<Symbol, Atom>(
   }
 
   if tokens.get(at) is some(:symbol(symbol)) and @has(symbol, :prefix) {
-    @powers_follow_ranks(levels, symbol)
     @operand_is_spelled(levels, tokens, at + 1, :prefix(context, symbol))
   }
 
@@ -257,7 +248,6 @@ proof fn Table.onward_is_spelled<Symbol, Atom>(
   @neighbors_follow_ranks(levels, context, tokens[at..])
   if @hold(context) > @pull(tokens[at..]) {
     if context is :prefix(outer, symbol) {
-      @powers_follow_ranks(levels, symbol)
       @onward_is_spelled(levels, tokens, start - 1, at, outer, :prefix(symbol, term))
     }
 
@@ -274,22 +264,11 @@ proof fn Table.onward_is_spelled<Symbol, Atom>(
           is_spelled
         }
       } by {
-        joining_spells(
-          levels,
-          tokens[first..at],
-          start - 1 - first,
-          symbol,
-          left,
-          term,
-          rank_before(levels, outer),
-          after,
-        )
         @onward_is_spelled(levels, tokens, first, at, outer, :infix(symbol, left, term))
       }
     }
   } else {
     if tokens.get(at) is some(:symbol(symbol)) and @pull(tokens[at..]) > @hold(context) {
-      @powers_follow_ranks(levels, symbol)
       if @has(symbol, :postfix) {
         @onward_is_spelled(levels, tokens, start, at + 1, context, :postfix(symbol, term))
       } else {
@@ -301,24 +280,4 @@ proof fn Table.onward_is_spelled<Symbol, Atom>(
       @onward_is_spelled(levels, tokens, start - 1, at + 1, outer, term)
     }
   }
-}
-
-proof fn joining_spells<Atom, Symbol: Key>(
-  levels: [Level<Symbol>],
-  run: [Token<Atom, Symbol>],
-  at: Int,
-  symbol: Symbol,
-  left: Term<Atom, Symbol>,
-  right: Term<Atom, Symbol>,
-  before: Int,
-  after: Int,
-) {
-  require 0 <= at < run.size, identical(run[at], :symbol(symbol))
-  require rank_of(levels, symbol, :infix) is some(rank)
-    and wins_left(levels, rank, before)
-    and wins_right(levels, rank, after)
-    and spells_between(levels, run[..at], left, before, rank)
-    and spells_between(levels, run[at + 1..], right, rank, after)
-
-  claim spells_between(levels, run, :infix(symbol, left, right), before, after)
 }

@@ -235,7 +235,6 @@ proof fn Table.advancing_keeps<Symbol, Atom>(
   claim identical(@resumed(@advanced(progress, token), rest), @resumed(progress, [token] + rest))
 
   prove identical(([token] + rest)[1..], rest)
-  prove @pull([token] + rest) == @pull([token])
 
   if progress.operand is some(term) { @settling_keeps(progress.context, term, [token] + rest) }
 }
@@ -253,7 +252,6 @@ proof fn Table.reading_resumes<Symbol, Atom>(
   if tokens.last() is some(token) {
     earlier = tokens[..tokens.size - 1]
     @reading_resumes(earlier, [token] + rest)
-    prove identical(earlier + ([token] + rest), tokens + rest)
     if @progress(earlier) is some(progress) { @advancing_keeps(progress, token, rest) }
   }
 }
