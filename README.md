@@ -77,7 +77,7 @@ These hold for every table and every tree:
 - A `ReadError` points to the first token that can't continue an expression: the tokens before it can be completed to one, and nothing can mend them once it's added. If there's no such token, it points just past the end if an operand is missing, and otherwise to the innermost open parenthesis. So `at` is never more than the number of tokens. Its `problem` is the one that `problem_with` in grammar.stet defines, and only a non-associative operator is ever `chained`.
 - `read` doesn't panic unless `build` does.
 
-The proofs take your two functions to have no effects, and use Int for symbols and atoms. The first two are checked for the ordinary recursive tree in proved.stet, for which `print` is also proved not to panic.
+The proofs take your two functions to have no effects, and say nothing of a call in which one of them panics. Those about grouping also take `build` not to fail. They're checked with Int for symbols and atoms, and some also with Text or Char. The first two are checked for the demo's tree, the example's, and the one in proved.stet, for which `print` is also proved not to panic.
 
 To prove those two for your own tree, cite the lemmas in laws.stet, and run `stet prove`. For the example above:
 
@@ -99,5 +99,6 @@ pub proof fn sums_print_well(sum: Sum, other: [Token<Int, Char>]) {
 
 ## What's only tested
 - Other types of symbol and atom, functions that have effects, and a `build` that fails.
-- That `print` ends, and that depth is no limit. A script reads and prints trees that are a million operators deep.
-- The examples above. A script pastes them into a new project, checks what they print, and runs their proof.
+- That `print` ends, that depth is no limit, and the time that both calls take. A script reads, prints and refuses trees that are a million operators deep.
+- That `build` is called once for each node, and never for malformed tokens. Tests count its calls as they compare the reader with a recursive model, on every short run of tokens and on generated tables.
+- What the examples above print. A script pastes them into a new project, runs them, and checks their proof.

@@ -1,4 +1,4 @@
-// What the claims say of tokens, without the reader's stack or its powers. None of this is
+// The words in which the claims say how tokens group, and which error they get. None of this is
 // compiled.
 
 part of fixity
@@ -114,7 +114,8 @@ pub spec fn Table.wants_operand<Symbol, Atom>(self, tokens: [Token<Atom, Symbol>
   }
 }
 
-// Whether some expression begins with these tokens, as `errors_are_where_reading_is_stuck` shows.
+// Whether some expression begins with these tokens. This follows the reader's own steps, so the law
+// `errors_are_where_reading_is_stuck` checks it against what `read` accepts.
 pub spec fn Table.can_begin<Symbol, Atom>(self, tokens: [Token<Atom, Symbol>]) -> Bool {
   @progress(tokens) is not none
 }

@@ -1,4 +1,5 @@
-// What `print` and `read` promise together. None of this is compiled, and proofs/ has the lemmas.
+// What `Table.new`, `print` and `read` promise together. None of this is compiled, and proofs/ has
+// the lemmas.
 
 part of fixity
 
