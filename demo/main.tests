@@ -16,3 +16,8 @@ test "a mistake gets a caret under it" {
   expect tidied("10 * (A1") == "10 * (A1\n     ^ this parenthesis is never closed\n"
   expect tidied("10 *") == "10 *\n    ^ expected an operand\n"
 }
+
+test "a number keeps the sign of its exponent" {
+  expect tidied("2*(1E+5)") == "2*(1E+5)  =>  2 * 1E+5\n"
+  expect tidied("A1*1e-5") == "A1*1e-5  =>  A1 * 1e-5\n"
+}
