@@ -21,3 +21,28 @@ test "a number keeps the sign of its exponent" {
   expect tidied("2*(1E+5)") == "2*(1E+5)  =>  2 * 1E+5\n"
   expect tidied("A1*1e-5") == "A1*1e-5  =>  A1 * 1e-5\n"
 }
+
+// Numbers in each notation, and names that look like the start of one.
+fn sample_values() -> List<Text> {
+  var values: List<Text> = ["A1", "E1", "e", "rate", "Q1e"]
+  for digits in ["1", "25", "2.5", ".5", "3."] {
+    for exponent in ["", "e5", "E5", "e-5", "E-05", "e+5", "E+10"] {
+      values.push("{digits}{exponent}")
+    }
+  }
+
+  values
+}
+
+test "tidying never splits a value, or joins it to its neighbor" {
+  values = sample_values()
+  symbol = each("+", "-", "*", "/", "^", "<")
+  for left in values {
+    for right in values {
+      tidy_line = "{left} {symbol} {right}"
+      for line in ["{left}{symbol}{right}", "({left}){symbol}({right})", tidy_line] {
+        expect tidied(line) == "{line}  =>  {tidy_line}\n"
+      }
+    }
+  }
+}
