@@ -68,16 +68,26 @@ data Word { text: Text, column: Int }
 
 fn is_word_char(char: Char) -> Bool { char is 'a'..='z' | 'A'..='Z' | '0'..='9' | '.' }
 
-fn split_words(line: Str) -> List<Word> {
-  var words = List<Word>(), previous = ' '
-  for column, char in line.char_list() {
-    if is_word_char(char) and is_word_char(previous) {
-      words[words.size - 1].text.push_char(char)
-    } else if not char.is_space() {
-      words.push(Word { text: "{char}", column })
-    }
+// Whether a word and the characters after it are a number with a signed exponent, such as `1e-5`.
+fn has_signed_exponent(word: Str, rest: [Char]) -> Bool {
+  rest is ['+' | '-', '0'..='9', ..]
+    and word.lower_ascii().strip_suffix("e") is some(digits)
+    and digits.bytes.any(byte => byte.is_digit())
+    and digits.bytes.all(byte => byte.is_digit() or byte == '.')
+}
 
-    previous = char
+fn split_words(line: Str) -> List<Word> {
+  chars = line.char_list()
+  var words = List<Word>(), is_in_word = false
+  for column, char in chars {
+    if is_in_word
+        and (is_word_char(char)
+          or has_signed_exponent(words[words.size - 1].text, chars[column..])) {
+      words[words.size - 1].text.push_char(char)
+    } else {
+      if not char.is_space() { words.push(Word { text: "{char}", column }) }
+      is_in_word = is_word_char(char)
+    }
   }
 
   words
@@ -88,7 +98,7 @@ fn token_of(word: Str) -> Token<Text, Text> {
     "(" => :open
     ")" => :close
     "and" | "or" | "not" => :symbol(word)
-    else => if word.char_list().all(is_word_char) { :atom(word) } else { :symbol(word) }
+    else => if word.char_list().any(is_word_char) { :atom(word) } else { :symbol(word) }
   }
 }
 
