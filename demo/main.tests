@@ -17,6 +17,11 @@ test "a mistake gets a caret under it" {
   expect tidied("10 *") == "10 *\n    ^ expected an operand\n"
 }
 
+test "the caret is under the mistake in a formula that has a tab or a line break" {
+  expect tidied("A1\t+ )") == "A1 + )\n     ^ expected an operand\n"
+  expect tidied("A1 +\nB1 C1") == "A1 + B1 C1\n        ^ expected an infix or postfix operator\n"
+}
+
 test "a number keeps the sign of its exponent" {
   expect tidied("2*(1E+5)") == "2*(1E+5)  =>  2 * 1E+5\n"
   expect tidied("A1*1e-5") == "A1*1e-5  =>  A1 * 1e-5\n"
