@@ -22,6 +22,15 @@ test "the caret is under the mistake in a formula that has a tab or a line break
   expect tidied("A1 +\nB1 C1") == "A1 + B1 C1\n        ^ expected an infix or postfix operator\n"
 }
 
+test "a mistake is shown in the same way, whatever kind of space a formula has" {
+  chars = List.filled_by(0x10000, code => u32(code)).filter_map(code => Char.of(code))
+  for space in chars.filter(char => char.is_space()) {
+    for line in [" A1 + )", "A1  B1", "2 * ( A1 ", "2 * "] {
+      expect tidied(line.replace(" ", "{space}")) == tidied(line)
+    }
+  }
+}
+
 test "a number keeps the sign of its exponent" {
   expect tidied("2*(1E+5)") == "2*(1E+5)  =>  2 * 1E+5\n"
   expect tidied("A1*1e-5") == "A1*1e-5  =>  A1 * 1e-5\n"
