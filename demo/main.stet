@@ -120,12 +120,22 @@ fn spell(tokens: [Token<Text, Text>]) -> Text {
   line
 }
 
+// A tab or a line break isn't one column wide, so it would push a mistake away from its caret.
+fn with_plain_spaces(line: Str) -> Text {
+  var plain = ""
+  for char in line.chars {
+    plain.push_char(if char.is_space() { ' ' } else { char })
+  }
+
+  plain
+}
+
 // Prints the line tidied, or else points to its mistake and returns false.
 fn tidy(operators: Table<Text>, line: Str) -> Bool {
   words = split_words(line)
   formula = operators.read(words.map(word => token_of(word.text)), build) catch error {
     column = if error.at == words.size { line.char_count() } else { words[error.at].column }
-    Console.print("{line}\n{" ".repeat(column)}^ {error.problem.message}")
+    Console.print("{with_plain_spaces(line)}\n{" ".repeat(column)}^ {error.problem.message}")
     return false
   }
 
