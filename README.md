@@ -57,7 +57,9 @@ demo/main.stet is a whole program that tidies spreadsheet formulas, from text to
 | `print(tree, take_apart)` | Returns the tree's tokens. | `UnknownOperator`, if the tree uses an operator that isn't in the table. |
 | `read(tokens, build)` | Returns the tree that the tokens spell. It only calls `build` if they're all well formed. | `ReadError`, whose `at` is the index of the offending token, or the number of tokens if they end too soon. A failure of `build` passes through. |
 
-A symbol can be of any type that can be a Map's key, and an atom of any type that you own and can copy. Whatever isn't an operator, such as a call with its arguments, is an atom of yours. If your nodes live in a list, use their indexes as the tree, with `read Int` for the operands.
+A symbol can be of any type that can be a Map's key, and an atom of any type that you own and can copy. If your nodes live in a list, use their indexes as the tree, with `read Int` for the operands.
+
+Whatever isn't an operator, such as a call with its arguments, is an atom of yours. Both directions copy each atom, so keep a call's arguments in a `Frozen`, as test/calls.stet does. Otherwise each call is copied again for every call around it, and nested calls take quadratic time.
 
 A loose prefix operator may follow a tighter infix one without parentheses, and reaches as far there as it would anywhere else. So if `not` is looser than `+` and `*`:
 
@@ -99,6 +101,6 @@ pub proof fn sums_print_well(sum: Sum, other: [Token<Int, Char>]) {
 
 ## What's only tested
 - Other types of symbol and atom, functions that have effects, and a `build` that fails.
-- That `print` ends, that depth is no limit, and the time that both calls take. A script reads, prints and refuses trees that are a million operators deep.
+- That `print` ends, that depth is no limit, and the time that both calls take. A script reads, prints and refuses trees that are a million operators deep, and another reads and prints calls that are nested as deeply.
 - That `build` is called once for each node, and never for malformed tokens. Tests count its calls as they compare the reader with a recursive model, on every short run of tokens and on generated tables.
 - What the examples above print. A script pastes them into a new project, runs them, and checks their proof.
