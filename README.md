@@ -61,6 +61,8 @@ A symbol can be of any type that can be a Map's key, and an atom of any type tha
 
 Whatever isn't an operator, such as a call with its arguments, is an atom of yours. Both directions copy each atom, so keep a call's arguments in a `Frozen`, as test/calls.stet does. Otherwise each call is copied again for every call around it, and nested calls take quadratic time.
 
+If your `build` calls `read` on other tokens, such as a call's arguments or a saved formula, catch that `ReadError` there, and fail with a type of your own. Otherwise it passes through with an `at` that counts the other tokens, and may be past the end of yours.
+
 A loose prefix operator may follow a tighter infix one without parentheses, and reaches as far there as it would anywhere else. So if `not` is looser than `+` and `*`:
 
 | The tree | Prints as |
@@ -75,11 +77,11 @@ These hold for every table and every tree:
 - No shorter run of tokens reads as that tree, if a new node comes apart into the parts that it was built from. That's only asked of atoms and the table's own operators. So without any printed pair of parentheses, the rest reads differently or fails.
 - `print` refuses a tree exactly when it uses an operator that no level declares, and the error names such an operator.
 - A table is refused exactly when a symbol is prefix at two levels, or is infix or postfix at two. The error names such a symbol, and its fixities at those levels.
-- Expressions of any length group as their levels and associativity say, and other tokens are refused. `spells` in grammar.stet states that rule from the levels alone, and `read` is proved to accept exactly the tokens that spell a tree, and to build that tree.
-- A `ReadError` points to the first token that can't continue an expression: the tokens before it can be completed to one, and nothing can mend them once it's added. If there's no such token, it points just past the end if an operand is missing, and otherwise to the innermost open parenthesis. So `at` is never more than the number of tokens. Its `problem` is the one that `problem_with` in grammar.stet defines, and only a non-associative operator is ever `chained`.
+- Expressions of any length group as their levels and associativity say, and other tokens are refused. `spells` in grammar.stet states that rule from the levels alone, and `read` is proved to accept exactly the tokens that spell a tree, and to build that tree, unless `build` fails on one of its nodes.
+- The `ReadError` for malformed tokens points to the first token that can't continue an expression: the tokens before it can be completed to one, and nothing can mend them once it's added. If there's no such token, it points just past the end if an operand is missing, and otherwise to the innermost open parenthesis. So its `at` is never more than the number of tokens. Its `problem` is the one that `problem_with` in grammar.stet defines, and only a non-associative operator is ever `chained`.
 - `read` doesn't panic unless `build` does.
 
-The proofs take your two functions to have no effects, and say nothing of a call in which one of them panics. Those about grouping also take `build` not to fail. They're checked with Int for symbols and atoms, and some also with Text or Char. The first two are checked for the demo's tree, the example's, and the one in proved.stet, for which `print` is also proved not to panic.
+The proofs take your two functions to have no effects, and say nothing of a call in which one of them panics. Those about the round trip and the fewest tokens take `build` not to fail, and those about errors take it not to fail with a `ReadError`. They're checked with Int for symbols and atoms, and some also with Text or Char. The first two are checked for the demo's tree, the example's, and the one in proved.stet, for which `print` is also proved not to panic.
 
 To prove those two for your own tree, cite the lemmas in laws.stet, and run `stet prove`. For the example above:
 
@@ -100,7 +102,8 @@ pub proof fn sums_print_well(sum: Sum, other: [Token<Int, Char>]) {
 ```
 
 ## What's only tested
-- Other types of symbol and atom, functions that have effects, and a `build` that fails.
+- Other types of symbol and atom, and functions that have effects.
+- That `read` stops at the first failure of `build`, and passes that one on.
 - That `print` ends, that depth is no limit, and the time that both calls take. A script reads, prints and refuses trees that are a million operators deep, and another reads and prints calls that are nested as deeply.
 - That `build` is called once for each node, and never for malformed tokens. Tests count its calls as they compare the reader with a recursive model, on every short run of tokens and on generated tables.
 - What the examples above print. A script pastes them into a new project, runs them, and checks their proof.

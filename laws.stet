@@ -108,17 +108,22 @@ pub proof fn Table.errors_are_where_reading_is_stuck<Symbol, Atom: Owned + Copy,
   }
 }
 
-// Tokens that spell a term, by the levels that were declared, read as that term's tree.
-pub proof fn spelled_terms_are_read<Symbol: Key + Owned + Copy, Atom: Owned + Copy, Node>(
+// Tokens that spell a term, by the levels that were declared, read as that term's tree, unless
+// `build` refuses one of its nodes.
+pub proof fn spelled_terms_are_read<Symbol: Key + Owned + Copy, Atom: Owned + Copy, Node, E>(
   levels: [Level<Symbol>],
   tokens: [Token<Atom, Symbol>],
   term: Term<Atom, Symbol>,
-  build: fn(take Shape<Atom, Symbol, Node>) -> Node,
+  build: fn(take Shape<Atom, Symbol, Node>) -> Node fails E,
 ) {
   require spells(levels, tokens, term)
 
   claim if Table.new(levels) returns operators {
-    identical(operators.read(tokens, build), built(term, build))
+    if built(term, build) returns tree {
+      identical(operators.read(tokens, build), tree)
+    } else {
+      operators.read(tokens, build) fails
+    }
   }
 
   if Table.new(levels) returns operators {
@@ -127,10 +132,10 @@ pub proof fn spelled_terms_are_read<Symbol: Key + Owned + Copy, Atom: Owned + Co
 }
 
 // Nothing else is read. So tokens that spell no term are refused.
-pub proof fn only_spelled_terms_are_read<Symbol: Key + Owned + Copy, Atom: Owned + Copy, Node>(
+pub proof fn only_spelled_terms_are_read<Symbol: Key + Owned + Copy, Atom: Owned + Copy, Node, E>(
   levels: [Level<Symbol>],
   tokens: [Token<Atom, Symbol>],
-  build: fn(take Shape<Atom, Symbol, Node>) -> Node,
+  build: fn(take Shape<Atom, Symbol, Node>) -> Node fails E,
 ) {
   claim if Table.new(levels) returns operators and operators.read(tokens, build) returns tree {
     operators.reading(tokens) is some(term)

@@ -22,6 +22,8 @@ ReadError is Shown {
 
 // Reads all of the tokens as one expression. `build` makes each node from operands that it made
 // earlier, and isn't called at all unless the tokens are well formed. If it fails, so does this.
+// So if `build` reads other tokens, have it turn their ReadError into a failure of its own type.
+// Otherwise that error would seem to be about these tokens, and the claims here wouldn't hold.
 pub fn Table.read<Symbol, Atom: Owned + Copy, Node, E>(
   self,
   tokens: [Token<Atom, Symbol>],
@@ -32,6 +34,9 @@ pub fn Table.read<Symbol, Atom: Owned + Copy, Node, E>(
   claim if succeeds {
     @reading(tokens) is some(term) and is_built(term, result, build)
   }
+
+  // Well-formed tokens are only refused if `build` refuses one of their own nodes.
+  claim if @reading(tokens) is some(term) and built(term, build) succeeds { succeeds }
 
   claim if fails ReadError(error) { error.at <= tokens.size and @is_error_for(tokens, error) }
 
@@ -200,6 +205,7 @@ fn assemble<Atom: Owned, Symbol: Owned, Node, E>(
   build: fn(take Shape<Atom, Symbol, Node>) -> Node fails E,
 ) -> Node fails E {
   claim if succeeds and term_of(steps) is some(term) { is_built(term, result, build) }
+  claim if term_of(steps) is some(term) and built(term, build) succeeds { succeeds }
 
   var nodes = List<Node>()
   for at, step in take steps {
@@ -210,6 +216,7 @@ fn assemble<Atom: Owned, Symbol: Owned, Node, E>(
     }
 
     proof start_has_terms(old steps, at + 1)
+    proof start_can_be_built(old steps, at + 1, build)
     shape: Shape<Atom, Symbol, Node> = match take step {
       :atom(atom) => :atom(atom)
       :prefix(symbol) => :prefix(symbol, pop_operand(edit nodes))

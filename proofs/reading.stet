@@ -386,3 +386,20 @@ proof fn start_has_terms<Atom, Symbol>(steps: [Step<Atom, Symbol>], count: Int) 
 
   if count < steps.size { start_has_terms(steps[..steps.size - 1], count) }
 }
+
+// If the terms that some steps make can be built, so can those of the steps at their start.
+proof fn start_can_be_built<Atom, Symbol, Node, E>(
+  steps: [Step<Atom, Symbol>],
+  count: Int,
+  build: fn(take Shape<Atom, Symbol, Node>) -> Node fails E,
+) {
+  require 0 <= count <= steps.size
+
+  claim if terms_of(steps) is some(terms)
+      and (every term in terms { built(term, build) succeeds }) {
+    terms_of(steps[..count]) is some(earlier)
+      and every term in earlier { built(term, build) succeeds }
+  }
+
+  if count < steps.size { start_can_be_built(steps[..steps.size - 1], count, build) }
+}

@@ -74,3 +74,30 @@ test "the user's own failure passes through" {
     build(shape)
   }) fails NoFactorials {}
 }
+
+data Refused { call: Int }
+
+test "reading stops at the first failure of the user's, wherever it comes" {
+  tokens = tokens_of("- a ! * ( b + not c ) ^ d ?")
+  refused = each(1..=11)
+  var calls = 0
+  expect sample_table().read(tokens, (take shape: Shape<Text, Text, Tree>) => {
+    calls += 1
+    if calls >= refused { fail Refused { call: calls } }
+    build(shape)
+  }) fails Refused(failure) and failure.call == refused
+
+  expect calls == refused
+}
+
+// Here the atom `f` is the name of a saved formula, which is read in its turn.
+fn expanded(text: Str, saved: Str) -> Tree {
+  operators = sample_table()
+  operators.read(tokens_of(text), (take shape: Shape<Text, Text, Tree>) => {
+    if shape is :atom("f") { operators.read(tokens_of(saved), build) } else { build(shape) }
+  })
+}
+
+test "a ReadError from inside `build` passes through too, and points into its own tokens" {
+  expect expanded("f", "a + b +") fails ReadError { at: 4, problem: :expected_operand }
+}
