@@ -83,7 +83,9 @@ These hold for every table and every tree:
 
 The proofs take your two functions to have no effects, and say nothing of a call in which one of them panics. Those about the round trip and the fewest tokens take `build` not to fail, and those about errors take it not to fail with a `ReadError`. They're checked with Int for symbols and atoms, and some also with Text or Char. The first two are checked for the demo's tree, the example's, and the one in proved.stet, for which `print` is also proved not to panic.
 
-To prove those two for your own tree, cite the lemmas in laws.stet, and run `stet prove`. For the example above:
+Under `must not panic`, call `read` and `print` from functions of your own that say `claim never panics`, as `tokens_for` in proved.stet does. A direct call is refused.
+
+To prove the first two for your own tree, cite the lemmas in laws.stet, and run `stet prove`. For the example above:
 
 ```stet
 pub proof fn sums_print_well(sum: Sum, other: [Token<Int, Char>]) {
@@ -106,4 +108,5 @@ pub proof fn sums_print_well(sum: Sum, other: [Token<Int, Char>]) {
 - That `read` stops at the first failure of `build`, and passes that one on.
 - That `print` ends, that depth is no limit, and the time that both calls take. A script reads, prints and refuses trees that are a million operators deep, and another reads and prints calls that are nested as deeply.
 - That `build` is called once for each node, and never for malformed tokens. Tests count its calls as they compare the reader with a recursive model, on every short run of tokens and on generated tables.
+- The demo's work on text: how it splits a formula into tokens, spells them and places its caret.
 - What the examples above print. A script pastes them into a new project, runs them, and checks their proof.
