@@ -1,22 +1,25 @@
 # Notes
 
 ## Open questions
-- How far does a loose prefix operator reach when it follows a tighter infix one? SPEC.md doesn't say. Here it reaches as far as it would anywhere else, so with a loose `not`, `a * not b + c` is `a * (not (b + c))`. A loose postfix operator mirrors that.
-- Where should a pair of parentheses go if it would do in two places? Here it goes around the whole operand, as in `(a * not b) + c` and not `a * (not b) + c`. That choice also gives the fewest pairs.
-- Should `read` wrap a failure of `build`? Here it passes through unchanged. So a `ReadError` from a `read` inside `build` looks like one about the outer tokens, unless the user converts it as README.md says. Wrapping would rule that out, but every caller whose `build` fails would have to unwrap it.
-- Should `print` take a limit on its size? Here it has none, and can't see a cycle, since nodes needn't be comparable. That matters if a tree is made of indexes that were loaded from outside, because a bad index could use up all the memory.
+- Should a call's `Shape` name its separator? The ticket gives a call just a callee and arguments. Here it's `:call(separator, callee, arguments)`, as every operator's shape has its symbol, though a user's tree needn't store it. That lets `print` refuse a call with today's `UnknownOperator`, which has to name a symbol. A second type of failure would stop existing programs that read `error.symbol` from compiling. It also means that a call is refused by a table whose calls have another separator.
 
 ## Rules that must always hold
-1. A tree that I print reads back as the same tree, as long as my two functions undo each other.
-2. I never see parentheses that I don't need. If I remove any printed pair, the rest reads differently or fails.
-3. Operators group the way my table says they do.
-4. A table that would be ambiguous is refused when I make it, and no other table is.
+1. A tree that I print reads back as the same tree, calls and all, as long as my two functions undo each other.
+2. I never see parentheses that I don't need. No shorter run of tokens reads as my tree, so if I remove any printed pair, the rest reads differently or fails.
+3. Operators group the way my table says they do, and a call groups as a postfix operator at its level would.
+4. A table that would be ambiguous is refused when I make it, and no other table is. Two levels of calls count as ambiguous, and so does a separator that's also postfix.
 5. Tokens that aren't an expression are refused, and the error points to the offending one.
-6. No expression is too long or too deeply nested to print or read.
+6. No expression is too long or too deeply nested to print or read. Both take linear time, however deeply calls nest and however many arguments they have.
+7. Each argument is read and printed as it would be alone, whatever surrounds its call, but for the one pair that shields a separator.
 
 ## Other rules
 - A level may be empty, and may repeat a symbol, since neither is ambiguous.
-- The reader accepts spare parentheses, and `build` isn't told of them. Empty ones are an error.
+- A loose postfix operator or call reaches as far to its left as it would anywhere else, just as a loose prefix operator does to its right.
+- A pair of parentheses that would do in two places goes around the whole operand.
+- The reader accepts spare parentheses, and `build` isn't told of them. Empty ones are an error, unless they're a call's own.
 - Reading stops at the first token that can't continue an expression. If several parentheses are left open, the error points to the innermost, unless an operand is missing at the end too.
-- Of two non-associative operators that meet, the error points to the second.
-- `take_apart` has to describe a finite tree. Printing one that has a cycle runs out of memory.
+- Of two non-associative operators that meet, the error points to the second. That goes for a separator too, where it's such an operator.
+- Where an operand has to start, a separator is the prefix operator if there is one, and otherwise an operand is expected.
+- The error for two levels of calls names the tighter one's separator.
+- `take_apart` has to describe a finite tree. Printing has no size limit, so one that has a cycle runs out of memory.
+- In the demo, `<=`, `>=` and `<>` have no space inside, and a called word may have a space before its parenthesis. `and`, `or` and `not` are still operators, and can't be called.
