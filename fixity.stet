@@ -9,8 +9,9 @@ part operators, reader, printer, grammar, laws
 part proofs/reading, proofs/printing, proofs/round_trip, proofs/fewest, proofs/errors
 part proofs/grouping
 
-// Where an operator stands: before its operand, between two of them, or after its operand.
-pub type Fixity = prefix | infix | postfix
+// Where a symbol stands: before its operand, between two of them, after its operand, or between the
+// arguments of a call.
+pub type Fixity = prefix | infix | postfix | call
 
 // A symbol names an operator. Its place among the tokens says whether it's prefix, infix or
 // postfix.

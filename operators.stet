@@ -10,15 +10,21 @@ pub type Level<Symbol> =
   | non_associative(List<Symbol>)  // Infix, where `a < b < c` is an error.
   | prefix(List<Symbol>)
   | postfix(List<Symbol>)
+  | calls(Symbol)  // Calls such as `f(a, b)`, whose arguments this symbol separates.
 
 // A table gave a symbol two meanings that a reader couldn't tell apart. `first` is its fixity at
-// the looser level. The two are the same if the symbol just has two precedences.
+// the looser level. The two are the same if the symbol just has two precedences. They're both
+// `call` if the table has two levels of calls, and then `symbol` is the tighter one's separator.
 pub data Ambiguous<Symbol> { symbol: Symbol, first: Fixity, second: Fixity }
 
 Ambiguous<Symbol: Shown> is Shown {
   fn text(self) -> Text {
-    if @first == @second { return "`{@symbol}` is {@first} at two levels" }
-    "`{@symbol}` is both {@first} and {@second}"
+    match (@first, @second) {
+      (:call, :call) => "the table has two levels of calls"
+      (:call, other) | (other, :call) => "`{@symbol}` is both the separator of calls and {other}"
+      _ if @first == @second => "`{@symbol}` is {@first} at two levels"
+      else => "`{@symbol}` is both {@first} and {@second}"
+    }
   }
 }
 
@@ -36,25 +42,37 @@ fn Follower.fixity(self) -> Fixity {
   if @right is none { :postfix } else { :infix }
 }
 
+// A call holds its callee with this power, as a postfix operator would.
+data Calls<Symbol> { separator: Symbol, power: Power }
+
 // A language's operators, which drive both `print` and `read`.
 pub type Table<Symbol: Key + Owned + Copy> {
   // A reader always knows whether it has just seen an operand, so a symbol can have one meaning in
   // each of these maps.
   prefixes: Map<Symbol, Power>,
   followers: Map<Symbol, Follower>,
+  calls: Calls<Symbol>?,
 }
 
 // Makes a table from its levels, which go from the loosest to the tightest. A symbol may be prefix
-// at one level, and either infix or postfix at one other.
+// at one level, and either infix or postfix at one other. One level may be of calls, and its
+// separator may also be prefix or infix.
 pub fn Table.new(levels: [Level<Symbol>]) -> Table<Symbol> fails Ambiguous<Symbol> {
   claim fails == any i in 0..levels.size {
     any j in 0..i { levels[i].clashes_with(levels[j]) }
   }
 
   // The error names the symbol that clashes, and its two fixities in the order of their levels.
+  // Two levels of calls clash even if their separators differ.
   claim if fails Ambiguous { symbol, first, second } {
     (first == :prefix) == (second == :prefix) and any i in 0..levels.size {
-      levels[i].declares(symbol, second) and any j in 0..i { levels[j].declares(symbol, first) }
+      levels[i].declares(symbol, second) and any j in 0..i {
+        if first == :call and second == :call {
+          levels[j] is :calls(_)
+        } else {
+          levels[j].declares(symbol, first)
+        }
+      }
     }
   }
 
@@ -67,7 +85,7 @@ pub fn Table.new(levels: [Level<Symbol>]) -> Table<Symbol> fails Ambiguous<Symbo
     }
   }
 
-  var operators = Table<Symbol> { prefixes: Map(), followers: Map() }
+  var operators = Table<Symbol> { prefixes: Map(), followers: Map(), calls: none }
   for rank, level in levels {
     invariant operators.has_exactly(levels[..rank])
     invariant every i in 0..rank {
@@ -84,6 +102,7 @@ pub fn Table.new(levels: [Level<Symbol>]) -> Table<Symbol> fails Ambiguous<Symbo
         operators.add_followers(symbols, Follower { left: weak, right: weak })
       :prefix(symbols) => operators.add_prefixes(symbols, weak)
       :postfix(symbols) => operators.add_followers(symbols, Follower { left: weak, right: none })
+      :calls(separator) => operators.add_calls(separator, weak)
     }
   }
 
@@ -139,8 +158,28 @@ fn Table.add_followers(edit self, symbols: [Symbol], follower: Follower) fails A
       fail Ambiguous { symbol, first: earlier.fixity(), second: follower.fixity() }
     }
 
+    if follower.right is none and @is_separator(symbol) {
+      fail Ambiguous { symbol, first: :call, second: :postfix }
+    }
+
     @followers[symbol] = follower
   }
+}
+
+fn Table.add_calls(edit self, separator: Symbol, power: Power) fails Ambiguous<Symbol> {
+  if @calls is not none {
+    fail Ambiguous { symbol: separator, first: :call, second: :call }
+  }
+
+  if @followers.get(separator) is some(follower) and follower.right is none {
+    fail Ambiguous { symbol: separator, first: :postfix, second: :call }
+  }
+
+  @calls = Calls { separator, power }
+}
+
+fn Table.is_separator(self, symbol: Symbol) -> Bool {
+  @calls is some(calls) and calls.separator == symbol
 }
 
 spec fn Level.symbols(self) -> [Symbol] {
@@ -150,6 +189,7 @@ spec fn Level.symbols(self) -> [Symbol] {
       | :non_associative(symbols)
       | :prefix(symbols)
       | :postfix(symbols) => symbols
+    :calls(separator) => [separator]
   }
 }
 
@@ -159,6 +199,7 @@ pub spec fn Level.declares<Symbol: Key>(self, symbol: Symbol, fixity: Fixity) ->
     :left(_) | :right(_) | :non_associative(_) => fixity == :infix
     :prefix(_) => fixity == :prefix
     :postfix(_) => fixity == :postfix
+    :calls(_) => fixity == :call
   }
 }
 
@@ -168,12 +209,19 @@ pub spec fn Table.has(self, symbol: Symbol, fixity: Fixity) -> Bool {
     :prefix => @prefixes.has(symbol)
     :infix => @followers.get(symbol) is some(follower) and follower.right is not none
     :postfix => @followers.get(symbol) is some(follower) and follower.right is none
+    :call => @calls is some(calls) and calls.separator == symbol
   }
 }
 
-// Whether two levels share a symbol that a reader would meet in the same place, which is either
-// before an operand or after one.
+// Whether two levels are both of calls, or share a symbol that a reader would meet in the same
+// place, which is either before an operand or after one. Parentheses tell a separator from an infix
+// operator, but not from a postfix one.
 spec fn Level.clashes_with<Symbol: Key>(self, other: Level<Symbol>) -> Bool {
+  if self is :calls(separator) {
+    return other is :calls(_) or other.declares(separator, :postfix)
+  }
+
+  if other is :calls(separator) { return @declares(separator, :postfix) }
   (self is :prefix(_)) == (other is :prefix(_))
     and any symbol in @symbols() { other.symbols().has(symbol) }
 }
@@ -182,6 +230,10 @@ spec fn Level.clashes_with<Symbol: Key>(self, other: Level<Symbol>) -> Bool {
 spec fn Table.places(self, symbol: Symbol, rank: Int, level: Level<Symbol>) -> Bool {
   if level is :prefix(_) {
     return @prefixes.get(symbol) is some(power) and power == 2 * rank + 1
+  }
+
+  if level is :calls(_) {
+    return @calls is some(calls) and calls.separator == symbol and calls.power == 2 * rank + 1
   }
 
   follower = @followers.get(symbol) else return false
@@ -201,7 +253,10 @@ spec fn Table.has_exactly(self, levels: [Level<Symbol>]) -> Bool {
     and (every symbol, _ in @prefixes {
       any level in levels { level is :prefix(_) and level.symbols().has(symbol) }
     })
-    and every symbol, _ in @followers {
-      any level in levels { level is not :prefix(_) and level.symbols().has(symbol) }
-    }
+    and (every symbol, _ in @followers {
+      any level in levels {
+        level is not (:prefix(_) | :calls(_)) and level.symbols().has(symbol)
+      }
+    })
+    and (@calls is none or any level in levels { level is :calls(_) })
 }

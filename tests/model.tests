@@ -13,6 +13,7 @@ fn ranks_of(levels: [Level<Text>], symbol: Str, wanted: Fixity) -> List<Int> {
         wanted == :infix and symbols.has(symbol)
       :prefix(symbols) => wanted == :prefix and symbols.has(symbol)
       :postfix(symbols) => wanted == :postfix and symbols.has(symbol)
+      :calls(separator) => wanted == :call and separator == symbol
     }
 
     if is_match { ranks.push(rank) }

@@ -30,3 +30,33 @@ test "an empty table, an empty level and a repeat within a level are harmless" {
   expect verdict([]) == "accepted"
   expect verdict([:left([]), :left(["+", "+"]), :prefix(["-", "-"])]) == "accepted"
 }
+
+test "a table can't have two levels of calls, whatever their separators" {
+  separator = each(",", ";")
+  levels: List<Level<Text>> = [:left(["+"]), :calls(","), :left(["."]), :calls(separator)]
+  expect Table.new(levels) fails Ambiguous { symbol, first: :call, second: :call }
+    and symbol == separator
+  expect verdict(levels) == "the table has two levels of calls"
+}
+
+test "a separator can't also be postfix" {
+  expect Table<Text>.new([:calls(","), :postfix(["!", ","])]) fails Ambiguous {
+    symbol: ",",
+    first: :call,
+    second: :postfix,
+  }
+
+  expect Table<Text>.new([:postfix([","]), :calls(",")]) fails Ambiguous {
+    symbol: ",",
+    first: :postfix,
+    second: :call,
+  }
+
+  expect verdict([:calls(","), :postfix([","])]) == "`,` is both the separator of calls and postfix"
+  expect verdict([:postfix([","]), :calls(",")]) == "`,` is both the separator of calls and postfix"
+}
+
+test "a separator may also be prefix or infix" {
+  expect verdict([:left([","]), :calls(","), :prefix([","]), :postfix(["!"])]) == "accepted"
+  expect verdict([:prefix([","]), :calls(","), :right([","])]) == "accepted"
+}
