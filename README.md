@@ -23,7 +23,7 @@ fn build(take shape: Shape<Int, Char, Sum>) -> Sum {
     :atom(n) => :number(n)
     :prefix(_, operand) => :negate(operand)
     :infix(symbol, left, right) => :binary(symbol, left, right)
-    :postfix(_, _) => panic("the table has no postfix operators")
+    :postfix(_, _) | :call(_, _, _) => panic("the table has no postfix operators or calls")
   }
 }
 

@@ -17,13 +17,20 @@ pub type Fixity = prefix | infix | postfix | call
 // postfix.
 pub type Token<Atom, Symbol> = atom(Atom) | symbol(Symbol) | open | close
 
-// One node of your tree, as this package sees it: an atom, or an operator and its operands.
+// One node of your tree, as this package sees it: an atom, an operator and its operands, or a call.
+// A call has the symbol that separates its arguments, then its callee, and then its arguments.
 pub type Shape<Atom, Symbol, Node> =
   | atom(Atom)
   | prefix(Symbol, Node)
   | infix(Symbol, Node, Node)
   | postfix(Symbol, Node)
+  | call(Symbol, Node, List<Node>)
 
 // Inside the package, a tree is a list of steps in which each operator comes after its operands.
 // Loops over that list take the place of recursion, so a tree can be of any depth.
-type Step<Atom, Symbol> = atom(Atom) | prefix(Symbol) | infix(Symbol) | postfix(Symbol)
+type Step<Atom, Symbol> =
+  | atom(Atom)
+  | prefix(Symbol)
+  | infix(Symbol)
+  | postfix(Symbol)
+  | call(Symbol, Size)  // It comes after its callee and this many arguments.

@@ -36,6 +36,7 @@ spec fn Table.allows<Symbol, Atom, Node>(self, shape: Shape<Atom, Symbol, Node>)
     :prefix(symbol, _) => @has(symbol, :prefix)
     :infix(symbol, _, _) => @has(symbol, :infix)
     :postfix(symbol, _) => @has(symbol, :postfix)
+    :call(separator, _, _) => @has(separator, :call)
   }
 }
 

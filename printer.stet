@@ -3,11 +3,18 @@
 
 part of fixity
 
-// A tree used a symbol with a fixity that the table doesn't give it.
+// A tree used a symbol with a fixity that the table doesn't give it. That's `call` if the tree has
+// a call, and the table has no calls with that separator.
 pub data UnknownOperator<Symbol> { symbol: Symbol, fixity: Fixity }
 
 UnknownOperator<Symbol: Shown> is Shown {
-  fn text(self) -> Text { "the table has no {@fixity} operator `{@symbol}`" }
+  fn text(self) -> Text {
+    if @fixity == :call {
+      return "the table has no calls with `{@symbol}` between their arguments"
+    }
+
+    "the table has no {@fixity} operator `{@symbol}`"
+  }
 }
 
 // Returns the tokens for a tree, with as few parentheses as will read back as that tree.
@@ -59,6 +66,11 @@ fn flatten<Atom: Owned, Symbol: Owned, Node>(
         steps.push(:postfix(symbol))
         unvisited.push(operand)
       }
+      :call(separator, callee, arguments) => {
+        steps.push(:call(separator, arguments.size))
+        unvisited.push(callee)
+        unvisited.extend(arguments)
+      }
     }
   }
 
@@ -70,10 +82,12 @@ fn flatten<Atom: Owned, Symbol: Owned, Node>(
 // The weakest power that's exposed at each end of a printed expression. A neighbor that's at least
 // as strong would take an operand away from it. Looking at the top operator isn't enough, since
 // `a * not b` ends in a loose `not` that would swallow a `+ c`.
-data Edges { left: Int = tightest, right: Int = tightest }
+// A separator is exposed too, if it's an infix operator outside all of the parentheses.
+data Edges { left: Int = tightest, right: Int = tightest, has_separator: Bool = false }
 
-// Which of a step's operands are in parentheses.
-data Groups { left: Bool = false, right: Bool = false }
+// Which of a step's operands are in parentheses, and whether its whole expression needs a pair if
+// it turns out to be an argument.
+data Groups { left: Bool = false, right: Bool = false, as_argument: Bool = false }
 
 // Works from the leaves up, and groups an operand only when its own operator forces that. A pair
 // there covers both of the operand's edges, so no other choice takes fewer pairs.
@@ -103,19 +117,26 @@ fn Table.choose_groups<Symbol, Atom: Owned>(self, steps: [Step<Atom, Symbol>]) -
     proof @knows_each_step(steps, at)
     proof uses_each_step(steps, at)
     (left_power, right_power) = @powers_of(step)
-    var groups = Groups {}, edges = Edges {}
+    var groups = Groups {}
+    var edges = Edges { has_separator: step is :infix(symbol) and @is_separator(symbol) }
+
+    // A call's own parentheses cover the edges of its arguments.
+    if step is :call(_, count) { _ = pop_arguments(edit operands, count) }
     if right_power is some(power) {
       operand = pop_operand(edit operands)
       groups.right = operand.left <= power
       edges.right = if groups.right { power } else { min(power, operand.right) }
+      if operand.has_separator and not groups.right { edges.has_separator = true }
     }
 
     if left_power is some(power) {
       operand = pop_operand(edit operands)
       groups.left = operand.right <= power
       edges.left = if groups.left { power } else { min(power, operand.left) }
+      if operand.has_separator and not groups.left { edges.has_separator = true }
     }
 
+    groups.as_argument = edges.has_separator
     chosen.push(groups)
     operands.push(edges)
   }
@@ -134,6 +155,10 @@ fn Table.powers_of<Symbol, Atom: Owned>(self, step: Step<Atom, Symbol>) -> (Powe
     }
     :infix(symbol) => @follower_powers(symbol, :infix)
     :postfix(symbol) => @follower_powers(symbol, :postfix)
+    :call(symbol, _) => {
+      if @calls is some(calls) and calls.separator == symbol { return (calls.power, none) }
+      fail UnknownOperator { symbol, fixity: :call }
+    }
   }
 }
 
@@ -147,7 +172,7 @@ fn Table.follower_powers(self, symbol: Symbol, fixity: Fixity) -> (Power?, Power
 }
 
 // A part of the output that hasn't been written yet.
-type Slot<Atom, Symbol> = token(Token<Atom, Symbol>) | operand
+type Slot<Atom, Symbol> = token(Token<Atom, Symbol>) | operand | argument
 
 // Writes the tokens from right to left. Going backward, each step is the top of the rightmost
 // operand that's still to be written.
@@ -167,7 +192,11 @@ fn lay_out<Atom: Owned + Copy, Symbol: Owned + Copy>(
     invariant will_write(whole, slots, runs_of(steps[..at], chosen[..at]), tokens)
 
     // The step's own slots replace that of the operand.
-    _ = slots.pop()
+    if slots.pop() is some(:argument) and chosen[at].as_argument {
+      slots.push(:token(:open))
+      tokens.push(:close)
+    }
+
     proof filling_a_step(slots, runs_of(steps[..at], chosen[..at]) else [], step, chosen[at])
     add_slots(edit slots, step, chosen[at])
     while slots.last() is some(:token(token)) {
@@ -189,10 +218,11 @@ fn add_slots<Atom: Owned + Copy, Symbol: Owned + Copy>(
 ) {
   claim identical(slots, old slots + step_slots(step, groups))
 
-  if step is :infix(_) | :postfix(_) { add_operand_slot(edit slots, groups.left) }
+  if step is :infix(_) | :postfix(_) | :call(_, _) { add_operand_slot(edit slots, groups.left) }
   match step {
     :atom(atom) => slots.push(:token(:atom(atom)))
     :prefix(symbol) | :infix(symbol) | :postfix(symbol) => slots.push(:token(:symbol(symbol)))
+    :call(separator, count) => add_argument_slots(edit slots, separator, count)
   }
 
   if step is :infix(_) | :prefix(_) { add_operand_slot(edit slots, groups.right) }
@@ -205,4 +235,18 @@ fn add_operand_slot<Atom: Owned, Symbol: Owned>(
   if is_grouped { slots.push(:token(:open)) }
   slots.push(:operand)
   if is_grouped { slots.push(:token(:close)) }
+}
+
+fn add_argument_slots<Atom: Owned, Symbol: Owned + Copy>(
+  edit slots: List<Slot<Atom, Symbol>>,
+  separator: Symbol,
+  count: Size,
+) {
+  slots.push(:token(:open))
+  for at in 0..count {
+    if at > 0 { slots.push(:token(:symbol(separator))) }
+    slots.push(:argument)
+  }
+
+  slots.push(:token(:close))
 }

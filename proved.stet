@@ -3,7 +3,12 @@
 
 import ./fixity { Level, Shape, Table, Token }
 
-pub type Tree = leaf(Int) | before(Int, Tree) | between(Int, Tree, Tree) | after(Int, Tree)
+pub type Tree =
+  | leaf(Int)
+  | before(Int, Tree)
+  | between(Int, Tree, Tree)
+  | after(Int, Tree)
+  | call(Int, Tree, List<Tree>)
 
 fn take_apart(tree: Tree) -> Shape<Int, Int, read Tree> {
   match tree {
@@ -11,6 +16,7 @@ fn take_apart(tree: Tree) -> Shape<Int, Int, read Tree> {
     :before(symbol, operand) => :prefix(symbol, operand)
     :between(symbol, left, right) => :infix(symbol, left, right)
     :after(symbol, operand) => :postfix(symbol, operand)
+    :call(separator, callee, arguments) => :call(separator, callee, arguments.map(node => node))
   }
 }
 
@@ -20,6 +26,7 @@ fn build(take shape: Shape<Int, Int, Tree>) -> Tree {
     :prefix(symbol, operand) => :before(symbol, operand)
     :infix(symbol, left, right) => :between(symbol, left, right)
     :postfix(symbol, operand) => :after(symbol, operand)
+    :call(separator, callee, arguments) => :call(separator, callee, arguments)
   }
 }
 

@@ -225,6 +225,10 @@ fn assemble<Atom: Owned, Symbol: Owned, Node, E>(
         :infix(symbol, pop_operand(edit nodes), right)
       }
       :postfix(symbol) => :postfix(symbol, pop_operand(edit nodes))
+      :call(separator, count) => {
+        arguments = pop_arguments(edit nodes, count)
+        :call(separator, pop_operand(edit nodes), arguments)
+      }
     }
 
     nodes.push(build(shape))
@@ -235,4 +239,9 @@ fn assemble<Atom: Owned, Symbol: Owned, Node, E>(
 
 fn pop_operand<T>(edit operands: List<T>) -> T {
   operands.pop() else panic("each operator's step comes after its operands")
+}
+
+fn pop_arguments<T>(edit operands: List<T>, count: Size) -> List<T> {
+  if count > operands.size { panic("each call's step comes after its arguments") }
+  operands.split_off(operands.size - count)
 }

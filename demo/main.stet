@@ -40,6 +40,7 @@ fn build(take shape: Shape<Text, Text, Formula>) -> Formula {
     :prefix(symbol, operand) => :unary(symbol, operand)
     :infix(symbol, left, right) => :binary(symbol, left, right)
     :postfix(_, operand) => :percent(operand)
+    :call(_, _, _) => panic("the table has no calls")
   }
 }
 

@@ -123,7 +123,7 @@ spec fn filled<Atom, Symbol>(
   before = slots[..slots.size - 1]
   match slot {
     :token(token) => (try filled(before, runs)) + [token]
-    :operand => if runs.is_empty() {
+    :operand | :argument => if runs.is_empty() {
       none
     } else {
       (try filled(before, runs[..runs.size - 1])) + runs[runs.size - 1]
@@ -155,6 +155,7 @@ spec fn step_slots<Atom, Symbol>(step: Step<Atom, Symbol>, groups: Groups) -> [S
     :infix(symbol) =>
       operand_slots(groups.left) + [:token(:symbol(symbol))] + operand_slots(groups.right)
     :postfix(symbol) => operand_slots(groups.left) + [:token(:symbol(symbol))]
+    :call(_, _) => []
   }
 }
 
@@ -291,6 +292,7 @@ spec fn Step.operator(self) -> (Symbol, Fixity)? {
     :prefix(symbol) => (symbol, :prefix)
     :infix(symbol) => (symbol, :infix)
     :postfix(symbol) => (symbol, :postfix)
+    :call(symbol, _) => (symbol, :call)
   }
 }
 

@@ -20,6 +20,7 @@ spec fn terms_of<Atom, Symbol>(steps: [Step<Atom, Symbol>]) -> [Term<Atom, Symbo
     } else {
       terms[..last - 1] + [:infix(symbol, terms[last - 1], terms[last])]
     }
+    :call(_, _) => none
   }
 }
 

@@ -91,6 +91,7 @@ spec fn owned<Atom, Symbol, Node>(
     :prefix(symbol, operand) => :prefix(symbol, operand)
     :infix(symbol, left, right) => :infix(symbol, left, right)
     :postfix(symbol, operand) => :postfix(symbol, operand)
+    :call(separator, callee, arguments) => :call(separator, callee, arguments.map(node => node))
   }
 }
 

@@ -14,6 +14,7 @@ fn build(take shape: Shape<Char, Char, Tree>) -> Tree {
     :prefix(symbol, operand) => :before(symbol, operand)
     :infix(symbol, left, right) => :between(symbol, left, right)
     :postfix(symbol, operand) => :after(symbol, operand)
+    :call(_, _, _) => panic("the table has no calls")
   }
 }
 

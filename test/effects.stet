@@ -22,6 +22,7 @@ fn main() -> u8 {
       :prefix(symbol, operand) => :prefix(symbol, operand)
       :infix(symbol, left, right) => :infix(symbol, left, right)
       :postfix(symbol, operand) => :postfix(symbol, operand)
+      :call(_, _, _) => panic("the table has no calls")
     })
 
     nodes.size - 1

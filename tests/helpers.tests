@@ -2,7 +2,12 @@
 
 import fixity { Level, Shape, Table, Token }
 
-pub type Tree = leaf(Text) | before(Text, Tree) | between(Text, Tree, Tree) | after(Text, Tree)
+pub type Tree =
+  | leaf(Text)
+  | before(Text, Tree)
+  | between(Text, Tree, Tree)
+  | after(Text, Tree)
+  | call(Text, Tree, List<Tree>)
 
 pub fn build(take shape: Shape<Text, Text, Tree>) -> Tree {
   match take shape {
@@ -10,6 +15,7 @@ pub fn build(take shape: Shape<Text, Text, Tree>) -> Tree {
     :prefix(symbol, operand) => :before(symbol, operand)
     :infix(symbol, left, right) => :between(symbol, left, right)
     :postfix(symbol, operand) => :after(symbol, operand)
+    :call(separator, callee, arguments) => :call(separator, callee, arguments)
   }
 }
 
@@ -19,6 +25,7 @@ pub fn take_apart(tree: Tree) -> Shape<Text, Text, read Tree> {
     :before(symbol, operand) => :prefix(symbol, operand)
     :between(symbol, left, right) => :infix(symbol, left, right)
     :after(symbol, operand) => :postfix(symbol, operand)
+    :call(separator, callee, arguments) => :call(separator, callee, arguments.map(node => node))
   }
 }
 

@@ -146,6 +146,8 @@ fn operators_in(tree: Tree) -> List<(Text, Fixity)> {
     :before(symbol, operand) => operators_in(operand) + [(symbol, :prefix)]
     :between(symbol, left, right) => operators_in(left) + operators_in(right) + [(symbol, :infix)]
     :after(symbol, operand) => operators_in(operand) + [(symbol, :postfix)]
+    :call(separator, callee, arguments) =>
+      operators_in(callee) + arguments.flat_map(operators_in) + [(separator, :call)]
   }
 }
 
@@ -156,11 +158,13 @@ fn grown(tree: Tree, symbol: Str) -> List<Tree> {
     :between(symbol, tree, :before("-", :leaf("a"))),
     :between(symbol, :after("!", :leaf("a")), tree),
     :after(symbol, tree),
+    :call(symbol, tree, []),
+    :call(symbol, :leaf("f"), [:leaf("a"), tree]),
   ]
 }
 
 test "a tree is refused exactly if the table lacks one of its operators, and the error names one" {
-  levels = sample_levels()
+  levels = if each(false, true) { sample_levels() + [:calls("-")] } else { sample_levels() }
   operators = Table.new(levels)
   var trees: List<Tree> = [:leaf("a")]
   for _ in 0..3 {

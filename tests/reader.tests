@@ -8,6 +8,7 @@ fn grouped(text: Str) -> Text {
     :prefix(symbol, operand) => "[{symbol} {operand}]"
     :infix(symbol, left, right) => "[{left} {symbol} {right}]"
     :postfix(symbol, operand) => "[{operand} {symbol}]"
+    :call(_, _, _) => panic("the table has no calls")
   })
 }
 

@@ -93,6 +93,7 @@ fn all_writings(tree: Tree) -> List<List<Token<Text, Text>>> {
     :between(symbol, left, right) => for first in all_writings(left) {
       for second in all_writings(right) { bare.push(first + [:symbol(symbol)] + second) }
     }
+    :call(_, _, _) => panic("the tables have no calls")
   }
 
   grouped = bare.map(tokens => [Token<Text, Text>.open] + tokens + [:close])
