@@ -14,6 +14,7 @@ pub table Problem   | message: Str {
   chained           | "this operator doesn't associate, so it needs parentheses"
   unopened          | "this parenthesis was never opened"
   unclosed          | "this parenthesis is never closed"
+  stray_separator   | "this separator belongs between a call's arguments"
 }
 
 ReadError is Shown {
@@ -44,12 +45,17 @@ pub fn Table.read<Symbol, Atom: Owned + Copy, Node, E>(
 }
 
 // What has been read, and is waiting for the operand on its right to end. Each stands for one call
-// in a recursive reader. A group has the index of its opening parenthesis.
+// in a recursive reader. A group has the index of its opening parenthesis, which may be a call's.
 type Waiting<Symbol> = group(Size) | prefix(Symbol, Power) | infix(Symbol, Power)
+
+// What a parenthesis began. A call has its separator, and the number of arguments that have ended.
+type Opening<Symbol> = operand | call(Symbol, Size)
 
 type Reader<Atom: Owned + Copy, Symbol: Key + Owned + Copy> {
   steps: List<Step<Atom, Symbol>> = [],
   waiting: List<Waiting<Symbol>> = [],
+  // There's one for each waiting group. It's kept apart, so that the innermost needs no search.
+  openings: List<Opening<Symbol>> = [],
   has_operand: Bool = false,
 }
 
@@ -118,8 +124,16 @@ fn Reader.start_operand(
         operators.prefixes.get(symbol) else fail operators.misplaced(symbol, at, :expected_operand)
       @waiting.push(:prefix(symbol, power))
     }
-    :open => @waiting.push(:group(at))
-    :close => fail ReadError { at, problem: :expected_operand }
+    :open => @open_group(at, :operand)
+    :close => {
+      // Only a call's own parentheses may be empty.
+      if @waiting.last() is some(:group(_)) and @openings.last() is some(:call(separator, 0)) {
+        @steps.push(:call(separator, 0))
+        @close_group()
+      } else {
+        fail ReadError { at, problem: :expected_operand }
+      }
+    }
   }
 }
 
@@ -143,11 +157,19 @@ fn Reader.follow_operand(
 
   proof operators.applying_settles(@waiting, @steps, operators.pull([tokens[at]]))
   match tokens[at] {
+    :symbol(symbol)
+        if @openings.last() is some(:call(separator, count)) and separator == symbol => {
+      apply_stronger(loosest, edit @waiting, edit @steps)
+      @openings[@openings.size - 1] = :call(symbol, count + 1)
+      @has_operand = false
+    }
     :symbol(symbol) => {
-      follower = operators.followers.get(symbol)
-        else fail operators.misplaced(symbol, at, :expected_operator)
-      apply_stronger(follower.left, edit @waiting, edit @steps)
-      if top_power(@waiting) == follower.left { fail ReadError { at, problem: :chained } }
+      follower = operators.followers.get(symbol) else {
+        if operators.is_separator(symbol) { fail ReadError { at, problem: :stray_separator } }
+        fail operators.misplaced(symbol, at, :expected_operator)
+      }
+
+      @win_operand(follower.left, at)
       if follower.right is some(power) {
         @waiting.push(:infix(symbol, power))
         @has_operand = false
@@ -155,17 +177,42 @@ fn Reader.follow_operand(
         @steps.push(:postfix(symbol))
       }
     }
+    :open => {
+      calls = operators.calls else fail ReadError { at, problem: :expected_operator }
+      @win_operand(calls.power, at)
+      @open_group(at, :call(calls.separator, 0))
+    }
     :close => {
       apply_stronger(loosest, edit @waiting, edit @steps)
-      if @waiting.pop() is none { fail ReadError { at, problem: :unopened } }
+      opening = @openings.last() else fail ReadError { at, problem: :unopened }
+      if opening is :call(separator, count) { @steps.push(:call(separator, count + 1)) }
+      @close_group()
     }
-    :atom(_) | :open => fail ReadError { at, problem: :expected_operator }
+    :atom(_) => fail ReadError { at, problem: :expected_operator }
   }
+}
+
+// Finishes the left operand of an operator or a call that has this power.
+fn Reader.win_operand(edit self, power: Power, at: Size) fails ReadError {
+  apply_stronger(power, edit @waiting, edit @steps)
+  if top_power(@waiting) == power { fail ReadError { at, problem: :chained } }
+}
+
+fn Reader.open_group(edit self, at: Size, take opening: Opening<Symbol>) {
+  @waiting.push(:group(at))
+  @openings.push(opening)
+  @has_operand = false
+}
+
+fn Reader.close_group(edit self) {
+  _ = @waiting.pop()
+  _ = @openings.pop()
+  @has_operand = true
 }
 
 // The error for a symbol that has no meaning where it stands.
 fn Table.misplaced(self, symbol: Symbol, at: Size, expected: Problem) -> ReadError {
-  is_known = @prefixes.has(symbol) or @followers.has(symbol)
+  is_known = @prefixes.has(symbol) or @followers.has(symbol) or @is_separator(symbol)
   ReadError { at, problem: if is_known { expected } else { :unknown_symbol } }
 }
 

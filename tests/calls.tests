@@ -1,7 +1,7 @@
 // Calls, by example.
 
-import fixity { Level, Table, UnknownOperator }
-import ./helpers { Tree, spelled, take_apart }
+import fixity { Level, ReadError, Shape, Table, UnknownOperator }
+import ./helpers { Tree, bracketed, build, spelled, take_apart, tokens_of }
 
 fn call_levels() -> List<Level<Text>> {
   [
@@ -53,4 +53,103 @@ test "a call is refused by a table without calls, or with another separator" {
 
   expect "{UnknownOperator<Char> { symbol: ',', fixity: :call }}"
     == "the table has no calls with `,` between their arguments"
+}
+
+// Shows a call as `<callee; argument; argument>`.
+fn grouped(levels: [Level<Text>], text: Str) -> Text {
+  Table.new(levels).read(tokens_of(text), bracketed)
+}
+
+fn reprinted(levels: [Level<Text>], text: Str) -> Text {
+  printed(levels, Table.new(levels).read(tokens_of(text), build))
+}
+
+// Shows how the text is grouped, and checks that it prints unchanged.
+fn kept(levels: [Level<Text>], text: Str) -> Text {
+  expect reprinted(levels, text) == text
+  grouped(levels, text)
+}
+
+// Returns the text's error, and checks that no node was built.
+fn error_in(levels: [Level<Text>], text: Str) -> ReadError? {
+  var built = 0
+  _ = Table.new(levels).read(tokens_of(text), (take shape: Shape<Text, Text, Tree>) => {
+    built += 1
+    build(shape)
+  }) catch ReadError(error) {
+    expect built == 0
+    return error
+  }
+
+  none
+}
+
+test "a call has any number of arguments" {
+  levels = call_levels()
+  expect kept(levels, "f ( a + b , g ( ) , h ( c ) ) * d") == "[<f; [a + b]; <g>; <h; c>> * d]"
+  expect reprinted(levels, "( f ) ( ( a ) , ( b + c ) )") == "f ( a , b + c )"
+}
+
+test "a call groups as a postfix operator at its level would" {
+  levels = call_levels()
+  expect kept(levels, "- f ( a )") == "[- <f; a>]"
+  expect kept(levels, "( - f ) ( a )") == "<[- f]; a>"
+  expect kept(levels, "a . b ( c )") == "<[a . b]; c>"
+  expect kept(levels, "a . ( b ( c ) )") == "[a . <b; c>]"
+  expect kept(levels, "f ( a ) ( b )") == "<<f; a>; b>"
+  expect kept(levels, "f ( a ) . b") == "[<f; a> . b]"
+}
+
+test "no operator reaches past a separator or a call's closing parenthesis" {
+  levels = call_levels()
+  expect kept(levels, "f ( not a , b ) + c") == "[<f; [not a]; b> + c]"
+  expect kept(levels, "f ( a < b , c < d )") == "<f; [a < b]; [c < d]>"
+  expect error_in(levels, "f ( a < b < c )") == ReadError { at: 5, problem: :chained }
+}
+
+test "an error in a call counts the tokens of the whole expression" {
+  levels = call_levels()
+  expect error_in(levels, "f ( a , )") == ReadError { at: 4, problem: :expected_operand }
+  expect error_in(levels, "f ( , a )") == ReadError { at: 2, problem: :expected_operand }
+  expect error_in(levels, "f (") == ReadError { at: 2, problem: :expected_operand }
+  expect error_in(levels, "f ( - )") == ReadError { at: 3, problem: :expected_operand }
+  expect error_in(levels, "f ( ( ) )") == ReadError { at: 3, problem: :expected_operand }
+  expect error_in(levels, "f ( a b )") == ReadError { at: 3, problem: :expected_operator }
+  expect error_in(levels, "f ( a , g ( b )") == ReadError { at: 1, problem: :unclosed }
+}
+
+test "a separator that isn't infix belongs between a call's arguments" {
+  levels = call_levels()
+  expect error_in(levels, "a , b") == ReadError { at: 1, problem: :stray_separator }
+  expect error_in(levels, "f ( ( a , b ) )") == ReadError { at: 4, problem: :stray_separator }
+  expect "{ReadError { at: 1, problem: :stray_separator }}"
+    == "at token 1: this separator belongs between a call's arguments"
+}
+
+test "a separator that's also infix only separates directly inside a call" {
+  levels = union_levels()
+  expect kept(levels, "a , b") == "[a , b]"
+  expect kept(levels, "f ( a , b )") == "<f; a; b>"
+  expect kept(levels, "f ( ( a , b ) )") == "<f; [a , b]>"
+  expect kept(levels, "f ( g ( a , b ) )") == "<f; <g; a; b>>"
+  expect kept(levels, "f ( ( a , b ) , c ) , d") == "[<f; [a , b]; c> , d]"
+  expect reprinted(levels, "f ( ( a , b ) + ( c , d ) )") == "f ( ( a , b + c , d ) )"
+  expect reprinted(levels, "f ( x * ( ( a , b ) + c ) )") == "f ( x * ( a , b + c ) )"
+}
+
+test "a separator that's also prefix can begin an argument" {
+  levels = call_levels() + [:prefix([","])]
+  expect kept(levels, "f ( a , , b )") == "<f; a; [, b]>"
+  expect error_in(levels, "a , b") == ReadError { at: 1, problem: :stray_separator }
+}
+
+test "the same table is refused with more calls or a postfix separator" {
+  level: Level<Text> = each(:calls(","), :calls(";"), :postfix([","]))
+  expect Table.new(call_levels() + [level]) fails
+}
+
+test "without its level of calls, the table neither reads nor prints one" {
+  levels = call_levels().filter(level => level is not :calls(_))
+  expect error_in(levels, "f ( a )") == ReadError { at: 1, problem: :expected_operator }
+  expect printed(levels, call(:leaf("f"), [:leaf("a")])) fails UnknownOperator { fixity: :call, .. }
 }

@@ -68,6 +68,17 @@ pub fn tokens_of(text: Str) -> List<Token<Text, Text>> {
   })
 }
 
+// Builds a text that shows how the tokens were grouped.
+pub fn bracketed(take shape: Shape<Text, Text, Text>) -> Text {
+  match shape {
+    :atom(name) => name
+    :prefix(symbol, operand) => "[{symbol} {operand}]"
+    :infix(symbol, left, right) => "[{left} {symbol} {right}]"
+    :postfix(symbol, operand) => "[{operand} {symbol}]"
+    :call(_, callee, arguments) => "<{([callee] + arguments).join("; ")}>"
+  }
+}
+
 pub fn spelled(tokens: [Token<Text, Text>]) -> Text {
   words: List<Text> = tokens.map(token => match token {
     :atom(word) | :symbol(word) => word

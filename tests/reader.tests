@@ -1,16 +1,8 @@
 import fixity { ReadError, Shape }
-import ./helpers { Tree, build, sample_table, tokens_of }
+import ./helpers { Tree, bracketed, build, sample_table, tokens_of }
 
 // Reads the text, and shows how it was grouped.
-fn grouped(text: Str) -> Text {
-  sample_table().read(tokens_of(text), (take shape: Shape<Text, Text, Text>) => match shape {
-    :atom(name) => name
-    :prefix(symbol, operand) => "[{symbol} {operand}]"
-    :infix(symbol, left, right) => "[{left} {symbol} {right}]"
-    :postfix(symbol, operand) => "[{operand} {symbol}]"
-    :call(_, _, _) => panic("the table has no calls")
-  })
-}
+fn grouped(text: Str) -> Text { sample_table().read(tokens_of(text), bracketed) }
 
 test grouped {
   "a"              => "a"
