@@ -36,36 +36,71 @@ fn Model.rank_here(self, wanted: Fixity) -> Int? {
   ranks_of(@levels, symbol, wanted).first()
 }
 
+fn Model.is_at_separator(self) -> Bool { @rank_here(:call) is not none }
+
+// The rank of the operator or the call that follows an operand.
+fn Model.follower_rank(self) -> Int fails ReadError {
+  if @tokens[@at] is :open and @levels.find_where(level => level is :calls(_)) is some(rank) {
+    return rank
+  }
+
+  @rank_here(:infix)
+    else @rank_here(:postfix)
+    else fail @error(if @is_at_separator() { :stray_separator } else { :expected_operator })
+}
+
 fn Model.next_word(edit self) -> Text {
   @at += 1
   spelled(@tokens[@at - 1..@at])
 }
 
 // Reads the right operand of an operator of rank `outer`, which is -1 if there's no such operator.
-fn Model.expression(edit self, outer: Int) -> Tree fails ReadError {
-  var tree = @operand()
-  while @at < @tokens.size and @tokens[@at] is not :close {
-    rank = @rank_here(:infix) else @rank_here(:postfix) else fail @error(:expected_operator)
+// `in_call` says whether the innermost open parenthesis is a call's own.
+fn Model.expression(edit self, outer: Int, in_call: Bool) -> Tree fails ReadError {
+  var tree = @operand(in_call)
+  while @at < @tokens.size and @tokens[@at] is not :close and not (in_call and @is_at_separator()) {
+    rank = @follower_rank()
     level = @levels[rank]
     if rank < outer or (rank == outer and level is :left(_)) { break }
     if rank == outer and level is :non_associative(_) { fail @error(:chained) }
+    if level is :calls(separator) {
+      tree = :call(separator, tree, @arguments())
+      continue
+    }
+
     symbol = @next_word()
     tree = if level is :postfix(_) {
       :after(symbol, tree)
     } else {
-      :between(symbol, tree, @expression(rank))
+      :between(symbol, tree, @expression(rank, in_call))
     }
   }
 
   tree
 }
 
-fn Model.operand(edit self) -> Tree fails ReadError {
+// Reads a call's parentheses, and what's between them.
+fn Model.arguments(edit self) -> List<Tree> fails ReadError {
+  start = @at
+  @at += 1
+  var arguments = List<Tree>()
+  if @tokens.get(@at) is not some(:close) { arguments.push(@expression(-1, true)) }
+  while @is_at_separator() {
+    @at += 1
+    arguments.push(@expression(-1, true))
+  }
+
+  if @at == @tokens.size { fail ReadError { at: start, problem: :unclosed } }
+  @at += 1
+  arguments
+}
+
+fn Model.operand(edit self, in_call: Bool) -> Tree fails ReadError {
   start = @at
   if @tokens.get(start) is some(:atom(_)) { return :leaf(@next_word()) }
   if @tokens.get(start) is some(:open) {
     @at += 1
-    tree = @expression(-1)
+    tree = @expression(-1, false)
     if @at == @tokens.size { fail ReadError { at: start, problem: :unclosed } }
     @at += 1
     return tree
@@ -73,15 +108,24 @@ fn Model.operand(edit self) -> Tree fails ReadError {
 
   rank = @rank_here(:prefix) else fail @error(:expected_operand)
   symbol = @next_word()
-  :before(symbol, @expression(rank))
+  :before(symbol, @expression(rank, in_call))
 }
 
 type Outcome = tree(Tree) | error(ReadError)
 
 fn model_outcome(levels: [Level<Text>], tokens: [Token<Text, Text>]) -> Outcome {
   var model = Model { levels, tokens }
-  tree = model.expression(-1) catch error { return :error(error) }
+  tree = model.expression(-1, false) catch error { return :error(error) }
   if model.at < tokens.size { :error(model.error(:unopened)) } else { :tree(tree) }
+}
+
+fn node_count(tree: Tree) -> Int {
+  1 + match tree {
+    :leaf(_) => 0
+    :before(_, operand) | :after(_, operand) => node_count(operand)
+    :between(_, left, right) => node_count(left) + node_count(right)
+    :call(_, callee, arguments) => node_count(callee) + arguments.sum(node_count)
+  }
 }
 
 fn real_outcome(operators: Table<Text>, tokens: [Token<Text, Text>]) -> Outcome {
@@ -94,7 +138,7 @@ fn real_outcome(operators: Table<Text>, tokens: [Token<Text, Text>]) -> Outcome 
     return :error(error)
   }
 
-  expect built == tokens.count(token => token is :atom(_) | :symbol(_))
+  expect built == node_count(tree)
   :tree(tree)
 }
 
@@ -120,17 +164,55 @@ test "every short run of tokens gets the model's tree or the model's error" {
   compare_from(levels, Table.new(levels), [], tokens_of("a ( ) ? not < - ^ ++ &"), 7)
 }
 
+test "so does every short run with calls, whatever else their separator is" {
+  var levels: List<Level<Text>> = [:prefix(["not"]), :non_associative(["<"]), :postfix(["!"])]
+  levels.insert(each(0, 2, 3), :calls(","))
+  levels.insert(each(0, 4), each(:left([]), :right([","]), :non_associative([","]), :prefix([","])))
+  compare_from(levels, Table.new(levels), [], tokens_of("a ( ) , not < !"), 7)
+}
+
+test "so do longer runs of calls, groups and separators" {
+  levels: List<Level<Text>> =
+    each([:calls(",")], [:left([","]), :calls(",")], [:calls(","), :left([","])])
+  compare_from(levels, Table.new(levels), [], tokens_of("a ( ) ,"), 12)
+}
+
 type Sign = plus | minus | bang
 
 fn is_ambiguous(levels: [Level<Text>], symbol: Str) -> Bool {
   ranks_of(levels, symbol, :prefix).size > 1
     or ranks_of(levels, symbol, :infix).size + ranks_of(levels, symbol, :postfix).size > 1
+    or (ranks_of(levels, symbol, :call).size > 0
+      and (ranks_of(levels, symbol, :postfix).size > 0
+        or levels.count(level => level is :calls(_)) > 1))
 }
 
 test "any table is refused if it's ambiguous, and otherwise reads as the model does" (
   rows: List<(Kind, List<Sign>)>,
 ) {
-  levels = rows.map(((kind, signs)) => level_of(kind, signs.map(sign => sign.name)))
+  compare_table(levels_of(rows))
+}
+
+test "so is any table with calls" (
+  rows: List<(Kind, List<Sign>)>,
+  calls: (u8, Sign),
+  more: (u8, Sign)?,
+) {
+  var levels = levels_of(rows)
+  for added in [some(calls), more] {
+    if added is some((place, sign)) {
+      levels.insert(Int(place) % (levels.size + 1), :calls(sign.name))
+    }
+  }
+
+  compare_table(levels)
+}
+
+fn levels_of(rows: [(Kind, List<Sign>)]) -> List<Level<Text>> {
+  rows.map(((kind, signs)) => level_of(kind, signs.map(sign => sign.name)))
+}
+
+fn compare_table(levels: [Level<Text>]) {
   operators = Table.new(levels) catch problem {
     expect is_ambiguous(levels, problem.symbol)
     return
