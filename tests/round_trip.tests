@@ -1,12 +1,19 @@
 // The package's two promises, tried on many tables and trees: what's printed reads back, and has no
 // parentheses to spare.
 
-import fixity { Table, Token }
+import fixity { Level, Table, Token }
 import ./helpers { Kind, Tree, build, level_of, take_apart }
 
 // Each level has one operator, which is named after its rank.
-fn table_of(kinds: [Kind]) -> Table<Text> {
-  Table.new(List.filled_by(kinds.size, rank => level_of(kinds[rank], ["{rank}"])))
+fn levels_of(kinds: [Kind]) -> List<Level<Text>> {
+  List.filled_by(kinds.size, rank => level_of(kinds[rank], ["{rank}"]))
+}
+
+// Adds a level of calls. Its separator is the operator at `shared`, if there's one that can be.
+fn with_calls(kinds: [Kind], rank: Int, shared: Int) -> List<Level<Text>> {
+  var levels = levels_of(kinds)
+  levels.insert(rank, :calls(if kinds.get(shared) is some(:postfix) { "," } else { "{shared}" }))
+  levels
 }
 
 fn reads_as(operators: Table<Text>, tokens: [Token<Text, Text>], tree: Tree) -> Bool {
@@ -32,17 +39,22 @@ fn expect_both_promises(operators: Table<Text>, tree: Tree) {
 }
 
 // Builds a tree of any shape. Each pick chooses the top operator, and how to share out the rest.
-fn tree_of(kinds: [Kind], picks: [(u8, u8)], first_leaf: Int = 0) -> Tree {
+fn tree_of(levels: [Level<Text>], picks: [(u8, u8)], first_leaf: Int = 0) -> Tree {
   (choice, share) = picks.first() else return :leaf("x{first_leaf}")
-  rank = Int(choice) % kinds.size
   rest = picks[1..]
-  match kinds[rank] {
-    :prefix => :before("{rank}", tree_of(kinds, rest, first_leaf))
-    :postfix => :after("{rank}", tree_of(kinds, rest, first_leaf))
-    :left | :right | :non_associative => {
-      cut = Int(share) % picks.size
-      left = tree_of(kinds, rest[..cut], first_leaf)
-      :between("{rank}", left, tree_of(kinds, rest[cut..], first_leaf + cut + 1))
+  cut = Int(share) % picks.size
+  match levels[Int(choice) % levels.size] {
+    :prefix(symbols) => :before(symbols[0], tree_of(levels, rest, first_leaf))
+    :postfix(symbols) => :after(symbols[0], tree_of(levels, rest, first_leaf))
+    :left(symbols) | :right(symbols) | :non_associative(symbols) => {
+      left = tree_of(levels, rest[..cut], first_leaf)
+      :between(symbols[0], left, tree_of(levels, rest[cut..], first_leaf + cut + 1))
+    }
+    :calls(separator) => {
+      // The first pick of each run only makes room for the argument's leaf.
+      runs = rest[cut..].chunks(Int(choice) / levels.size % 8 + 1)
+      arguments = runs.map(run => tree_of(levels, run[1..], first_leaf + run.size))
+      :call(separator, tree_of(levels, rest[..cut], first_leaf), arguments)
     }
   }
 }
@@ -50,33 +62,54 @@ fn tree_of(kinds: [Kind], picks: [(u8, u8)], first_leaf: Int = 0) -> Tree {
 type Kinds = List<Kind> where it.size > 0
 
 test "any tree reads back, and needs each of its pairs" (kinds: Kinds, picks: List<(u8, u8)>) {
-  expect_both_promises(table_of(kinds), tree_of(kinds, picks))
+  levels = levels_of(kinds)
+  expect_both_promises(Table.new(levels), tree_of(levels, picks))
 }
 
-// Every tree with exactly this many operators.
-fn all_trees(kinds: [Kind], size: Int) -> List<Tree> {
+test "so does any tree with calls" (kinds: Kinds, rank: u8, shared: u8, picks: List<(u8, u8)>) {
+  levels = with_calls(kinds, Int(rank) % (kinds.size + 1), Int(shared) % (kinds.size + 1))
+  expect_both_promises(Table.new(levels), tree_of(levels, picks))
+}
+
+// Every tree with exactly this many operators and calls. A call has at most two arguments.
+fn all_trees(levels: [Level<Text>], size: Int) -> List<Tree> {
   if size == 0 { return [:leaf("x")] }
-  var trees = List<Tree>()
-  for rank, kind in kinds {
-    match kind {
-      :prefix => for tree in all_trees(kinds, size - 1) { trees.push(:before("{rank}", tree)) }
-      :postfix => for tree in all_trees(kinds, size - 1) { trees.push(:after("{rank}", tree)) }
-      :left | :right | :non_associative => for cut in 0..size {
-        rights = all_trees(kinds, size - 1 - cut)
-        for left in all_trees(kinds, cut) {
-          for right in rights { trees.push(:between("{rank}", left, right)) }
-        }
-      }
+  operands = all_trees(levels, size - 1)
+  pairs = all_pairs(levels, size - 1)
+  levels.flat_map(level => match level {
+    :prefix(symbols) => operands.map(tree => Tree.before(symbols[0], tree))
+    :postfix(symbols) => operands.map(tree => Tree.after(symbols[0], tree))
+    :left(symbols) | :right(symbols) | :non_associative(symbols) =>
+      pairs.map(((left, right)) => Tree.between(symbols[0], left, right))
+    :calls(separator) => operands.map(callee => Tree.call(separator, callee, []))
+      + pairs.map(((callee, argument)) => Tree.call(separator, callee, [argument]))
+      + pairs.map(((first, second)) => Tree.call(separator, :leaf("f"), [first, second]))
+  })
+}
+
+// Every two trees with this many operators and calls between them.
+fn all_pairs(levels: [Level<Text>], size: Int) -> List<(Tree, Tree)> {
+  var pairs = List<(Tree, Tree)>()
+  for cut in 0..=size {
+    rights = all_trees(levels, size - cut)
+    for left in all_trees(levels, cut) {
+      for right in rights { pairs.push((left, right)) }
     }
   }
 
-  trees
+  pairs
 }
 
 test "so does every tree of three operators, with every table of three levels" {
-  kinds = [each(Kind.all), each(Kind.all), each(Kind.all)]
-  operators = table_of(kinds)
-  for tree in all_trees(kinds, 3) { expect_both_promises(operators, tree) }
+  levels = levels_of([each(Kind.all), each(Kind.all), each(Kind.all)])
+  operators = Table.new(levels)
+  for tree in all_trees(levels, 3) { expect_both_promises(operators, tree) }
+}
+
+test "so does every tree of three, with calls and every two other levels" {
+  levels = with_calls([each(Kind.all), each(Kind.all)], each(0..3), each(0..3))
+  operators = Table.new(levels)
+  for tree in all_trees(levels, 3) { expect_both_promises(operators, tree) }
 }
 
 // Every way to write a tree, with or without a pair around each operator's node.
@@ -93,21 +126,92 @@ fn all_writings(tree: Tree) -> List<List<Token<Text, Text>>> {
     :between(symbol, left, right) => for first in all_writings(left) {
       for second in all_writings(right) { bare.push(first + [:symbol(symbol)] + second) }
     }
-    :call(_, _, _) => panic("the tables have no calls")
+    :call(separator, callee, arguments) => {
+      bare = all_writings(callee).map(start => start + [:open])
+      for at, argument in arguments {
+        if at > 0 { bare = bare.map(start => start + [:symbol(separator)]) }
+        bare = all_writings(argument).flat_map(inner => bare.map(start => start + inner))
+      }
+
+      bare = bare.map(start => start + [:close])
+    }
   }
 
   grouped = bare.map(tokens => [Token<Text, Text>.open] + tokens + [:close])
   bare + grouped
 }
 
-// It takes five operators, with a loose prefix and postfix among them, for the place of a pair to
-// change how many are needed.
-test "no other way to write a tree is shorter" {
-  kinds: List<Kind> = [:postfix, :prefix, each(Kind.left, :right, :non_associative)]
-  operators = table_of(kinds)
-  for tree in all_trees(kinds, 5) {
+fn expect_shortest(levels: [Level<Text>], tree_size: Int) {
+  operators = Table.new(levels)
+  for tree in all_trees(levels, tree_size) {
     size = operators.print(tree, take_apart).size
     expect all_writings(tree)
       .all(tokens => tokens.size >= size or not reads_as(operators, tokens, tree))
+  }
+}
+
+// It takes five operators, with a loose prefix and postfix among them, for the place of a pair to
+// change how many are needed.
+test "no other way to write a tree is shorter" {
+  expect_shortest(levels_of([:postfix, :prefix, each(Kind.left, :right, :non_associative)]), 5)
+}
+
+test "nor is it with calls, where a pair may also shield a separator" {
+  kinds: List<Kind> = each([:prefix, :left], [:left, :prefix], [:postfix, :right], [:left, :left])
+  shared =
+    kinds.find_last_where(kind => kind is :left | :right) else panic("each has an infix level")
+  expect_shortest(with_calls(kinds, each(0..3), shared), 4)
+}
+
+// Whether the symbol follows an operand outside all parentheses. This only looks at the tokens.
+fn has_bare_infix(tokens: [Token<Text, Text>], symbol: Text, postfixes: [Text]) -> Bool {
+  var depth = 0, is_after_operand = false
+  for token in tokens {
+    if depth == 0 and is_after_operand and token == :symbol(symbol) { return true }
+    if token is :open { depth += 1 }
+    if token is :close { depth -= 1 }
+    is_after_operand =
+      token is :atom(_) | :close or (token is :symbol(other) and postfixes.has(other))
+  }
+
+  false
+}
+
+test "an argument prints as it would alone, whatever is around its call" (
+  kinds: Kinds,
+  shared: u8,
+  picks: List<(u8, u8)>,
+) {
+  levels = with_calls(kinds, 0, Int(shared) % kinds.size)
+  :calls(separator) = levels[0] else panic("the calls were put first")
+  postfixes = levels.filter_map(level => if level is :postfix(symbols) {
+    some(copy symbols[0])
+  } else {
+    none
+  })
+
+  operators = Table.new(levels)
+  argument = tree_of(levels, picks)
+  var inner = operators.print(argument, take_apart)
+  if has_bare_infix(inner, separator, postfixes) {
+    inner = [Token<Text, Text>.open] + inner + [:close]
+  }
+
+  call = Tree.call(separator, :leaf("f"), [argument, argument])
+  wanted = [Token<Text, Text>.atom("f"), :open] + inner + [:symbol(separator)] + inner + [:close]
+  for tree in [call] + all_trees(levels, 1).map(top => with_operand(top, call)) {
+    tokens = operators.print(tree, take_apart)
+    expect tokens.find(:atom("f")) is some(at) and tokens[at..].first_items(wanted.size) == wanted
+  }
+}
+
+// Replaces the last operand or argument of a node.
+fn with_operand(top: Tree, operand: Tree) -> Tree {
+  match top {
+    :leaf(_) => operand
+    :before(symbol, _) => :before(symbol, operand)
+    :between(symbol, left, _) => :between(symbol, left, operand)
+    :after(symbol, _) => :after(symbol, operand)
+    :call(separator, _, arguments) => :call(separator, :leaf("g"), arguments + [operand])
   }
 }
