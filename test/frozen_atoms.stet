@@ -1,6 +1,6 @@
-// Reads and prints `1 + f(1 + f(…))`, with calls that are a million deep. A call is an atom, and
-// atoms are copied. So its argument is in a Frozen, as README.md advises. Without that, each copy
-// would include all the calls inside it, and this would take hours.
+// Reads and prints `1 + f(1 + f(…))` a million deep, for a user who makes each call an atom. Atoms
+// are copied, so its argument is in a Frozen, as README.md advises for a large one. Without that,
+// each copy would include all the calls inside it, and this would take hours.
 
 import fixity { Shape, Table, Token }
 

@@ -1,0 +1,75 @@
+// Reads and prints a million calls in each direction that they can grow, and a million arguments.
+// Each has to come back unchanged within 10 seconds, where quadratic work would take hours.
+
+import fixity { ReadError, Shape, Table, Token }
+
+const count = 1_000_000
+
+type Tree = leaf | between(Char, Tree, Tree) | call(Tree, List<Tree>)
+
+fn build(take shape: Shape<Char, Char, Tree>) -> Tree {
+  match take shape {
+    :atom(_) => :leaf
+    :infix(symbol, left, right) => :between(symbol, left, right)
+    :call(_, callee, arguments) => :call(callee, arguments)
+    :prefix(_, _) | :postfix(_, _) => panic("the table has only infix operators and calls")
+  }
+}
+
+fn take_apart(tree: Tree) -> Shape<Char, Char, read Tree> {
+  match tree {
+    :leaf => :atom('x')
+    :between(symbol, left, right) => :infix(symbol, left, right)
+    :call(callee, arguments) => :call(',', callee, arguments.map(argument => argument))
+  }
+}
+
+fn token_of(char: Char) -> Token<Char, Char> {
+  match char {
+    'x' => :atom(char)
+    '(' => :open
+    ')' => :close
+    else => :symbol(char)
+  }
+}
+
+fn error_in(operators: Table<Char>, text: Str) -> ReadError? {
+  _ = operators.read(text.char_list().map(token_of), build) catch error { return error }
+  none
+}
+
+fn main() -> u8 {
+  // The comma is right-associative, so that a run of them all wait for their operands at once.
+  operators = Table<Char>.new([:right([',']), :right(['^']), :calls(',')])
+  texts = [
+    "x(".repeat(count) + "x" + ")".repeat(count),
+    "x" + "(x)".repeat(count),
+    "x(x" + ",x".repeat(count - 1) + ")",
+    "x(x,".repeat(count) + "x()" + ",x)".repeat(count),
+    "x((x,".repeat(count) + "x" + "))".repeat(count),
+    "x((x" + ",x".repeat(count) + "))",
+    "x^".repeat(count) + "x(x" + ",x".repeat(count) + ")",
+  ]
+  for text in texts {
+    tokens = text.char_list().map(token_of)
+    start = Clock.monotonic()
+    if operators.print(operators.read(tokens, build), take_apart) != tokens {
+      Log.line("`{text.first_bytes(12)}…` came back changed")
+      return 1
+    }
+
+    elapsed = Clock.monotonic() - start
+    if elapsed > 10s {
+      Log.line("`{text.first_bytes(12)}…` took {elapsed}")
+      return 1
+    }
+  }
+
+  if error_in(operators, "x(".repeat(count) + "x")
+      != ReadError { at: 2 * count - 1, problem: :unclosed } {
+    Log.line("deep calls got the wrong error")
+    return 1
+  }
+
+  0
+}
