@@ -6,22 +6,25 @@ must only panic explicitly
 import fixity { Shape, Table, Token }
 
 pub type Formula =
-  | value(Text)  // A number or a cell.
+  | value(Text)  // A number, a cell or a function's name.
   | unary(Text, Formula)
   | binary(Text, Formula, Formula)
   | percent(Formula)
+  | call(Formula, List<Formula>)
 
 fn formula_operators() -> Table<Text> {
   Table<Text>.new([
     :left(["or"]),
     :left(["and"]),
     :prefix(["not"]),
-    :non_associative(["=", "<", ">"]),
+    :non_associative(["=", "<", ">", "<=", ">=", "<>"]),
     :left(["+", "-"]),
     :left(["*", "/"]),
     :prefix(["-"]),
     :right(["^"]),
     :postfix(["%"]),
+    :left([":"]),
+    :calls(","),
   ])
 }
 
@@ -31,6 +34,7 @@ fn take_apart(formula: Formula) -> Shape<Text, Text, read Formula> {
     :unary(symbol, operand) => :prefix(symbol, operand)
     :binary(symbol, left, right) => :infix(symbol, left, right)
     :percent(operand) => :postfix("%", operand)
+    :call(callee, arguments) => :call(",", callee, arguments.map(argument => argument))
   }
 }
 
@@ -40,7 +44,7 @@ fn build(take shape: Shape<Text, Text, Formula>) -> Formula {
     :prefix(symbol, operand) => :unary(symbol, operand)
     :infix(symbol, left, right) => :binary(symbol, left, right)
     :postfix(_, operand) => :percent(operand)
-    :call(_, _, _) => panic("the table has no calls")
+    :call(_, callee, arguments) => :call(callee, arguments)
   }
 }
 
@@ -77,6 +81,9 @@ fn has_signed_exponent(word: Str, rest: [Char]) -> Bool {
     and digits.bytes.all(byte => byte.is_digit() or byte == '.')
 }
 
+// Whether a word and the character after it are a comparison such as `<=`.
+fn is_comparison(word: Str, char: Char) -> Bool { "{word}{char}" is "<=" | ">=" | "<>" }
+
 fn split_words(line: Str) -> List<Word> {
   chars = line.char_list()
   var words = List<Word>(), is_in_word = false
@@ -84,6 +91,10 @@ fn split_words(line: Str) -> List<Word> {
     if is_in_word
         and (is_word_char(char)
           or has_signed_exponent(words[words.size - 1].text, chars[column..])) {
+      words[words.size - 1].text.push_char(char)
+    } else if words.last() is some(last)
+        and last.column + 1 == column
+        and is_comparison(last.text, char) {
       words[words.size - 1].text.push_char(char)
     } else {
       if not char.is_space() { words.push(Word { text: "{char}", column }) }
@@ -103,6 +114,26 @@ fn token_of(word: Str) -> Token<Text, Text> {
   }
 }
 
+// The package lets any operand be called, but here only a name can be. After any other operand, an
+// opening parenthesis is passed as an atom. That's refused where it stands, like any second
+// operand.
+fn tokens_of(words: [Word]) -> List<Token<Text, Text>> {
+  var tokens = List<Token<Text, Text>>()
+  for word in words {
+    is_misplaced =
+      word.text == "(" and tokens.last() is some(last) and ends_operand(last) and not is_name(last)
+    tokens.push(if is_misplaced { :atom(word.text) } else { token_of(word.text) })
+  }
+
+  tokens
+}
+
+fn ends_operand(token: Token<Text, Text>) -> Bool { token is :atom(_) | :close | :symbol("%") }
+
+fn is_name(token: Token<Text, Text>) -> Bool {
+  token is :atom(text) and text.get(0) is some(first) and first.is_letter()
+}
+
 fn spell(tokens: [Token<Text, Text>]) -> Text {
   var line = "", wants_operand = true
   for token in tokens {
@@ -111,11 +142,12 @@ fn spell(tokens: [Token<Text, Text>]) -> Text {
       :open => line.add("(")
       :close => line.add(")")
       :symbol("not") => line.add("not ")
+      :symbol(",") => line.add(", ")
       :symbol(symbol) =>
-        line.add(if wants_operand or symbol == "%" { symbol } else { " {symbol} " })
+        line.add(if wants_operand or symbol is "%" | ":" { symbol } else { " {symbol} " })
     }
 
-    wants_operand = token is not (:atom(_) | :close | :symbol("%"))
+    wants_operand = not ends_operand(token)
   }
 
   line
@@ -134,7 +166,7 @@ fn with_plain_spaces(line: Str) -> Text {
 // Prints the line tidied, or else points to its mistake and returns false.
 fn tidy(operators: Table<Text>, line: Str) -> Bool {
   words = split_words(line)
-  formula = operators.read(words.map(word => token_of(word.text)), build) catch error {
+  formula = operators.read(tokens_of(words), build) catch error {
     column = if error.at == words.size { line.char_count() } else { words[error.at].column }
     Console.print("{with_plain_spaces(line)}\n{" ".repeat(column)}^ {error.problem.message}")
     return false

@@ -50,7 +50,7 @@ fn sample_values() -> List<Text> {
 
 test "tidying never splits a value, or joins it to its neighbor" {
   values = sample_values()
-  symbol = each("+", "-", "*", "/", "^", "<")
+  symbol = each("+", "-", "*", "/", "^", "<", "<=", ">=", "<>")
   for left in values {
     for right in values {
       tidy_line = "{left} {symbol} {right}"
@@ -59,4 +59,44 @@ test "tidying never splits a value, or joins it to its neighbor" {
       }
     }
   }
+}
+
+fn tidies_to(line: Str, tidy_line: Str) -> Bool { tidied(line) == "{line}  =>  {tidy_line}\n" }
+
+test "calls and ranges are tidied" {
+  expect tidies_to(
+    "IF((A1>=0),ROUND((SUM(B1:B9))*(1+(C1%)),2),NOW())",
+    "IF(A1 >= 0, ROUND(SUM(B1:B9) * (1 + C1%), 2), NOW())",
+  )
+  expect tidies_to("A1:(INDEX(B1:B9,2))", "A1:INDEX(B1:B9, 2)")
+  expect tidies_to("MAX (-1,not(A1),(2%))", "MAX(-1, not A1, 2%)")
+  expect tidies_to("-((A1 : B1):C1)%", "-A1:B1:C1%")
+  expect tidies_to("A1:(B1:C1)", "A1:(B1:C1)")
+}
+
+test "a comma only separates arguments" {
+  expect tidied("SUM(A1,,B1)") == "SUM(A1,,B1)\n       ^ expected an operand\n"
+  expect tidied("SUM((A1,B1))")
+    == "SUM((A1,B1))\n       ^ this separator belongs between a call's arguments\n"
+}
+
+fn has_caret(line: Str, column: Int, message: Str) -> Bool {
+  tidied(line) == "{line}\n{" ".repeat(column)}^ {message}\n"
+}
+
+test "only a word that begins with a letter can be called" {
+  callee = each("2", "(A1)", ".5", "1e5", "A1%", "SUM(A1)", "A1:2")
+
+  // What comes later makes no difference, but an earlier mistake is still the first.
+  line = callee + each("(A1+B1)", "(B1)", "()", "(A1+", "(&")
+  expect has_caret(line, callee.size, "expected an infix or postfix operator")
+  expect has_caret("*{line}", 0, "expected an operand")
+}
+
+test "a comparison of two characters is one operator, beside `<`" {
+  symbol = each("<=", ">=", "<>")
+  expect tidies_to("(A1+1){symbol}(-B1)", "A1 + 1 {symbol} -B1")
+  expect has_caret("A1<B1{symbol}C1", 5, "this operator doesn't associate, so it needs parentheses")
+  expect has_caret("A1{symbol[..1]} {symbol[1..]}B1", 4, "expected an operand")
+  expect has_caret("A1{symbol}=B1", 4, "expected an operand")
 }
