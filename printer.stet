@@ -107,6 +107,7 @@ fn Table.choose_groups<Symbol, Atom: Owned>(self, steps: [Step<Atom, Symbol>]) -
   }
 
   var chosen = List<Groups>(), operands = List<Edges>()
+  chosen.reserve(steps.size)
   for at, step in steps {
     invariant chosen.size == at
     invariant if terms_of(steps[..at]) is some(terms) {
@@ -187,6 +188,7 @@ fn lay_out<Atom: Owned + Copy, Symbol: Owned + Copy>(
   claim if whole is some(run) { identical(result, run) }
 
   var tokens = List<Token<Atom, Symbol>>(), slots: List<Slot<Atom, Symbol>> = [:operand]
+  tokens.reserve(steps.size)
   for at, step in reverse steps {
     invariant slots.last() is not some(:token(_))
     invariant will_write(whole, slots, runs_of(steps[..at], chosen[..at]), tokens)
@@ -199,11 +201,13 @@ fn lay_out<Atom: Owned + Copy, Symbol: Owned + Copy>(
 
     proof filling_a_step(slots, runs_of(steps[..at], chosen[..at]) else [], step, chosen[at])
     add_slots(edit slots, step, chosen[at])
-    while slots.last() is some(:token(token)) {
+    while slots.last() is some(:token(_)) {
       invariant will_write(whole, slots, runs_of(steps[..at], chosen[..at]), tokens)
 
-      tokens.push(token)
-      _ = slots.pop()
+      match take slots.pop() {
+        some(:token(token)) => tokens.push(token)
+        else => never
+      }
     }
   }
 
