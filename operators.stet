@@ -53,6 +53,10 @@ pub type Table<Symbol: Key + Owned + Copy> {
   followers: Map<Symbol, Follower>,
   calls: Calls<Symbol>?,
 }
+  // The separator is never postfix.
+  claim if @calls is some(calls) and @followers.get(calls.separator) is some(follower) {
+    follower.right is not none
+  }
 
 // Makes a table from its levels, which go from the loosest to the tightest. A symbol may be prefix
 // at one level, and either infix or postfix at one other. One level may be of calls, and its
@@ -136,14 +140,18 @@ fn Table.add_prefixes(edit self, symbols: [Symbol], power: Power) fails Ambiguou
 
 fn Table.add_followers(edit self, symbols: [Symbol], follower: Follower) fails Ambiguous<Symbol> {
   claim fails == any symbol in symbols {
-    (old @followers).get(symbol) is some(earlier) and earlier != follower
+    ((old @followers).get(symbol) is some(earlier) and earlier != follower)
+      or (follower.right is none and @has(symbol, :call))
   }
 
   claim if fails Ambiguous { symbol, first, second } {
     symbols.has(symbol)
-      and (old @followers).get(symbol) is some(earlier)
-      and first == earlier.fixity()
       and second == follower.fixity()
+      and if first == :call {
+        second == :postfix and @has(symbol, :call)
+      } else {
+        (old @followers).get(symbol) is some(earlier) and first == earlier.fixity()
+      }
   }
 
   claim if succeeds {
