@@ -9,6 +9,10 @@ pub spec type Term<Atom, Symbol> =
   | prefix(Symbol, Term<Atom, Symbol>)
   | infix(Symbol, Term<Atom, Symbol>, Term<Atom, Symbol>)
   | postfix(Symbol, Term<Atom, Symbol>)
+  | call(Symbol, Term<Atom, Symbol>, Arguments<Atom, Symbol>)
+
+// A call's arguments, as the earlier ones and then the last.
+pub spec type Arguments<Atom, Symbol> = empty | more(Arguments<Atom, Symbol>, Term<Atom, Symbol>)
 
 // The user's tree for a term.
 pub spec fn built<Atom, Symbol, Node, E>(
@@ -20,6 +24,22 @@ pub spec fn built<Atom, Symbol, Node, E>(
     :prefix(symbol, operand) => build(:prefix(symbol, built(operand, build)))
     :infix(symbol, left, right) => build(:infix(symbol, built(left, build), built(right, build)))
     :postfix(symbol, operand) => build(:postfix(symbol, built(operand, build)))
+    :call(separator, callee, arguments) => {
+      node = built(callee, build)
+
+      // A term has no size limit, but no list of tokens can spell more arguments than a list holds.
+      build(:call(separator, node, built_each(arguments, build).first_items(Size.max_items())))
+    }
+  }
+}
+
+pub spec fn built_each<Atom, Symbol, Node, E>(
+  arguments: Arguments<Atom, Symbol>,
+  build: fn(take Shape<Atom, Symbol, Node>) -> Node fails E,
+) -> [Node] fails E {
+  match arguments {
+    :empty => []
+    :more(earlier, last) => built_each(earlier, build) + [built(last, build)]
   }
 }
 
@@ -79,6 +99,7 @@ spec fn spells_between<Atom, Symbol: Key>(
           and spells_between(levels, tokens[..at], left, before, rank)
           and spells_between(levels, tokens[at + 1..], right, rank, after)
       }
+    :call(_, _, _) => false
   }
 }
 

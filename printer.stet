@@ -96,7 +96,7 @@ fn Table.choose_groups<Symbol, Atom: Owned>(self, steps: [Step<Atom, Symbol>]) -
   claim if succeeds { result.size == steps.size }
   claim if term_of(steps) is some(term) {
     if succeeds {
-      @knows(term) and identical(runs_of(steps, result), some([@printed(term)]))
+      @knows(term) and identical(runs_of(steps, result), some([@run_of(term)]))
     } else {
       not @knows(term)
     }
@@ -117,6 +117,14 @@ fn Table.choose_groups<Symbol, Atom: Owned>(self, steps: [Step<Atom, Symbol>]) -
     proof start_has_terms(steps, at + 1)
     proof @knows_each_step(steps, at)
     proof uses_each_step(steps, at)
+    proof if step is :call(separator, count)
+        and terms_of(steps[..at]) is some(terms)
+        and runs_of(steps[..at], chosen) is some(runs)
+        and count <= terms.size {
+      @listed_are_known(terms[terms.size - count..])
+      @listed_are_printed(separator, terms[terms.size - count..], runs[runs.size - count..])
+    }
+
     (left_power, right_power) = @powers_of(step)
     var groups = Groups {}
     var edges = Edges { has_separator: step is :infix(symbol) and @is_separator(symbol) }
@@ -246,8 +254,15 @@ fn add_argument_slots<Atom: Owned, Symbol: Owned + Copy>(
   separator: Symbol,
   count: Size,
 ) {
+  claim identical(
+    slots,
+    old slots + [:token(:open)] + argument_slots(separator, count) + [:token(:close)],
+  )
+
   slots.push(:token(:open))
   for at in 0..count {
+    invariant identical(slots, old slots + [:token(:open)] + argument_slots(separator, at))
+
     if at > 0 { slots.push(:token(:symbol(separator))) }
     slots.push(:argument)
   }

@@ -10,6 +10,15 @@ spec fn Table.knows<Symbol, Atom>(self, term: Term<Atom, Symbol>) -> Bool {
     :infix(symbol, left, right) => @right_power(symbol) > loosest and @knows(left) and @knows(right)
     :postfix(symbol, operand) =>
       @followers.has(symbol) and @right_power(symbol) == loosest and @knows(operand)
+    :call(separator, callee, arguments) =>
+      @has(separator, :call) and @knows(callee) and @knows_each(arguments)
+  }
+}
+
+spec fn Table.knows_each<Symbol, Atom>(self, arguments: Arguments<Atom, Symbol>) -> Bool {
+  match arguments {
+    :empty => true
+    :more(earlier, last) => @knows_each(earlier) and @knows(last)
   }
 }
 
@@ -20,12 +29,16 @@ spec fn Table.left_edge<Symbol, Atom>(self, term: Term<Atom, Symbol>) -> Int {
       power = @left_power(symbol)
       if @right_edge(operand) <= power { power } else { min(power, @left_edge(operand)) }
     }
+    :call(_, callee, _) => {
+      power = @call_power()
+      if @right_edge(callee) <= power { power } else { min(power, @left_edge(callee)) }
+    }
   }
 }
 
 spec fn Table.right_edge<Symbol, Atom>(self, term: Term<Atom, Symbol>) -> Int {
   match term {
-    :atom(_) | :postfix(_, _) => tightest
+    :atom(_) | :postfix(_, _) | :call(_, _, _) => tightest
     :prefix(symbol, operand) => {
       power = @prefix_power(symbol)
       if @left_edge(operand) <= power { power } else { min(power, @right_edge(operand)) }
@@ -34,6 +47,21 @@ spec fn Table.right_edge<Symbol, Atom>(self, term: Term<Atom, Symbol>) -> Int {
       power = @right_power(symbol)
       if @left_edge(operand) <= power { power } else { min(power, @right_edge(operand)) }
     }
+  }
+}
+
+// Whether a term prints with the separator as an infix operator, outside all of its parentheses.
+spec fn Table.exposes_separator<Symbol, Atom>(self, term: Term<Atom, Symbol>) -> Bool {
+  match term {
+    :atom(_) => false
+    :prefix(symbol, operand) =>
+      @left_edge(operand) > @prefix_power(symbol) and @exposes_separator(operand)
+    :infix(symbol, left, right) => @has(symbol, :call)
+      or (@right_edge(left) > @left_power(symbol) and @exposes_separator(left))
+      or (@left_edge(right) > @right_power(symbol) and @exposes_separator(right))
+    :postfix(symbol, operand) =>
+      @right_edge(operand) > @left_power(symbol) and @exposes_separator(operand)
+    :call(_, callee, _) => @right_edge(callee) > @call_power() and @exposes_separator(callee)
   }
 }
 
@@ -57,6 +85,44 @@ spec fn Table.printed<Symbol, Atom>(self, term: Term<Atom, Symbol>) -> [Token<At
       + grouped_if(@left_edge(right) <= @right_power(symbol), @printed(right))
     :postfix(symbol, operand) =>
       grouped_if(@right_edge(operand) <= @left_power(symbol), @printed(operand)) + [:symbol(symbol)]
+    :call(separator, callee, arguments) => grouped_if(
+      @right_edge(callee) <= @call_power(),
+      @printed(callee),
+    )
+      + [:open]
+      + @printed_each(separator, arguments)
+      + [:close]
+  }
+}
+
+spec fn Table.printed_each<Symbol, Atom>(
+  self,
+  separator: Symbol,
+  arguments: Arguments<Atom, Symbol>,
+) -> [Token<Atom, Symbol>] {
+  :more(earlier, last) = arguments else return []
+  tokens = grouped_if(@exposes_separator(last), @printed(last))
+  if earlier is :empty {
+    tokens
+  } else {
+    @printed_each(separator, earlier) + [:symbol(separator)] + tokens
+  }
+}
+
+// An operand's tokens, and whether they get a pair as an argument.
+spec data Run<Atom, Symbol> { tokens: [Token<Atom, Symbol>], as_argument: Bool }
+
+// The tokens between a call's parentheses.
+spec fn separated<Atom, Symbol>(
+  separator: Symbol,
+  runs: [Run<Atom, Symbol>],
+) -> [Token<Atom, Symbol>] {
+  run = runs.last() else return []
+  tokens = grouped_if(run.as_argument, run.tokens)
+  if runs.size == 1 {
+    tokens
+  } else {
+    separated(separator, runs[..runs.size - 1]) + [:symbol(separator)] + tokens
   }
 }
 
@@ -64,31 +130,42 @@ spec fn Table.printed<Symbol, Atom>(self, term: Term<Atom, Symbol>) -> [Token<At
 spec fn runs_of<Atom, Symbol>(
   steps: [Step<Atom, Symbol>],
   chosen: [Groups],
-) -> [[Token<Atom, Symbol>]]? {
+) -> [Run<Atom, Symbol>]? {
   step = steps.last() else return []
   groups = try chosen.last()
   try with_step(try runs_of(steps[..steps.size - 1], chosen[..chosen.size - 1]), step, groups)
 }
 
+spec fn Step.operand_count(self) -> Int {
+  match self {
+    :atom(_) => 0
+    :prefix(_) | :postfix(_) => 1
+    :infix(_) => 2
+    :call(_, count) => count + 1
+  }
+}
+
 spec fn with_step<Atom, Symbol>(
-  runs: [[Token<Atom, Symbol>]],
+  runs: [Run<Atom, Symbol>],
   step: Step<Atom, Symbol>,
   groups: Groups,
-) -> [[Token<Atom, Symbol>]]? {
-  last = runs.size - 1
-  match step {
-    :atom(atom) => runs + [[:atom(atom)]]
-    :prefix(symbol) if last >= 0 =>
-      runs[..last] + [[:symbol(symbol)] + grouped_if(groups.right, runs[last])]
-    :postfix(symbol) if last >= 0 =>
-      runs[..last] + [grouped_if(groups.left, runs[last]) + [:symbol(symbol)]]
-    :infix(symbol) if last >= 1 => runs[..last - 1] + [
-      grouped_if(groups.left, runs[last - 1])
-        + [:symbol(symbol)]
-        + grouped_if(groups.right, runs[last]),
-    ]
-    else => none
+) -> [Run<Atom, Symbol>]? {
+  first = runs.size - step.operand_count()
+  if first < 0 { return none }
+  tokens: [Token<Atom, Symbol>] = match step {
+    :atom(atom) => [:atom(atom)]
+    :prefix(symbol) => [:symbol(symbol)] + grouped_if(groups.right, runs[first].tokens)
+    :postfix(symbol) => grouped_if(groups.left, runs[first].tokens) + [:symbol(symbol)]
+    :infix(symbol) => grouped_if(groups.left, runs[first].tokens)
+      + [:symbol(symbol)]
+      + grouped_if(groups.right, runs[first + 1].tokens)
+    :call(separator, _) => grouped_if(groups.left, runs[first].tokens)
+      + [:open]
+      + separated(separator, runs[first + 1..])
+      + [:close]
   }
+
+  runs[..first] + [Run { tokens, as_argument: groups.as_argument }]
 }
 
 spec fn only_run<Atom, Symbol>(
@@ -96,19 +173,45 @@ spec fn only_run<Atom, Symbol>(
   chosen: [Groups],
 ) -> [Token<Atom, Symbol>]? {
   runs = try runs_of(steps, chosen)
-  if runs.size == 1 { runs[0] } else { none }
+  if runs.size == 1 { runs[0].tokens } else { none }
+}
+
+spec fn Table.run_of<Symbol, Atom>(self, term: Term<Atom, Symbol>) -> Run<Atom, Symbol> {
+  Run { tokens: @printed(term), as_argument: @exposes_separator(term) }
+}
+
+proof fn Table.listed_are_printed<Symbol, Atom>(
+  self,
+  separator: Symbol,
+  terms: [Term<Atom, Symbol>],
+  runs: [Run<Atom, Symbol>],
+) {
+  require runs.size == terms.size, every i, term in terms { identical(runs[i], @run_of(term)) }
+
+  claim identical(separated(separator, runs), @printed_each(separator, listed(terms)))
+
+  if terms.size > 0 {
+    @listed_are_printed(separator, terms[..terms.size - 1], runs[..runs.size - 1])
+  }
+}
+
+proof fn Table.listed_are_known<Symbol, Atom>(self, terms: [Term<Atom, Symbol>]) {
+  claim @knows_each(listed(terms)) == every term in terms { @knows(term) }
+
+  if terms.size > 0 { @listed_are_known(terms[..terms.size - 1]) }
 }
 
 // Whether each term prints as its run, and has the edges that were worked out for it.
 spec fn Table.prints_each<Symbol, Atom>(
   self,
   terms: [Term<Atom, Symbol>],
-  runs: [[Token<Atom, Symbol>]],
+  runs: [Run<Atom, Symbol>],
   edges: [Edges],
 ) -> Bool {
   runs.size == terms.size and edges.size == terms.size and every i, term in terms {
     @knows(term)
-      and identical(runs[i], @printed(term))
+      and identical(runs[i], @run_of(term))
+      and edges[i].has_separator == @exposes_separator(term)
       and edges[i].left == @left_edge(term)
       and edges[i].right == @right_edge(term)
   }
@@ -117,16 +220,16 @@ spec fn Table.prints_each<Symbol, Atom>(
 // The slots' tokens, with one run in each operand's slot, or none if their numbers differ.
 spec fn filled<Atom, Symbol>(
   slots: [Slot<Atom, Symbol>],
-  runs: [[Token<Atom, Symbol>]],
+  runs: [Run<Atom, Symbol>],
 ) -> [Token<Atom, Symbol>]? {
   slot = slots.last() else return if runs.is_empty() { [] } else { none }
   before = slots[..slots.size - 1]
   match slot {
     :token(token) => (try filled(before, runs)) + [token]
-    :operand | :argument => if runs.is_empty() {
-      none
-    } else {
-      (try filled(before, runs[..runs.size - 1])) + runs[runs.size - 1]
+    :operand | :argument => {
+      run = try runs.last()
+      (try filled(before, runs[..runs.size - 1]))
+        + grouped_if(slot is :argument and run.as_argument, run.tokens)
     }
   }
 }
@@ -135,7 +238,7 @@ spec fn filled<Atom, Symbol>(
 spec fn will_write<Atom, Symbol>(
   whole: [Token<Atom, Symbol>]?,
   slots: [Slot<Atom, Symbol>],
-  pending: [[Token<Atom, Symbol>]]?,
+  pending: [Run<Atom, Symbol>]?,
   backward: [Token<Atom, Symbol>],
 ) -> Bool {
   output = whole else return true
@@ -148,6 +251,12 @@ spec fn operand_slots<Atom, Symbol>(is_grouped: Bool) -> [Slot<Atom, Symbol>] {
   if is_grouped { [:token(:open), :operand, :token(:close)] } else { [:operand] }
 }
 
+spec fn argument_slots<Atom, Symbol>(separator: Symbol, count: Int) -> [Slot<Atom, Symbol>] {
+  if count <= 0 { return [] }
+  if count == 1 { return [:argument] }
+  argument_slots(separator, count - 1) + [:token(:symbol(separator)), :argument]
+}
+
 spec fn step_slots<Atom, Symbol>(step: Step<Atom, Symbol>, groups: Groups) -> [Slot<Atom, Symbol>] {
   match step {
     :atom(atom) => [:token(:atom(atom))]
@@ -155,13 +264,16 @@ spec fn step_slots<Atom, Symbol>(step: Step<Atom, Symbol>, groups: Groups) -> [S
     :infix(symbol) =>
       operand_slots(groups.left) + [:token(:symbol(symbol))] + operand_slots(groups.right)
     :postfix(symbol) => operand_slots(groups.left) + [:token(:symbol(symbol))]
-    :call(_, _) => []
+    :call(separator, count) => operand_slots(groups.left)
+      + [:token(:open)]
+      + argument_slots(separator, count)
+      + [:token(:close)]
   }
 }
 
 proof fn filling_an_operand<Atom, Symbol>(
   slots: [Slot<Atom, Symbol>],
-  runs: [[Token<Atom, Symbol>]],
+  runs: [Run<Atom, Symbol>],
   is_grouped: Bool,
 ) {
   require runs.size > 0
@@ -169,15 +281,36 @@ proof fn filling_an_operand<Atom, Symbol>(
   claim if filled(slots, runs[..runs.size - 1]) is some(front) {
     identical(
       filled(slots + operand_slots(is_grouped), runs),
-      some(front + grouped_if(is_grouped, runs[runs.size - 1])),
+      some(front + grouped_if(is_grouped, runs[runs.size - 1].tokens)),
     )
+  }
+}
+
+proof fn filling_arguments<Atom, Symbol>(
+  slots: [Slot<Atom, Symbol>],
+  runs: [Run<Atom, Symbol>],
+  separator: Symbol,
+  count: Int,
+) {
+  require 0 <= count <= runs.size
+  decreases count
+
+  claim if filled(slots, runs[..runs.size - count]) is some(front) {
+    identical(
+      filled(slots + argument_slots(separator, count), runs),
+      some(front + separated(separator, runs[runs.size - count..])),
+    )
+  }
+
+  if count > 0 {
+    filling_arguments(slots, runs[..runs.size - 1], separator, count - 1)
   }
 }
 
 // The last operand's slot can be replaced with the slots of its top step.
 proof fn filling_a_step<Atom, Symbol>(
   slots: [Slot<Atom, Symbol>],
-  runs: [[Token<Atom, Symbol>]],
+  runs: [Run<Atom, Symbol>],
   step: Step<Atom, Symbol>,
   groups: Groups,
 ) {
@@ -199,6 +332,11 @@ proof fn filling_a_step<Atom, Symbol>(
       groups.right,
     )
   }
+
+  if step is :call(separator, count) and runs.size > count {
+    filling_an_operand(slots, runs[..runs.size - count], groups.left)
+    filling_arguments(slots + operand_slots(groups.left) + [:token(:open)], runs, separator, count)
+  }
 }
 
 // Whether taking the user's node apart, all the way down, gives this term.
@@ -207,6 +345,8 @@ spec fn describes<Atom, Symbol, Node>(
   node: Node,
   take_apart: fn(Node) -> Shape<Atom, Symbol, read Node>,
 ) -> Bool {
+  decreases term.size()
+
   shape = take_apart(node)
   match term {
     :atom(atom) => shape is :atom(found) and identical(found, atom)
@@ -220,6 +360,37 @@ spec fn describes<Atom, Symbol, Node>(
       and identical(found, symbol)
       and describes(left, first, take_apart)
       and describes(right, second, take_apart)
+    :call(separator, callee, arguments) => shape is :call(found, first, others)
+      and identical(found, separator)
+      and describes(callee, first, take_apart)
+      and describes_each(arguments, others.map(other => other), take_apart)
+  }
+}
+
+spec fn describes_each<Atom, Symbol, Node>(
+  arguments: Arguments<Atom, Symbol>,
+  nodes: [Node],
+  take_apart: fn(Node) -> Shape<Atom, Symbol, read Node>,
+) -> Bool {
+  decreases arguments.size()
+
+  :more(earlier, last) = arguments else return nodes.is_empty()
+  nodes.size > 0
+    and describes_each(earlier, nodes[..nodes.size - 1], take_apart)
+    and describes(last, nodes[nodes.size - 1], take_apart)
+}
+
+proof fn listed_are_described<Atom, Symbol, Node>(
+  terms: [Term<Atom, Symbol>],
+  nodes: [Node],
+  take_apart: fn(Node) -> Shape<Atom, Symbol, read Node>,
+) {
+  require terms.size == nodes.size, every i, term in terms { describes(term, nodes[i], take_apart) }
+
+  claim describes_each(listed(terms), nodes, take_apart)
+
+  if terms.size > 0 {
+    listed_are_described(terms[..terms.size - 1], nodes[..nodes.size - 1], take_apart)
   }
 }
 
@@ -238,6 +409,8 @@ spec fn left_to_visit<Atom, Symbol, Node>(
     :prefix(symbol, operand) if identical(step, :prefix(symbol)) => others + [operand]
     :infix(symbol, left, right) if identical(step, :infix(symbol)) => others + [left, right]
     :postfix(symbol, operand) if identical(step, :postfix(symbol)) => others + [operand]
+    :call(separator, callee, arguments) if identical(step, :call(separator, arguments.size)) =>
+      others + [callee] + arguments.map(argument => argument)
     else => none
   }
 }
@@ -258,7 +431,15 @@ proof fn walk_describes<Atom, Symbol, Node>(
     and terms.size == nodes.size
     and every i, term in terms { describes(term, nodes[i], take_apart) }
 
-  if cut > 0 { walk_describes(tree, steps, cut - 1, take_apart) }
+  if cut > 0 {
+    walk_describes(tree, steps, cut - 1, take_apart)
+    if steps[cut - 1] is :call(_, count)
+        and left_to_visit(tree, steps[cut - 1..], take_apart) is some(nodes)
+        and terms_of(steps[..cut - 1]) is some(terms)
+        and count <= terms.size {
+      listed_are_described(terms[terms.size - count..], nodes[nodes.size - count..], take_apart)
+    }
+  }
 }
 
 // If the table knows the terms that some steps make, it has the operator of each step.
@@ -270,6 +451,7 @@ proof fn Table.knows_each_step<Symbol, Atom: Owned>(self, steps: [Step<Atom, Sym
   }
 
   if at < steps.size - 1 { @knows_each_step(steps[..steps.size - 1], at) }
+  @listed_are_known(last_arguments(steps))
 }
 
 // Whether any of a term's nodes has this operator.
@@ -283,7 +465,20 @@ spec fn Term.uses(self, symbol: Symbol, fixity: Fixity) -> Bool {
       or right.uses(symbol, fixity)
     :postfix(top, operand) =>
       (fixity == :postfix and identical(top, symbol)) or operand.uses(symbol, fixity)
+    :call(top, callee, arguments) => (fixity == :call and identical(top, symbol))
+      or callee.uses(symbol, fixity)
+      or arguments.use(symbol, fixity)
   }
+}
+
+spec fn Arguments.use(self, symbol: Symbol, fixity: Fixity) -> Bool {
+  self is :more(earlier, last) and (earlier.use(symbol, fixity) or last.uses(symbol, fixity))
+}
+
+proof fn listed_use<Atom, Symbol>(terms: [Term<Atom, Symbol>], symbol: Symbol, fixity: Fixity) {
+  claim if (any term in terms { term.uses(symbol, fixity) }) { listed(terms).use(symbol, fixity) }
+
+  if terms.size > 0 { listed_use(terms[..terms.size - 1], symbol, fixity) }
 }
 
 spec fn Step.operator(self) -> (Symbol, Fixity)? {
@@ -305,4 +500,7 @@ proof fn uses_each_step<Atom, Symbol>(steps: [Step<Atom, Symbol>], at: Int) {
   }
 
   if at < steps.size - 1 { uses_each_step(steps[..steps.size - 1], at) }
+  if steps[at].operator() is some((symbol, fixity)) {
+    listed_use(last_arguments(steps), symbol, fixity)
+  }
 }

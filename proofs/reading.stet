@@ -20,8 +20,25 @@ spec fn terms_of<Atom, Symbol>(steps: [Step<Atom, Symbol>]) -> [Term<Atom, Symbo
     } else {
       terms[..last - 1] + [:infix(symbol, terms[last - 1], terms[last])]
     }
-    :call(_, _) => none
+    :call(separator, count) => if last < count {
+      none
+    } else {
+      callee = last - count
+      terms[..callee] + [:call(separator, terms[callee], listed(terms[callee + 1..]))]
+    }
   }
+}
+
+spec fn listed<Atom, Symbol>(terms: [Term<Atom, Symbol>]) -> Arguments<Atom, Symbol> {
+  last = terms.last() else return :empty
+  :more(listed(terms[..terms.size - 1]), last)
+}
+
+// The arguments of the last step, if it's a call.
+spec fn last_arguments<Atom, Symbol>(steps: [Step<Atom, Symbol>]) -> [Term<Atom, Symbol>] {
+  some(:call(_, count)) = steps.last() else return []
+  terms = terms_of(steps[..steps.size - 1]) else return []
+  if count <= terms.size { terms[terms.size - count..] } else { [] }
 }
 
 spec fn term_of<Atom, Symbol>(steps: [Step<Atom, Symbol>]) -> Term<Atom, Symbol>? {
@@ -59,6 +76,10 @@ spec fn Table.right_power(self, symbol: Symbol) -> Int {
   } else {
     loosest
   }
+}
+
+spec fn Table.call_power(self) -> Int {
+  if @calls is some(calls) { calls.power } else { loosest }
 }
 
 // How strongly an operand is held by what comes before it.

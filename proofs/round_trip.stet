@@ -80,6 +80,17 @@ spec fn Term.size(self) -> Int {
     :atom(_) => 1
     :prefix(_, operand) | :postfix(_, operand) => operand.size() + 1
     :infix(_, left, right) => left.size() + right.size() + 1
+    :call(_, callee, arguments) => callee.size() + arguments.size() + 1
+  }
+}
+
+// The number of nodes in the arguments, and one more for each argument.
+spec fn Arguments.size(self) -> Int {
+  claim result >= 0
+
+  match self {
+    :empty => 0
+    :more(earlier, last) => earlier.size() + last.size() + 1
   }
 }
 
