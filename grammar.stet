@@ -125,13 +125,15 @@ pub spec fn left_open<Atom, Symbol>(tokens: [Token<Atom, Symbol>]) -> [Int] {
   }
 }
 
-// Whether an operand has to come next, after tokens that are right so far.
+// Whether an operand has to come next, after tokens that are right so far. After a call's opening
+// parenthesis, its closing one would also do.
 pub spec fn Table.wants_operand<Symbol, Atom>(self, tokens: [Token<Atom, Symbol>]) -> Bool {
   token = tokens.last() else return true
   match token {
     :atom(_) | :close => false
     :open => true
-    :symbol(symbol) => @wants_operand(tokens[..tokens.size - 1]) or @has(symbol, :infix)
+    :symbol(symbol) =>
+      @wants_operand(tokens[..tokens.size - 1]) or @has(symbol, :infix) or @has(symbol, :call)
   }
 }
 
@@ -162,7 +164,10 @@ pub spec fn Table.problem_with<Symbol, Atom>(
   token: Token<Atom, Symbol>,
 ) -> Problem {
   if token is :symbol(symbol)
-      and not (@has(symbol, :prefix) or @has(symbol, :infix) or @has(symbol, :postfix)) {
+      and not (@has(symbol, :prefix)
+        or @has(symbol, :infix)
+        or @has(symbol, :postfix)
+        or @has(symbol, :call)) {
     return :unknown_symbol
   }
 
@@ -170,6 +175,9 @@ pub spec fn Table.problem_with<Symbol, Atom>(
   match token {
     :close => :unopened
     :symbol(symbol) if @has(symbol, :infix) or @has(symbol, :postfix) => :chained
+    :symbol(symbol) if @has(symbol, :call) => :stray_separator
+    // No table from `Table.new` refuses a call here, as `chained_is_non_associative` proves.
+    :open if @calls is not none => :chained
     :symbol(_) | :atom(_) | :open => :expected_operator
   }
 }

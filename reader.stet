@@ -86,7 +86,7 @@ fn Table.parse<Symbol, Atom: Owned + Copy>(
     fail ReadError { at: tokens.size, problem: :expected_operand }
   }
 
-  proof @applying_settles(reader.waiting, reader.steps, loosest)
+  proof @applying_settles(reader.waiting, reader.openings, reader.steps, loosest)
   proof if @progress(tokens) is some(progress) and progress.operand is some(term) {
     @settling_keeps(progress.context, term, [])
   }
@@ -145,6 +145,7 @@ fn Reader.follow_operand(
   at: Size,
 ) fails ReadError {
   require at < tokens.size, @has_operand
+  require if @openings.last() is some(:call(_, count)) { count < @steps.size }
 
   claim if (old self).has_read(operators, tokens[..at]) {
     if fails error {
@@ -155,7 +156,12 @@ fn Reader.follow_operand(
     }
   }
 
-  proof operators.applying_settles(@waiting, @steps, operators.pull([tokens[at]]))
+  proof operators.applying_settles(
+    @waiting,
+    @openings,
+    @steps,
+    operators.pull([tokens[at]], @openings.last() is some(:call(_, _))),
+  )
   match tokens[at] {
     :symbol(symbol)
         if @openings.last() is some(:call(separator, count)) and separator == symbol => {
@@ -264,6 +270,12 @@ fn assemble<Atom: Owned, Symbol: Owned, Node, E>(
 
     proof start_has_terms(old steps, at + 1)
     proof start_can_be_built(old steps, at + 1, build)
+    proof if step is :call(_, count)
+        and terms_of((old steps)[..at]) is some(terms)
+        and count <= terms.size {
+      listed_are_built(terms[terms.size - count..], nodes[nodes.size - count..], build)
+    }
+
     shape: Shape<Atom, Symbol, Node> = match take step {
       :atom(atom) => :atom(atom)
       :prefix(symbol) => :prefix(symbol, pop_operand(edit nodes))

@@ -7,7 +7,7 @@ spec fn Context.groups(self) -> Int {
 
   match self {
     :outermost => 0
-    :group(outer) => outer.groups() + 1
+    :group(outer) | :call(outer, _, _, _) => outer.groups() + 1
     :prefix(outer, _) | :infix(outer, _, _) => outer.groups()
   }
 }
@@ -18,6 +18,8 @@ spec fn Table.knows_context<Symbol, Atom>(self, context: Context<Atom, Symbol>) 
     :group(outer) => @knows_context(outer)
     :prefix(outer, symbol) => @knows_context(outer) and @has(symbol, :prefix)
     :infix(outer, left, symbol) => @knows_context(outer) and @knows(left) and @has(symbol, :infix)
+    :call(outer, separator, callee, earlier) =>
+      @knows_context(outer) and @has(separator, :call) and @knows(callee) and @knows_each(earlier)
   }
 }
 
@@ -55,7 +57,7 @@ proof fn Table.progress_is_known<Symbol, Atom>(self, tokens: [Token<Atom, Symbol
     earlier = tokens[..tokens.size - 1]
     @progress_is_known(earlier)
     if @progress(earlier) is some(progress) and progress.operand is some(term) {
-      @settled_is_known(progress.context, term, @pull([token]))
+      @settled_is_known(progress.context, term, @pull([token], progress.context.in_call()))
     }
   }
 }
@@ -84,6 +86,9 @@ proof fn Table.closing_reads<Symbol, Atom>(
   if context is :group(outer) { @closing_reads(outer, term) }
   if context is :prefix(outer, symbol) { @closing_reads(outer, :prefix(symbol, term)) }
   if context is :infix(outer, left, symbol) { @closing_reads(outer, :infix(symbol, left, term)) }
+  if context is :call(outer, separator, callee, earlier) {
+    @closing_reads(outer, :call(separator, callee, :more(earlier, term)))
+  }
 }
 
 proof fn Table.completed_reads<Symbol, Atom>(self, tokens: [Token<Atom, Symbol>], atom: Atom) {

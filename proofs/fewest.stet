@@ -15,7 +15,7 @@ spec fn Table.size_between<Symbol, Atom>(
 
 spec fn Table.context_size<Symbol, Atom>(self, context: Context<Atom, Symbol>) -> Int {
   match context {
-    :outermost => 0
+    :outermost | :call(_, _, _, _) => 0
     :group(outer) | :prefix(outer, _) => @context_size(outer) + 1
     :infix(outer, left, symbol) =>
       @context_size(outer) + @size_between(left, @hold(outer), @left_power(symbol)) + 1
@@ -25,7 +25,7 @@ spec fn Table.context_size<Symbol, Atom>(self, context: Context<Atom, Symbol>) -
 // Whether each infix operator won its left operand, as it has in any context that a reader reaches.
 spec fn Table.is_reachable<Symbol, Atom>(self, context: Context<Atom, Symbol>) -> Bool {
   match context {
-    :outermost => true
+    :outermost | :call(_, _, _, _) => true
     :group(outer) | :prefix(outer, _) => @is_reachable(outer)
     :infix(outer, _, symbol) => @is_reachable(outer) and @left_power(symbol) > @hold(outer)
   }
@@ -62,10 +62,12 @@ proof fn Table.onward_is_no_shorter<Symbol, Atom>(
 
   claim if @read_onward(context, term, rest) is some(whole) {
     @printed(whole).size
-      <= @context_size(context) + @size_between(term, @hold(context), @pull(rest)) + rest.size
+      <= @context_size(context)
+        + @size_between(term, @hold(context), @pull(rest, context.in_call()))
+        + rest.size
   }
 
-  if @hold(context) > @pull(rest) {
+  if @hold(context) > @pull(rest, context.in_call()) {
     if context is :prefix(outer, symbol) {
       @onward_is_no_shorter(outer, :prefix(symbol, term), rest)
     }
@@ -74,7 +76,7 @@ proof fn Table.onward_is_no_shorter<Symbol, Atom>(
       @onward_is_no_shorter(outer, :infix(symbol, left, term), rest)
     }
   } else {
-    if rest.first() is some(:symbol(symbol)) and @pull(rest) > @hold(context) {
+    if rest.first() is some(:symbol(symbol)) and @pull(rest, context.in_call()) > @hold(context) {
       @onward_is_no_shorter(context, :postfix(symbol, term), rest[1..])
       @operand_is_no_shorter(:infix(context, term, symbol), rest[1..])
     }

@@ -65,7 +65,8 @@ proof fn Table.spelled_is_read<Symbol, Atom>(
   spec is_read = identical(@read_operand(context, run + rest), @read_onward(context, term, rest))
 
   require @is_for(levels), spells_between(levels, run, term, before, after)
-  require @hold(context) == hold_of(levels, before), @pull(rest) == pull_of(levels, after)
+  require @hold(context) == hold_of(levels, before),
+    @pull(rest, context.in_call()) == pull_of(levels, after)
   require before >= no_rank, after >= no_rank
   decreases run.size
 
@@ -121,7 +122,7 @@ spec fn rank_before<Atom, Symbol: Key>(
   context: Context<Atom, Symbol>,
 ) -> Int {
   match context {
-    :outermost | :group(_) => no_rank
+    :outermost | :group(_) | :call(_, _, _, _) => no_rank
     :prefix(_, symbol) => rank_of(levels, symbol, :prefix) else no_rank
     :infix(_, _, symbol) => rank_of(levels, symbol, :infix) else no_rank
   }
@@ -144,7 +145,7 @@ spec fn spells_context<Atom, Symbol: Key>(
   if not (0 < end <= tokens.size) { return end == 0 and context is :outermost }
   last = end - 1
   match context {
-    :outermost => false
+    :outermost | :call(_, _, _, _) => false
     :group(outer) => tokens[last] is :open and spells_context(levels, tokens, last, outer)
     :prefix(outer, symbol) => rank_of(levels, symbol, :prefix) is not none
       and identical(tokens[last], :symbol(symbol))
@@ -168,7 +169,7 @@ proof fn Table.neighbors_follow_ranks<Symbol, Atom>(
   require @is_for(levels)
 
   claim @hold(context) == hold_of(levels, rank_before(levels, context))
-  claim @pull(rest) == pull_of(levels, rank_after(levels, rest))
+  claim @pull(rest, context.in_call()) == pull_of(levels, rank_after(levels, rest))
 }
 
 // A chained operator ties with the one before it, and only a non-associative level has such powers.
@@ -191,7 +192,7 @@ proof fn Table.chained_is_a_tie<Symbol, Atom>(
   if @progress(earlier) is some(progress)
       and progress.operand is some(term)
       and token is :symbol(symbol) {
-    (context, _) = @settled(progress.context, term, @pull([token]))
+    (context, _) = @settled(progress.context, term, @pull([token], progress.context.in_call()))
     @powers_follow_ranks(levels, symbol)
     if context is :prefix(_, other) | :infix(_, _, other) { @powers_follow_ranks(levels, other) }
   }
@@ -246,7 +247,7 @@ proof fn Table.onward_is_spelled<Symbol, Atom>(
   claim is_spelled
 
   @neighbors_follow_ranks(levels, context, tokens[at..])
-  if @hold(context) > @pull(tokens[at..]) {
+  if @hold(context) > @pull(tokens[at..], context.in_call()) {
     if context is :prefix(outer, symbol) {
       @onward_is_spelled(levels, tokens, start - 1, at, outer, :prefix(symbol, term))
     }
@@ -268,7 +269,8 @@ proof fn Table.onward_is_spelled<Symbol, Atom>(
       }
     }
   } else {
-    if tokens.get(at) is some(:symbol(symbol)) and @pull(tokens[at..]) > @hold(context) {
+    if tokens.get(at) is some(:symbol(symbol))
+        and @pull(tokens[at..], context.in_call()) > @hold(context) {
       if @has(symbol, :postfix) {
         @onward_is_spelled(levels, tokens, start, at + 1, context, :postfix(symbol, term))
       } else {

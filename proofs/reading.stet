@@ -4,6 +4,8 @@ part of fixity
 
 // The terms that the steps leave side by side, or none if an operator lacks an operand.
 spec fn terms_of<Atom, Symbol>(steps: [Step<Atom, Symbol>]) -> [Term<Atom, Symbol>]? {
+  claim if result is some(terms) { terms.size <= steps.size }
+
   step = steps.last() else return []
   terms = try terms_of(steps[..steps.size - 1])
   last = terms.size - 1
@@ -52,13 +54,25 @@ spec type Context<Atom, Symbol> =
   | group(Context<Atom, Symbol>)
   | prefix(Context<Atom, Symbol>, Symbol)
   | infix(Context<Atom, Symbol>, Term<Atom, Symbol>, Symbol)
+  // A call's separator, its callee and its earlier arguments.
+  | call(Context<Atom, Symbol>, Symbol, Term<Atom, Symbol>, Arguments<Atom, Symbol>)
 
 spec fn Context.depth(self) -> Int {
   claim result >= 0
 
   match self {
     :outermost => 0
-    :group(outer) | :prefix(outer, _) | :infix(outer, _, _) => outer.depth() + 1
+    :group(outer) | :prefix(outer, _) | :infix(outer, _, _) | :call(outer, _, _, _) =>
+      outer.depth() + 1
+  }
+}
+
+// Whether the innermost open parenthesis is a call's own.
+spec fn Context.in_call(self) -> Bool {
+  match self {
+    :outermost | :group(_) => false
+    :prefix(outer, _) | :infix(outer, _, _) => outer.in_call()
+    :call(_, _, _, _) => true
   }
 }
 
@@ -85,15 +99,19 @@ spec fn Table.call_power(self) -> Int {
 // How strongly an operand is held by what comes before it.
 spec fn Table.hold<Symbol, Atom>(self, context: Context<Atom, Symbol>) -> Int {
   match context {
-    :outermost | :group(_) => loosest
+    :outermost | :group(_) | :call(_, _, _, _) => loosest
     :prefix(_, symbol) => @prefix_power(symbol)
     :infix(_, _, symbol) => @right_power(symbol)
   }
 }
 
 // How strongly an operand is pulled by what comes after it.
-spec fn Table.pull<Symbol, Atom>(self, rest: [Token<Atom, Symbol>]) -> Int {
-  if rest.first() is some(:symbol(symbol)) { @left_power(symbol) } else { loosest }
+spec fn Table.pull<Symbol, Atom>(self, rest: [Token<Atom, Symbol>], in_call: Bool) -> Int {
+  match rest.first() {
+    some(:symbol(symbol)) if not (in_call and @has(symbol, :call)) => @left_power(symbol)
+    some(:open) => @call_power()
+    else => loosest
+  }
 }
 
 // The whole expression, given that the rest starts with an operand.
@@ -112,7 +130,11 @@ spec fn Table.read_operand<Symbol, Atom>(
       none
     }
     :open => @read_operand(:group(context), rest[1..])
-    :close => none
+    :close => if context is :call(outer, separator, callee, :empty) {
+      @read_onward(outer, :call(separator, callee, :empty), rest[1..])
+    } else {
+      none
+    }
   }
 }
 
@@ -125,16 +147,20 @@ spec fn Table.read_onward<Symbol, Atom>(
 ) -> Term<Atom, Symbol>? {
   decreases (rest.size, context.depth())
 
-  if @hold(context) > @pull(rest) {
+  if @hold(context) > @pull(rest, context.in_call()) {
     return match context {
       :prefix(outer, symbol) => @read_onward(outer, :prefix(symbol, term), rest)
       :infix(outer, left, symbol) => @read_onward(outer, :infix(symbol, left, term), rest)
-      :outermost | :group(_) => none
+      :outermost | :group(_) | :call(_, _, _, _) => none
     }
   }
 
   token = rest.first() else return if context is :outermost { term } else { none }
   match token {
+    :symbol(symbol) if context.in_call() and @has(symbol, :call) => {
+      :call(outer, separator, callee, earlier) = context else return none
+      @read_operand(:call(outer, separator, callee, :more(earlier, term)), rest[1..])
+    }
     :symbol(symbol) => {
       follower = try @followers.get(symbol)
       if @hold(context) == follower.left { return none }
@@ -144,8 +170,18 @@ spec fn Table.read_onward<Symbol, Atom>(
 
       @read_operand(:infix(context, term, symbol), rest[1..])
     }
-    :close => if context is :group(outer) { @read_onward(outer, term, rest[1..]) } else { none }
-    :atom(_) | :open => none
+    :open => {
+      calls = try @calls
+      if @hold(context) == calls.power { return none }
+      @read_operand(:call(context, calls.separator, term, :empty), rest[1..])
+    }
+    :close => match context {
+      :group(outer) => @read_onward(outer, term, rest[1..])
+      :call(outer, separator, callee, earlier) =>
+        @read_onward(outer, :call(separator, callee, :more(earlier, term)), rest[1..])
+      else => none
+    }
+    :atom(_) => none
   }
 }
 
@@ -166,6 +202,7 @@ spec fn Table.settled<Symbol, Atom>(
   decreases context.depth()
 
   claim if pull >= loosest { @hold(result.0) <= pull }
+  claim result.0.in_call() == context.in_call()
 
   match context {
     :prefix(outer, symbol) if @hold(context) > pull => @settled(outer, :prefix(symbol, term), pull)
@@ -188,23 +225,39 @@ spec fn Table.advanced<Symbol, Atom>(
       operand: none,
     }
     :open => Progress { context: :group(progress.context), operand: none }
+    :close if progress.context is :call(outer, separator, callee, :empty) => Progress {
+      context: outer,
+      operand: :call(separator, callee, :empty),
+    }
     :symbol(_) | :close => none
   }
 
-  (context, term) = @settled(progress.context, operand, @pull([token]))
+  (context, term) = @settled(progress.context, operand, @pull([token], progress.context.in_call()))
   match token {
+    :symbol(symbol) if context.in_call() and @has(symbol, :call) => {
+      :call(outer, separator, callee, earlier) = context else return none
+      Progress { context: :call(outer, separator, callee, :more(earlier, term)), operand: none }
+    }
     :symbol(symbol) => {
       follower = try @followers.get(symbol)
       if @hold(context) == follower.left { return none }
       if follower.right is none { return Progress { context, operand: :postfix(symbol, term) } }
       Progress { context: :infix(context, term, symbol), operand: none }
     }
-    :close => if context is :group(outer) {
-      Progress { context: outer, operand: term }
-    } else {
-      none
+    :open => {
+      calls = try @calls
+      if @hold(context) == calls.power { return none }
+      Progress { context: :call(context, calls.separator, term, :empty), operand: none }
     }
-    :atom(_) | :open => none
+    :close => match context {
+      :group(outer) => Progress { context: outer, operand: term }
+      :call(outer, separator, callee, earlier) => Progress {
+        context: outer,
+        operand: :call(separator, callee, :more(earlier, term)),
+      }
+      else => none
+    }
+    :atom(_) => none
   }
 }
 
@@ -236,7 +289,7 @@ proof fn Table.settling_keeps<Symbol, Atom>(
   term: Term<Atom, Symbol>,
   rest: [Token<Atom, Symbol>],
 ) {
-  spec after = @settled(context, term, @pull(rest))
+  spec after = @settled(context, term, @pull(rest, context.in_call()))
 
   decreases context.depth()
 
@@ -286,23 +339,47 @@ proof fn Table.start_can_begin<Symbol, Atom>(self, tokens: [Token<Atom, Symbol>]
   if count < tokens.size { @start_can_begin(tokens[..tokens.size - 1], count) }
 }
 
-// The context that the reader's stack stands for, given the left operands of its infix operators.
+// The context that the reader's stacks stand for, given the operands that it has finished.
 spec fn Table.context_of<Symbol, Atom>(
   self,
   waiting: [Waiting<Symbol>],
+  openings: [Opening<Symbol>],
   lefts: [Term<Atom, Symbol>],
 ) -> Context<Atom, Symbol>? {
-  top = waiting.last() else return if lefts.is_empty() { :outermost } else { none }
+  decreases waiting.size
+
+  claim if result is some(context) {
+    if openings.last() is some(:call(separator, count)) {
+      context.in_call() and @has(separator, :call) and count < lefts.size
+    } else {
+      not context.in_call()
+    }
+  }
+
+  top = waiting.last()
+    else return if lefts.is_empty() and openings.is_empty() { :outermost } else { none }
   below = waiting[..waiting.size - 1]
   match top {
-    :group(_) => :group(try @context_of(below, lefts))
+    :group(_) => {
+      opening = try openings.last()
+      others = openings[..openings.size - 1]
+      :call(separator, count) = opening else return :group(try @context_of(below, others, lefts))
+      if not @has(separator, :call) or lefts.size <= count { return none }
+      callee = lefts.size - count - 1
+      outer = try @context_of(below, others, lefts[..callee])
+      :call(outer, separator, lefts[callee], listed(lefts[callee + 1..]))
+    }
     :prefix(symbol, power) => {
       if power != @prefix_power(symbol) { return none }
-      :prefix(try @context_of(below, lefts), symbol)
+      :prefix(try @context_of(below, openings, lefts), symbol)
     }
     :infix(symbol, power) => {
       if power != @right_power(symbol) or lefts.is_empty() { return none }
-      :infix(try @context_of(below, lefts[..lefts.size - 1]), lefts[lefts.size - 1], symbol)
+      :infix(
+        try @context_of(below, openings, lefts[..lefts.size - 1]),
+        lefts[lefts.size - 1],
+        symbol,
+      )
     }
   }
 }
@@ -311,22 +388,23 @@ spec fn Table.context_of<Symbol, Atom>(
 spec fn Table.progress_of<Symbol, Atom>(
   self,
   waiting: [Waiting<Symbol>],
+  openings: [Opening<Symbol>],
   steps: [Step<Atom, Symbol>],
   has_operand: Bool,
 ) -> Progress<Atom, Symbol>? {
   terms = try terms_of(steps)
   if not has_operand {
-    return Progress { context: try @context_of(waiting, terms), operand: none }
+    return Progress { context: try @context_of(waiting, openings, terms), operand: none }
   }
 
   operand = try terms.last()
-  Progress { context: try @context_of(waiting, terms[..terms.size - 1]), operand }
+  Progress { context: try @context_of(waiting, openings, terms[..terms.size - 1]), operand }
 }
 
 // Whether the reader is where these tokens lead.
 spec fn Reader.has_read(self, operators: Table<Symbol>, tokens: [Token<Atom, Symbol>]) -> Bool {
   operators.progress(tokens) is some(progress)
-    and identical(operators.progress_of(@waiting, @steps, @has_operand), some(progress))
+    and identical(operators.progress_of(@waiting, @openings, @steps, @has_operand), some(progress))
     and groups_in(@waiting) == left_open(tokens)
     and @has_operand == not operators.wants_operand(tokens)
 }
@@ -371,25 +449,32 @@ spec fn with_applied<Atom, Symbol>(
 proof fn Table.applying_settles<Symbol, Atom>(
   self,
   waiting: [Waiting<Symbol>],
+  openings: [Opening<Symbol>],
   steps: [Step<Atom, Symbol>],
   power: Int,
 ) {
   decreases waiting.size
 
-  claim if @progress_of(waiting, steps, true) is some(before) and before.operand is some(operand) {
+  claim if @progress_of(waiting, openings, steps, true) is some(before)
+      and before.operand is some(operand) {
     (context, term) = @settled(before.context, operand, power)
     identical(
-      @progress_of(still_waiting(waiting, power), with_applied(steps, waiting, power), true),
+      @progress_of(
+        still_waiting(waiting, power),
+        openings,
+        with_applied(steps, waiting, power),
+        true,
+      ),
       some(Progress { context, operand: term }),
     )
   }
 
   if waiting.last() is some(:prefix(symbol, held)) and held > power {
-    @applying_settles(waiting[..waiting.size - 1], steps + [:prefix(symbol)], power)
+    @applying_settles(waiting[..waiting.size - 1], openings, steps + [:prefix(symbol)], power)
   }
 
   if waiting.last() is some(:infix(symbol, held)) and held > power {
-    @applying_settles(waiting[..waiting.size - 1], steps + [:infix(symbol)], power)
+    @applying_settles(waiting[..waiting.size - 1], openings, steps + [:infix(symbol)], power)
   }
 }
 
@@ -399,6 +484,31 @@ spec fn is_built<Atom, Symbol, Node, E>(
   build: fn(take Shape<Atom, Symbol, Node>) -> Node fails E,
 ) -> Bool {
   identical(built(term, build) catch _ { return false }, node)
+}
+
+proof fn listed_are_built<Atom, Symbol, Node, E>(
+  terms: [Term<Atom, Symbol>],
+  nodes: [Node],
+  build: fn(take Shape<Atom, Symbol, Node>) -> Node fails E,
+) {
+  require terms.size == nodes.size, every i, term in terms { is_built(term, nodes[i], build) }
+
+  claim identical(built_each(listed(terms), build), nodes)
+
+  if terms.size > 0 {
+    listed_are_built(terms[..terms.size - 1], nodes[..nodes.size - 1], build)
+  }
+}
+
+proof fn listed_can_be_built<Atom, Symbol, Node, E>(
+  terms: [Term<Atom, Symbol>],
+  build: fn(take Shape<Atom, Symbol, Node>) -> Node fails E,
+) {
+  claim if built_each(listed(terms), build) succeeds {
+    every term in terms { built(term, build) succeeds }
+  }
+
+  if terms.size > 0 { listed_can_be_built(terms[..terms.size - 1], build) }
 }
 
 proof fn start_has_terms<Atom, Symbol>(steps: [Step<Atom, Symbol>], count: Int) {
@@ -424,4 +534,5 @@ proof fn start_can_be_built<Atom, Symbol, Node, E>(
   }
 
   if count < steps.size { start_can_be_built(steps[..steps.size - 1], count, build) }
+  listed_can_be_built(last_arguments(steps), build)
 }

@@ -15,7 +15,9 @@ proof fn Table.term_reads_back<Symbol, Atom>(
   term: Term<Atom, Symbol>,
   rest: [Token<Atom, Symbol>],
 ) {
-  require @knows(term), @left_edge(term) > @hold(context), @right_edge(term) > @pull(rest)
+  require @knows(term),
+    @left_edge(term) > @hold(context),
+    @right_edge(term) > @pull(rest, context.in_call())
   decreases (term.size(), 0)
 
   claim identical(@read_operand(context, @printed(term) + rest), @read_onward(context, term, rest))
@@ -55,7 +57,8 @@ proof fn Table.operand_reads_back<Symbol, Atom>(
   rest: [Token<Atom, Symbol>],
 ) {
   require @knows(term),
-    is_grouped or (@left_edge(term) > @hold(context) and @right_edge(term) > @pull(rest))
+    is_grouped
+      or (@left_edge(term) > @hold(context) and @right_edge(term) > @pull(rest, context.in_call()))
   decreases (term.size(), 1)
 
   claim identical(
