@@ -72,6 +72,7 @@ pub proof fn Table.printing_is_shortest<Symbol, Atom: Owned + Copy, Node>(
   @operand_is_no_shorter(:outermost, other)
   @reading_is_known(other)
   if term_of(flatten(tree, take_apart)) is some(term)
+      and other.size <= Size.max_items()
       and @reading(other) is some(other_term)
       and identical(built(other_term, build), tree) {
     @built_is_described(other_term, term, take_apart, build)
