@@ -51,6 +51,11 @@ spec fn rank_of<Symbol: Key>(levels: [Level<Symbol>], symbol: Symbol, fixity: Fi
   levels.find_where(level => level.declares(symbol, fixity))
 }
 
+// Whether a symbol separates arguments after an operand, and so can't be infix there.
+spec fn separates<Symbol: Key>(levels: [Level<Symbol>], symbol: Symbol, in_call: Bool) -> Bool {
+  in_call and rank_of(levels, symbol, :call) is not none
+}
+
 // Whether an infix operator gets the operand that it shares with the operator before it.
 spec fn wins_left<Symbol>(levels: [Level<Symbol>], rank: Int, before: Int) -> Bool {
   rank > before or (rank == before and levels.get(rank) is some(:right(_)))
@@ -63,21 +68,23 @@ spec fn wins_right<Symbol>(levels: [Level<Symbol>], rank: Int, after: Int) -> Bo
 
 // Whether the tokens are a way to write the term, between neighbors of these ranks. An operator has
 // to win each of its operands from the neighbor on that side, unless parentheses come between.
+// `in_call` says that the innermost parentheses around the tokens are a call's own.
 spec fn spells_between<Atom, Symbol: Key>(
   levels: [Level<Symbol>],
   tokens: [Token<Atom, Symbol>],
   term: Term<Atom, Symbol>,
   before: Int,
   after: Int,
+  in_call: Bool,
 ) -> Bool {
-  decreases tokens.size
+  decreases (tokens.size, 0)
 
   last = tokens.size - 1
   if last < 0 { return false }
   if last > 0
       and tokens[0] is :open
       and tokens[last] is :close
-      and spells_between(levels, tokens[1..last], term, no_rank, no_rank) {
+      and spells_between(levels, tokens[1..last], term, no_rank, no_rank, false) {
     return true
   }
 
@@ -86,20 +93,50 @@ spec fn spells_between<Atom, Symbol: Key>(
     :prefix(symbol, operand) => rank_of(levels, symbol, :prefix) is some(rank)
       and rank > after
       and identical(tokens[0], :symbol(symbol))
-      and spells_between(levels, tokens[1..], operand, rank, after)
+      and spells_between(levels, tokens[1..], operand, rank, after, in_call)
     :postfix(symbol, operand) => rank_of(levels, symbol, :postfix) is some(rank)
       and rank > before
       and identical(tokens[last], :symbol(symbol))
-      and spells_between(levels, tokens[..last], operand, before, rank)
+      and spells_between(levels, tokens[..last], operand, before, rank, in_call)
     :infix(symbol, left, right) => rank_of(levels, symbol, :infix) is some(rank)
+      and not separates(levels, symbol, in_call)
       and wins_left(levels, rank, before)
       and wins_right(levels, rank, after)
       and any at in 0..tokens.size {
         identical(tokens[at], :symbol(symbol))
-          and spells_between(levels, tokens[..at], left, before, rank)
-          and spells_between(levels, tokens[at + 1..], right, rank, after)
+          and spells_between(levels, tokens[..at], left, before, rank, in_call)
+          and spells_between(levels, tokens[at + 1..], right, rank, after, in_call)
       }
-    :call(_, _, _) => false
+    :call(separator, callee, arguments) => rank_of(levels, separator, :call) is some(rank)
+      and rank > before
+      and tokens[last] is :close
+      and any at in 0..last {
+        tokens[at] is :open
+          and spells_between(levels, tokens[..at], callee, before, rank, in_call)
+          and spells_arguments(levels, tokens[at + 1..last], separator, arguments)
+      }
+  }
+}
+
+// Whether the tokens are a way to write these arguments. Each is a whole expression, and nothing
+// outside the call has a say in it.
+spec fn spells_arguments<Atom, Symbol: Key>(
+  levels: [Level<Symbol>],
+  tokens: [Token<Atom, Symbol>],
+  separator: Symbol,
+  arguments: Arguments<Atom, Symbol>,
+) -> Bool {
+  decreases (tokens.size, 1)
+
+  :more(earlier, last) = arguments else return tokens.is_empty()
+  if earlier is :empty {
+    return spells_between(levels, tokens, last, no_rank, no_rank, true)
+  }
+
+  any at in 0..tokens.size {
+    identical(tokens[at], :symbol(separator))
+      and spells_arguments(levels, tokens[..at], separator, earlier)
+      and spells_between(levels, tokens[at + 1..], last, no_rank, no_rank, true)
   }
 }
 
@@ -109,7 +146,7 @@ pub spec fn spells<Atom, Symbol: Key>(
   tokens: [Token<Atom, Symbol>],
   term: Term<Atom, Symbol>,
 ) -> Bool {
-  spells_between(levels, tokens, term, no_rank, no_rank)
+  spells_between(levels, tokens, term, no_rank, no_rank, false)
 }
 
 // The indexes of the parentheses that these tokens leave open, from the outermost to the innermost.

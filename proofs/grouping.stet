@@ -49,6 +49,12 @@ proof fn Table.powers_follow_ranks(self, levels: [Level<Symbol>], symbol: Symbol
   } else {
     not @has(symbol, :postfix)
   }
+
+  claim if rank_of(levels, symbol, :call) is some(rank) {
+    levels[rank] is :calls(_) and @has(symbol, :call) and @call_power() == pull_of(levels, rank)
+  } else {
+    not @has(symbol, :call)
+  }
 }
 
 // Tokens that spell a term between their neighbors are read as that one operand.
@@ -64,11 +70,11 @@ proof fn Table.spelled_is_read<Symbol, Atom>(
 ) {
   spec is_read = identical(@read_operand(context, run + rest), @read_onward(context, term, rest))
 
-  require @is_for(levels), spells_between(levels, run, term, before, after)
+  require @is_for(levels), spells_between(levels, run, term, before, after, context.in_call())
   require @hold(context) == hold_of(levels, before),
     @pull(rest, context.in_call()) == pull_of(levels, after)
   require before >= no_rank, after >= no_rank
-  decreases run.size
+  decreases (run.size, 0)
 
   claim is_read
 
@@ -76,7 +82,7 @@ proof fn Table.spelled_is_read<Symbol, Atom>(
   if last > 0
       and run[0] is :open
       and run[last] is :close
-      and spells_between(levels, run[1..last], term, no_rank, no_rank) {
+      and spells_between(levels, run[1..last], term, no_rank, no_rank, false) {
     @spelled_is_read(levels, :group(context), run[1..last], term, [:close] + rest, no_rank, no_rank)
     return
   }
@@ -96,8 +102,8 @@ proof fn Table.spelled_is_read<Symbol, Atom>(
     @powers_follow_ranks(levels, symbol)
     prove every at in 0..run.size {
       if identical(run[at], :symbol(symbol))
-          and spells_between(levels, run[..at], left, before, rank)
-          and spells_between(levels, run[at + 1..], right, rank, after) {
+          and spells_between(levels, run[..at], left, before, rank, context.in_call())
+          and spells_between(levels, run[at + 1..], right, rank, after, context.in_call()) {
         is_read
       }
     } by {
@@ -115,6 +121,71 @@ proof fn Table.spelled_is_read<Symbol, Atom>(
       prove identical(run + rest, run[..at] + after_left)
     }
   }
+
+  if term is :call(separator, callee, arguments)
+      and rank_of(levels, separator, :call) is some(rank) {
+    @powers_follow_ranks(levels, separator)
+    prove every at in 0..last {
+      if run[at] is :open
+          and spells_between(levels, run[..at], callee, before, rank, context.in_call())
+          and spells_arguments(levels, run[at + 1..last], separator, arguments) {
+        is_read
+      }
+    } by {
+      inside = run[at + 1..last]
+      after_callee = [:open] + (inside + ([:close] + rest))
+      @spelled_is_read(levels, context, run[..at], callee, after_callee, before, rank)
+      @spelled_are_read(levels, context, separator, callee, inside, arguments, [:close] + rest)
+      prove identical(run + rest, run[..at] + after_callee)
+    }
+  }
+}
+
+// Tokens that spell some arguments are read as those, up to a separator or a closing parenthesis.
+proof fn Table.spelled_are_read<Symbol, Atom>(
+  self,
+  levels: [Level<Symbol>],
+  outer: Context<Atom, Symbol>,
+  separator: Symbol,
+  callee: Term<Atom, Symbol>,
+  run: [Token<Atom, Symbol>],
+  arguments: Arguments<Atom, Symbol>,
+  rest: [Token<Atom, Symbol>],
+) {
+  spec is_read = if arguments is :more(earlier, last) {
+    identical(
+      @read_operand(:call(outer, separator, callee, :empty), run + rest),
+      @read_onward(:call(outer, separator, callee, earlier), last, rest),
+    )
+  } else {
+    run.is_empty()
+  }
+
+  require @is_for(levels), spells_arguments(levels, run, separator, arguments)
+  require @has(separator, :call), @pull(rest, true) == loosest
+  decreases (run.size, 1)
+
+  claim is_read
+
+  :more(earlier, last) = arguments else return
+  context = Context<Atom, Symbol>.call(outer, separator, callee, earlier)
+  if earlier is :empty {
+    @spelled_is_read(levels, context, run, last, rest, no_rank, no_rank)
+    return
+  }
+
+  prove every at in 0..run.size {
+    if identical(run[at], :symbol(separator))
+        and spells_arguments(levels, run[..at], separator, earlier)
+        and spells_between(levels, run[at + 1..], last, no_rank, no_rank, true) {
+      is_read
+    }
+  } by {
+    after_earlier = [:symbol(separator)] + (run[at + 1..] + rest)
+    @spelled_are_read(levels, outer, separator, callee, run[..at], earlier, after_earlier)
+    @spelled_is_read(levels, context, run[at + 1..], last, rest, no_rank, no_rank)
+    prove identical(run + rest, run[..at] + after_earlier)
+  }
 }
 
 spec fn rank_before<Atom, Symbol: Key>(
@@ -128,8 +199,18 @@ spec fn rank_before<Atom, Symbol: Key>(
   }
 }
 
-spec fn rank_after<Atom, Symbol: Key>(levels: [Level<Symbol>], rest: [Token<Atom, Symbol>]) -> Int {
+spec fn Table.rank_after<Symbol, Atom>(
+  self,
+  levels: [Level<Symbol>],
+  rest: [Token<Atom, Symbol>],
+  in_call: Bool,
+) -> Int {
+  if rest.first() is some(:open) and @calls is some(calls) {
+    return rank_of(levels, calls.separator, :call) else no_rank
+  }
+
   some(:symbol(symbol)) = rest.first() else return no_rank
+  if separates(levels, symbol, in_call) { return no_rank }
   rank_of(levels, symbol, :infix) else rank_of(levels, symbol, :postfix) else no_rank
 }
 
@@ -145,19 +226,115 @@ spec fn spells_context<Atom, Symbol: Key>(
   if not (0 < end <= tokens.size) { return end == 0 and context is :outermost }
   last = end - 1
   match context {
-    :outermost | :call(_, _, _, _) => false
+    :outermost => false
     :group(outer) => tokens[last] is :open and spells_context(levels, tokens, last, outer)
     :prefix(outer, symbol) => rank_of(levels, symbol, :prefix) is not none
       and identical(tokens[last], :symbol(symbol))
       and spells_context(levels, tokens, last, outer)
     :infix(outer, left, symbol) => rank_of(levels, symbol, :infix) is some(rank)
+      and not separates(levels, symbol, outer.in_call())
       and wins_left(levels, rank, rank_before(levels, outer))
       and identical(tokens[last], :symbol(symbol))
       and any start in 0..last {
         spells_context(levels, tokens, start, outer)
-          and spells_between(levels, tokens[start..last], left, rank_before(levels, outer), rank)
+          and spells_between(
+            levels,
+            tokens[start..last],
+            left,
+            rank_before(levels, outer),
+            rank,
+            outer.in_call(),
+          )
       }
+    :call(outer, _, _, _) => any start in 0..end {
+      spells_context(levels, tokens, start, outer)
+        and any open in start..end { spells_open_call(levels, tokens, start, open, end, context) }
+    }
   }
+}
+
+// Whether the tokens from `start` to `end` are the context's own call, up to where an argument
+// starts. Its parenthesis is at `open`.
+spec fn spells_open_call<Atom, Symbol: Key>(
+  levels: [Level<Symbol>],
+  tokens: [Token<Atom, Symbol>],
+  start: Int,
+  open: Int,
+  end: Int,
+  context: Context<Atom, Symbol>,
+) -> Bool {
+  :call(outer, separator, callee, earlier) = context else return false
+  before = rank_before(levels, outer)
+  0 <= start < open < end <= tokens.size
+    and rank_of(levels, separator, :call) is some(rank)
+    and rank > before
+    and spells_between(levels, tokens[start..open], callee, before, rank, outer.in_call())
+    and tokens[open] is :open
+    and if earlier is :empty {
+      end == open + 1
+    } else {
+      end > open + 1
+        and identical(tokens[end - 1], :symbol(separator))
+        and spells_arguments(levels, tokens[open + 1..end - 1], separator, earlier)
+    }
+}
+
+// The last argument can be added to the earlier ones.
+proof fn argument_is_spelled<Atom, Symbol: Key>(
+  levels: [Level<Symbol>],
+  tokens: [Token<Atom, Symbol>],
+  first: Int,
+  open: Int,
+  start: Int,
+  at: Int,
+  context: Context<Atom, Symbol>,
+  term: Term<Atom, Symbol>,
+) {
+  require spells_open_call(levels, tokens, first, open, start, context), start < at <= tokens.size
+  require spells_between(levels, tokens[start..at], term, no_rank, no_rank, true)
+
+  claim context is :call(_, separator, _, earlier)
+    and spells_arguments(levels, tokens[open + 1..at], separator, :more(earlier, term))
+
+  if start > open + 1 {
+    inside = tokens[open + 1..at]
+    prove identical(inside[..start - open - 2], tokens[open + 1..start - 1])
+    prove identical(inside[start - open - 1..], tokens[start..at])
+    prove identical(inside[start - open - 2], tokens[start - 1])
+  }
+}
+
+// A closing parenthesis after the arguments ends the call.
+proof fn call_is_spelled<Atom, Symbol: Key>(
+  levels: [Level<Symbol>],
+  tokens: [Token<Atom, Symbol>],
+  first: Int,
+  open: Int,
+  start: Int,
+  at: Int,
+  context: Context<Atom, Symbol>,
+  arguments: Arguments<Atom, Symbol>,
+  after: Int,
+) {
+  require spells_open_call(levels, tokens, first, open, start, context)
+  require start <= at < tokens.size, tokens[at] is :close
+  require context is :call(_, separator, _, _)
+    and spells_arguments(levels, tokens[open + 1..at], separator, arguments)
+
+  claim context is :call(outer, separator, callee, _)
+    and spells_between(
+      levels,
+      tokens[first..at + 1],
+      :call(separator, callee, arguments),
+      rank_before(levels, outer),
+      after,
+      outer.in_call(),
+    )
+
+  run = tokens[first..at + 1]
+  prove identical(run[..open - first], tokens[first..open])
+  prove identical(run[open - first + 1..run.size - 1], tokens[open + 1..at])
+  prove run[open - first] is :open
 }
 
 proof fn Table.neighbors_follow_ranks<Symbol, Atom>(
@@ -169,7 +346,12 @@ proof fn Table.neighbors_follow_ranks<Symbol, Atom>(
   require @is_for(levels)
 
   claim @hold(context) == hold_of(levels, rank_before(levels, context))
-  claim @pull(rest, context.in_call()) == pull_of(levels, rank_after(levels, rest))
+  claim @pull(rest, context.in_call())
+    == pull_of(levels, @rank_after(levels, rest, context.in_call()))
+
+  if context is :prefix(_, symbol) | :infix(_, _, symbol) { @powers_follow_ranks(levels, symbol) }
+  if rest.first() is some(:symbol(symbol)) { @powers_follow_ranks(levels, symbol) }
+  if @calls is some(calls) { @powers_follow_ranks(levels, calls.separator) }
 }
 
 // A chained operator ties with the one before it, and only a non-associative level has such powers.
@@ -189,11 +371,12 @@ proof fn Table.chained_is_a_tie<Symbol, Atom>(
       and levels[rank] is :non_associative(_)
   }
 
-  if @progress(earlier) is some(progress)
-      and progress.operand is some(term)
-      and token is :symbol(symbol) {
+  @progress_is_known(earlier)
+  if @progress(earlier) is some(progress) and progress.operand is some(term) {
+    @settled_is_known(progress.context, term, @pull([token], progress.context.in_call()))
     (context, _) = @settled(progress.context, term, @pull([token], progress.context.in_call()))
-    @powers_follow_ranks(levels, symbol)
+    if token is :symbol(symbol) { @powers_follow_ranks(levels, symbol) }
+    if @calls is some(calls) { @powers_follow_ranks(levels, calls.separator) }
     if context is :prefix(_, other) | :infix(_, _, other) { @powers_follow_ranks(levels, other) }
   }
 }
@@ -206,10 +389,16 @@ proof fn Table.operand_is_spelled<Symbol, Atom>(
   at: Int,
   context: Context<Atom, Symbol>,
 ) {
+  spec is_spelled = if @read_operand(context, tokens[at..]) is some(whole) {
+    spells(levels, tokens, whole)
+  } else {
+    true
+  }
+
   require @is_for(levels), 0 <= at <= tokens.size, spells_context(levels, tokens, at, context)
   decreases (tokens.size - at, context.depth())
 
-  claim if @read_operand(context, tokens[at..]) is some(whole) { spells(levels, tokens, whole) }
+  claim is_spelled
 
   if tokens.get(at) is some(:atom(atom)) {
     @onward_is_spelled(levels, tokens, at, at + 1, context, :atom(atom))
@@ -220,6 +409,20 @@ proof fn Table.operand_is_spelled<Symbol, Atom>(
   }
 
   if tokens.get(at) is some(:open) { @operand_is_spelled(levels, tokens, at + 1, :group(context)) }
+  if tokens.get(at) is some(:close) and context is :call(outer, separator, callee, :empty) {
+    prove every first in 0..at {
+      every open in first..at {
+        if spells_context(levels, tokens, first, outer)
+            and spells_open_call(levels, tokens, first, open, at, context) {
+          is_spelled
+        }
+      }
+    } by {
+      after = @rank_after(levels, tokens[at + 1..], outer.in_call())
+      call_is_spelled(levels, tokens, first, open, at, at, context, :empty, after)
+      @onward_is_spelled(levels, tokens, first, at + 1, outer, :call(separator, callee, :empty))
+    }
+  }
 }
 
 proof fn Table.onward_is_spelled<Symbol, Atom>(
@@ -232,7 +435,8 @@ proof fn Table.onward_is_spelled<Symbol, Atom>(
   term: Term<Atom, Symbol>,
 ) {
   spec before = rank_before(levels, context)
-  spec after = rank_after(levels, tokens[at..])
+  spec after = @rank_after(levels, tokens[at..], context.in_call())
+  spec pull = @pull(tokens[at..], context.in_call())
   spec is_spelled = if @read_onward(context, term, tokens[at..]) is some(whole) {
     spells(levels, tokens, whole)
   } else {
@@ -241,13 +445,13 @@ proof fn Table.onward_is_spelled<Symbol, Atom>(
 
   require @is_for(levels), 0 <= start < at <= tokens.size
   require spells_context(levels, tokens, start, context)
-  require spells_between(levels, tokens[start..at], term, before, after)
+  require spells_between(levels, tokens[start..at], term, before, after, context.in_call())
   decreases (tokens.size - at, context.depth())
 
   claim is_spelled
 
   @neighbors_follow_ranks(levels, context, tokens[at..])
-  if @hold(context) > @pull(tokens[at..], context.in_call()) {
+  if @hold(context) > pull {
     if context is :prefix(outer, symbol) {
       @onward_is_spelled(levels, tokens, start - 1, at, outer, :prefix(symbol, term))
     }
@@ -261,6 +465,7 @@ proof fn Table.onward_is_spelled<Symbol, Atom>(
               left,
               rank_before(levels, outer),
               before,
+              outer.in_call(),
             ) {
           is_spelled
         }
@@ -268,9 +473,9 @@ proof fn Table.onward_is_spelled<Symbol, Atom>(
         @onward_is_spelled(levels, tokens, first, at, outer, :infix(symbol, left, term))
       }
     }
-  } else {
-    if tokens.get(at) is some(:symbol(symbol))
-        and @pull(tokens[at..], context.in_call()) > @hold(context) {
+  } else if pull > @hold(context) {
+    if tokens.get(at) is some(:symbol(symbol)) {
+      @powers_follow_ranks(levels, symbol)
       if @has(symbol, :postfix) {
         @onward_is_spelled(levels, tokens, start, at + 1, context, :postfix(symbol, term))
       } else {
@@ -278,8 +483,48 @@ proof fn Table.onward_is_spelled<Symbol, Atom>(
       }
     }
 
+    if tokens.get(at) is some(:open) and @calls is some(calls) {
+      inner = Context<Atom, Symbol>.call(context, calls.separator, term, :empty)
+      @powers_follow_ranks(levels, calls.separator)
+      prove spells_open_call(levels, tokens, start, at, at + 1, inner)
+      @operand_is_spelled(levels, tokens, at + 1, inner)
+    }
+  } else {
     if tokens.get(at) is some(:close) and context is :group(outer) {
       @onward_is_spelled(levels, tokens, start - 1, at + 1, outer, term)
+    }
+
+    if at < tokens.size and context is :call(outer, separator, callee, earlier) {
+      arguments = Arguments<Atom, Symbol>.more(earlier, term)
+      @powers_follow_ranks(levels, separator)
+      prove every first in 0..start {
+        every open in first..start {
+          if spells_context(levels, tokens, first, outer)
+              and spells_open_call(levels, tokens, first, open, start, context) {
+            is_spelled
+          }
+        }
+      } by {
+        argument_is_spelled(levels, tokens, first, open, start, at, context, term)
+        if tokens[at] is :close {
+          next = @rank_after(levels, tokens[at + 1..], outer.in_call())
+          call_is_spelled(levels, tokens, first, open, start, at, context, arguments, next)
+          @onward_is_spelled(
+            levels,
+            tokens,
+            first,
+            at + 1,
+            outer,
+            :call(separator, callee, arguments),
+          )
+        }
+
+        if identical(tokens[at], :symbol(separator)) {
+          inner = Context<Atom, Symbol>.call(outer, separator, callee, arguments)
+          prove spells_open_call(levels, tokens, first, open, at + 1, inner)
+          @operand_is_spelled(levels, tokens, at + 1, inner)
+        }
+      }
     }
   }
 }
