@@ -6,7 +6,12 @@ import fixity { ReadError, Shape, Table, Token, UnknownOperator }
 
 const depth = 1_000_000
 
-type Tree = leaf | before(Char, Tree) | between(Char, Tree, Tree) | after(Char, Tree)
+type Tree =
+  | leaf
+  | before(Char, Tree)
+  | between(Char, Tree, Tree)
+  | after(Char, Tree)
+  | call(Char, Tree, List<Tree>)
 
 fn build(take shape: Shape<Char, Char, Tree>) -> Tree {
   match take shape {
@@ -14,7 +19,7 @@ fn build(take shape: Shape<Char, Char, Tree>) -> Tree {
     :prefix(symbol, operand) => :before(symbol, operand)
     :infix(symbol, left, right) => :between(symbol, left, right)
     :postfix(symbol, operand) => :after(symbol, operand)
-    :call(_, _, _) => panic("the table has no calls")
+    :call(separator, callee, arguments) => :call(separator, callee, arguments)
   }
 }
 
@@ -24,6 +29,7 @@ fn take_apart(tree: Tree) -> Shape<Char, Char, read Tree> {
     :before(symbol, operand) => :prefix(symbol, operand)
     :between(symbol, left, right) => :infix(symbol, left, right)
     :after(symbol, operand) => :postfix(symbol, operand)
+    :call(separator, callee, arguments) => :call(separator, callee, arguments.map(node => node))
   }
 }
 

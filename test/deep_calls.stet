@@ -6,13 +6,14 @@ import fixity { ReadError, Shape, Table, Token }
 const count = 1_000_000
 
 type Tree = leaf | between(Char, Tree, Tree) | call(Tree, List<Tree>)
+data NotATree {}
 
 fn build(take shape: Shape<Char, Char, Tree>) -> Tree {
   match take shape {
     :atom(_) => :leaf
     :infix(symbol, left, right) => :between(symbol, left, right)
     :call(_, callee, arguments) => :call(callee, arguments)
-    :prefix(_, _) | :postfix(_, _) => panic("the table has only infix operators and calls")
+    :prefix(_, _) | :postfix(_, _) => fail NotATree {}
   }
 }
 
@@ -34,7 +35,7 @@ fn token_of(char: Char) -> Token<Char, Char> {
 }
 
 fn error_in(operators: Table<Char>, text: Str) -> ReadError? {
-  _ = operators.read(text.char_list().map(token_of), build) catch error { return error }
+  _ = operators.read(text.char_list().map(token_of), build) catch ReadError(error) { return error }
   none
 }
 

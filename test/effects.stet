@@ -22,7 +22,7 @@ fn main() -> u8 {
       :prefix(symbol, operand) => :prefix(symbol, operand)
       :infix(symbol, left, right) => :infix(symbol, left, right)
       :postfix(symbol, operand) => :postfix(symbol, operand)
-      :call(_, _, _) => panic("the table has no calls")
+      :call(separator, callee, arguments) => :call(separator, callee, arguments.map(node => node))
     })
 
     nodes.size - 1
