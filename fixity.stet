@@ -7,7 +7,7 @@ must only panic explicitly
 
 part operators, reader, printer, grammar, laws
 part proofs/reading, proofs/printing, proofs/round_trip, proofs/fewest, proofs/errors
-part proofs/grouping
+part proofs/grouping, proofs/arguments
 
 // Where a symbol stands: before its operand, between two of them, after its operand, or between the
 // arguments of a call.

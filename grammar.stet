@@ -174,6 +174,17 @@ pub spec fn Table.wants_operand<Symbol, Atom>(self, tokens: [Token<Atom, Symbol>
   }
 }
 
+// Whether the tokens have the separator as an infix operator, outside all of their parentheses.
+pub spec fn Table.has_bare_separator<Symbol, Atom>(self, tokens: [Token<Atom, Symbol>]) -> Bool {
+  token = tokens.last() else return false
+  earlier = tokens[..tokens.size - 1]
+  @has_bare_separator(earlier)
+    or (token is :symbol(symbol)
+      and @has(symbol, :call)
+      and not @wants_operand(earlier)
+      and left_open(earlier).is_empty())
+}
+
 // Whether some expression begins with these tokens. This follows the reader's own steps, so the law
 // `errors_are_where_reading_is_stuck` checks it against what `read` accepts.
 pub spec fn Table.can_begin<Symbol, Atom>(self, tokens: [Token<Atom, Symbol>]) -> Bool {

@@ -150,6 +150,47 @@ pub proof fn only_spelled_terms_are_read<Symbol: Key + Owned + Copy, Atom: Owned
   }
 }
 
+// `spells` lets nothing outside a call affect an argument. Tokens that spell one there also spell
+// it alone, so they're read as the same tree in both places.
+pub proof fn arguments_are_read_as_alone<Symbol: Key, Atom>(
+  levels: [Level<Symbol>],
+  tokens: [Token<Atom, Symbol>],
+  separator: Symbol,
+  argument: Term<Atom, Symbol>,
+) {
+  require spells_arguments(levels, tokens, separator, :more(:empty, argument))
+
+  claim spells(levels, tokens, argument)
+
+  spelled_outside_call(levels, tokens, argument, no_rank, no_rank)
+}
+
+// `print` claims to return what `printed` defines, which uses `printed_each` for every call. There
+// each argument has the tokens that it has alone, with a pair exactly if those have a bare
+// separator.
+pub proof fn Table.arguments_are_printed_as_alone<Symbol, Atom>(
+  self,
+  separator: Symbol,
+  earlier: Arguments<Atom, Symbol>,
+  argument: Term<Atom, Symbol>,
+) {
+  spec alone = @printed(argument)
+  spec before = if earlier is :empty {
+    []
+  } else {
+    @printed_each(separator, earlier) + [:symbol(separator)]
+  }
+
+  require @knows(argument)
+
+  claim identical(
+    @printed_each(separator, :more(earlier, argument)),
+    before + if @has_bare_separator(alone) { [:open] + alone + [:close] } else { alone },
+  )
+
+  @exposed_is_bare([], argument)
+}
+
 // Only a non-associative operator is ever said to be chained.
 pub proof fn chained_is_non_associative<Symbol: Key + Owned + Copy, Atom: Owned + Copy, Node>(
   levels: [Level<Symbol>],

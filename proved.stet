@@ -136,3 +136,30 @@ pub proof fn prefix_then_postfix(levels: [Level<Int>], i: Size, j: Size, first: 
       }
   }
 }
+
+pub proof fn infix_then_call(levels: [Level<Int>], i: Size, j: Size, first: Int, separator: Int) {
+  spec tokens = [Token<Int, Int>.atom(1), :symbol(first), :atom(2), :open, :atom(3), :close]
+
+  require i < levels.size, j < levels.size
+  require has_infix(levels[i], first), levels[j] == :calls(separator)
+
+  claim if Table.new(levels) returns operators {
+    operators.read(tokens, build)
+      == if i > j {
+        Tree.call(separator, :between(first, :leaf(1), :leaf(2)), [:leaf(3)])
+      } else {
+        :between(first, :leaf(1), :call(separator, :leaf(2), [:leaf(3)]))
+      }
+  }
+}
+
+// Directly inside a call, the separator separates, even if it's also an infix operator.
+pub proof fn two_arguments(levels: [Level<Int>], separator: Int) {
+  spec tokens = [Token<Int, Int>.atom(1), :open, :atom(2), :symbol(separator), :atom(3), :close]
+
+  require levels.has(:calls(separator))
+
+  claim if Table.new(levels) returns operators {
+    operators.read(tokens, build) == :call(separator, :leaf(1), [:leaf(2), :leaf(3)])
+  }
+}
