@@ -1,5 +1,5 @@
 # fixity
-Prints and reads your own expression trees from one table of prefix, infix and postfix operators, with only the parentheses that are needed to get the same tree back. Both directions work on tokens, so spelling and spacing are up to you. Both take linear time, and a tree can be of any depth.
+Prints and reads your own expression trees from one table of prefix, infix and postfix operators and calls, with only the parentheses that are needed to get the same tree back. Both directions work on tokens, so spelling and spacing are up to you. Both take linear time, and a tree can be of any depth.
 
 Add it to your project with `stet add DIR local/fixity`, where DIR is this folder.
 
@@ -48,20 +48,20 @@ fn main() {
 }
 ```
 
-demo/main.stet is a whole program that tidies spreadsheet formulas, from text to text, and puts a caret under a mistake. Try it with `stet run demo/main.stet -- '(A1*B1)+(C1%)'`.
+demo/main.stet is a whole program that tidies spreadsheet formulas, from text to text, and puts a caret under a mistake. Try it with `stet run demo/main.stet -- '(SUM(A1:A9,B1)*2)+(C1%)'`.
 
-## The calls
-| Call | What it does | How it fails |
+## The functions
+| Function | What it does | How it fails |
 |-|-|-|
-| `Table.new(levels)` | Makes a table. Each level is `:left`, `:right` or `:non_associative` for infix operators, or `:prefix` or `:postfix`. | `Ambiguous`, if a symbol is both infix and postfix, or has one fixity at two levels. A prefix symbol may also be infix, as `-` is, or postfix, as `++` is. |
-| `print(tree, take_apart)` | Returns the tree's tokens. | `UnknownOperator`, if the tree uses an operator that isn't in the table. |
+| `Table.new(levels)` | Makes a table. Each level is `:left`, `:right` or `:non_associative` for infix operators, or `:prefix` or `:postfix`. One may be `:calls(separator)`. | `Ambiguous`, if a symbol is both infix and postfix, or has one fixity at two levels. A prefix symbol may also be infix, as `-` is, or postfix, as `++` is. It also fails if two levels are of calls, or the separator is also postfix. Then both of its fixities are `:call`, or one is. |
+| `print(tree, take_apart)` | Returns the tree's tokens. | `UnknownOperator`, if the tree uses an operator that isn't in the table. Its fixity is `:call` if the tree has a call, and the table has no calls with that separator. |
 | `read(tokens, build)` | Returns the tree that the tokens spell. It only calls `build` if they're all well formed. | `ReadError`, whose `at` is the index of the offending token, or the number of tokens if they end too soon. A failure of `build` passes through. |
 
 A symbol can be of any type that can be a Map's key, and an atom of any type that you own and can copy. If your nodes live in a list, use their indexes as the tree, with `read Int` for the operands.
 
-Whatever isn't an operator, such as a call with its arguments, is an atom of yours. Both directions copy each atom, so keep a call's arguments in a `Frozen`, as test/calls.stet does. Otherwise each call is copied again for every call around it, and nested calls take quadratic time.
+Both directions copy each atom, so keep a large one in a `Frozen`.
 
-If your `build` calls `read` on other tokens, such as a call's arguments or a saved formula, catch that `ReadError` there, and fail with a type of your own. Otherwise it passes through with an `at` that counts the other tokens, and may be past the end of yours.
+If your `build` calls `read` on other tokens, such as a saved formula, catch that `ReadError` there, and fail with a type of your own. Otherwise it passes through with an `at` that counts the other tokens, and may be past the end of yours.
 
 A loose prefix operator may follow a tighter infix one without parentheses, and reaches as far there as it would anywhere else. So if `not` is looser than `+` and `*`:
 
@@ -71,21 +71,82 @@ A loose prefix operator may follow a tighter infix one without parentheses, and 
 | `a * (not (b + c))` | `a * not b + c` |
 | `(a * (not b)) + c` | `(a * not b) + c` |
 
+## Calls with arguments
+A level of calls names the symbol that separates arguments. A call's shape has that symbol, a callee and a list of arguments, and the callee and each argument are trees of yours.
+
+```stet
+import local/fixity { Shape, Table, Token }
+
+pub type Formula = name(Text) | binary(Char, Formula, Formula) | call(Formula, List<Formula>)
+
+fn take_apart(formula: Formula) -> Shape<Text, Char, read Formula> {
+  match formula {
+    :name(name) => :atom(name)
+    :binary(symbol, left, right) => :infix(symbol, left, right)
+    // The `map` lends each argument, and copies none of them.
+    :call(callee, arguments) => :call(',', callee, arguments.map(argument => argument))
+  }
+}
+
+fn build(take shape: Shape<Text, Char, Formula>) -> Formula {
+  match take shape {
+    :atom(name) => :name(name)
+    :infix(symbol, left, right) => :binary(symbol, left, right)
+    :call(_, callee, arguments) => :call(callee, arguments)
+    :prefix(_, _) | :postfix(_, _) => panic("the table has no prefix or postfix operators")
+  }
+}
+
+fn token_of(word: Str) -> Token<Text, Char> {
+  match word {
+    "(" => :open
+    ")" => :close
+    "*" | "," => :symbol(Char(word[0]))
+    else => :atom(word)
+  }
+}
+
+fn word_of(token: Token<Text, Char>) -> Text {
+  match token {
+    :open => "("
+    :close => ")"
+    :symbol(symbol) => "{symbol}"
+    :atom(name) => name
+  }
+}
+
+fn main() {
+  operators = Table<Char>.new([:left(['*']), :calls(',')])
+  formula = operators.read("( SUM ( ( A1 ) , NOW ( ) ) ) * B1".words().map(token_of), build)
+  line = operators.print(formula, take_apart).map(word_of).join(" ")
+  Console.print(line)  // SUM ( A1 , NOW ( ) ) * B1
+
+  _ = operators.read("SUM ( A1 , )".words().map(token_of), build) catch error {
+    Console.print("{error}")  // at token 4: expected an operand
+  }
+}
+```
+
+An opening parenthesis after any operand begins a call, which groups as a postfix operator at its level would. Each argument is a whole expression, and none may be left out.
+
+The separator may also be a prefix or an infix operator. After an operand, it always separates if the innermost open parenthesis is a call's own. Anywhere else there it's the infix operator, or a `stray_separator` if it isn't one. So `f(a, b)` has two arguments, and `f((a, b))` has one. An argument that would show that operator outside all of its parentheses is printed with one pair around the whole of it, and no other argument gets a pair.
+
 ## What's proved
-These hold for every table and every tree:
+These hold for every table and every tree, with or without calls:
 - A printed tree reads back as the same tree, if building a node from its own parts gives that node.
-- No shorter run of tokens reads as that tree, if a new node comes apart into the parts that it was built from. That's only asked of atoms and the table's own operators. So without any printed pair of parentheses, the rest reads differently or fails.
-- `print` refuses a tree exactly when it uses an operator that no level declares, and the error names such an operator.
-- A table is refused exactly when a symbol is prefix at two levels, or is infix or postfix at two. The error names such a symbol, and its fixities at those levels.
-- Expressions of any length group as their levels and associativity say, and other tokens are refused. `spells` in grammar.stet states that rule from the levels alone, and `read` is proved to accept exactly the tokens that spell a tree, and to build that tree, unless `build` fails on one of its nodes.
+- No shorter run of tokens reads as that tree, if a new node comes apart into the parts that it was built from. That's only asked of atoms and the table's own operators and calls. So without any printed pair of parentheses, the rest reads differently or fails.
+- `print` refuses a tree exactly when it uses an operator or a call's separator that no level declares as one, and the error names such a symbol.
+- A table is refused exactly when a symbol is prefix at two levels, or is infix or postfix at two, or when it has two levels of calls or a separator that's also postfix. The error names such a symbol, and its fixities at those levels. For two levels of calls, it names the tighter one's separator.
+- Expressions of any length group as their levels and associativity say, and other tokens are refused. `spells` in grammar.stet states that rule from the levels alone, and `read` is proved to accept exactly the tokens that spell a tree, and to build that tree, unless `build` fails on one of its nodes. By that rule, a call groups as a postfix operator does, and the separator is never infix directly inside a call.
+- Each argument is read as it would be alone, whatever surrounds its call. It's printed as it would be alone too, with one pair around it exactly if those tokens have the separator as an infix operator outside all of their parentheses.
 - The `ReadError` for malformed tokens points to the first token that can't continue an expression: the tokens before it can be completed to one, and nothing can mend them once it's added. If there's no such token, it points just past the end if an operand is missing, and otherwise to the innermost open parenthesis. So its `at` is never more than the number of tokens. Its `problem` is the one that `problem_with` in grammar.stet defines, and only a non-associative operator is ever `chained`.
 - `read` doesn't panic unless `build` does.
 
-The proofs take your two functions to have no effects, and say nothing of a call in which one of them panics. Those about the round trip and the fewest tokens take `build` not to fail, and those about errors take it not to fail with a `ReadError`. They're checked with Int for symbols and atoms, and some also with Text or Char. The first two are checked for the demo's tree, the example's, and the one in proved.stet, for which `print` is also proved not to panic.
+The proofs take your two functions to have no effects, and say nothing of a call in which one of them panics. Those about the round trip and the fewest tokens take `build` not to fail, and those about errors take it not to fail with a `ReadError`. They're checked with Int for symbols and atoms, and some also with Text or Char. The first two are checked for the first example's tree, and for two that have calls: the demo's, and the one in proved.stet, for which `print` is also proved not to panic.
 
 Under `must not panic`, call `read` and `print` from functions of your own that say `claim never panics`, as `tokens_for` in proved.stet does. A direct call is refused.
 
-To prove the first two for your own tree, cite the lemmas in laws.stet, and run `stet prove`. For the example above:
+To prove the first two for your own tree, cite the lemmas in laws.stet, and run `stet prove`. For the first example:
 
 ```stet
 pub proof fn sums_print_well(sum: Sum, other: [Token<Int, Char>]) {
@@ -106,7 +167,7 @@ pub proof fn sums_print_well(sum: Sum, other: [Token<Int, Char>]) {
 ## What's only tested
 - Other types of symbol and atom, and functions that have effects.
 - That `read` stops at the first failure of `build`, and passes that one on.
-- That `print` ends, that depth is no limit, and the time that both calls take. A script reads, prints and refuses trees that are a million operators deep, and another reads and prints calls that are nested as deeply.
+- That `print` ends, that depth is no limit, and the time that both calls take. A script reads, prints and refuses trees that are a million operators deep, and another reads and prints a million nested calls, a million chained ones and a million arguments, each within 10 seconds.
 - That `build` is called once for each node, and never for malformed tokens. Tests count its calls as they compare the reader with a recursive model, on every short run of tokens and on generated tables.
-- The demo's work on text: how it splits a formula into tokens, spells them and places its caret.
-- What the examples above print. A script pastes them into a new project, runs them, and checks their proof.
+- The demo's work on text: how it splits a formula into tokens, lets only a name be called, spells the tokens and places its caret.
+- What the examples above print. A script pastes each into a new project, runs them, and checks their proof.

@@ -1,5 +1,5 @@
-// Prints and reads your own expression trees from one table of prefix, infix and postfix operators,
-// with only the parentheses that are needed to get the same tree back.
+// Prints and reads your own expression trees from one table of prefix, infix and postfix operators
+// and calls, with only the parentheses that are needed to get the same tree back.
 
 pub module
 

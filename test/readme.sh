@@ -1,6 +1,6 @@
 #!/bin/sh
-# Follows README.md as a new user would. It adds the package to an empty project, and pastes in the
-# code, which has to print what the comment after each `Console.print` says, and pass its proofs.
+# Follows README.md as a new user would. It adds the package to an empty project, and pastes in each
+# example, which has to print what the comment after each `Console.print` says, and pass its proofs.
 set -eu
 
 package=$PWD
@@ -10,16 +10,28 @@ cd "$project"
 
 cp "$package/package.stet" .
 stet add "$package" local/fixity
-awk '/^```$/ { is_code = 0 } is_code; /^```stet$/ { is_code = 1 }' "$package/README.md" > main.stet
 
-sed -n 's|.*Console\.print(.*)  // ||p' main.stet > expected.txt
-test -s expected.txt
-stet run main.stet > printed.txt
-diff expected.txt printed.txt
+# Each import begins a program. A block without one belongs to the first.
+paste_example() {
+  awk -v wanted="$1" '
+    /^```$/ { is_code = 0 }
+    is_code && /^import / { example = ++count }
+    is_code && example == wanted
+    /^```stet$/ { is_code = 1; example = 1 }
+  ' "$package/README.md" > main.stet
+}
 
-stet prove --thorough
+for example in 2 1; do
+  paste_example "$example"
+  sed -n 's|.*Console\.print(.*)  // ||p' main.stet > expected.txt
+  test -s expected.txt
+  stet run main.stet > printed.txt
+  diff expected.txt printed.txt
 
-# The example's `build` takes any prefix operator for `-`. With a second one in the table, `+ 1`
+  stet prove --thorough
+done
+
+# The first example's `build` takes any prefix operator for `-`. With a second one in the table, `+ 1`
 # and `- 1` would read as the same tree, so the law of the shortest tokens mustn't apply.
 sed "s/:prefix(\['-'\])/:prefix(['-', '+'])/" main.stet > changed.txt
 mv changed.txt main.stet
