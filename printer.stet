@@ -261,8 +261,6 @@ fn add_argument_slots<Atom: Owned, Symbol: Owned + Copy>(
 
   slots.push(:token(:open))
   for at in 0..count {
-    invariant identical(slots, old slots + [:token(:open)] + argument_slots(separator, at))
-
     if at > 0 { slots.push(:token(:symbol(separator))) }
     slots.push(:argument)
   }

@@ -106,7 +106,6 @@ proof fn Table.exposed_is_bare<Symbol, Atom>(
     middle = front + grouped_if(is_grouped, @printed(callee)) + [:open]
     @operand_is_bare(front, callee, is_grouped)
     @arguments_are_not_bare(middle, separator, arguments)
-    prove identical(front + @printed(term), middle + @printed_each(separator, arguments) + [:close])
   }
 }
 
@@ -124,12 +123,7 @@ proof fn Table.operand_is_bare<Symbol, Atom>(
   claim @is_balanced_after(front, run, not is_grouped and @exposes_separator(term))
   claim not @wants_operand(front + run)
 
-  if is_grouped {
-    @exposed_is_bare(front + [:open], term)
-    prove identical(front + run, front + [:open] + @printed(term) + [:close])
-  } else {
-    @exposed_is_bare(front, term)
-  }
+  if is_grouped { @exposed_is_bare(front + [:open], term) } else { @exposed_is_bare(front, term) }
 }
 
 proof fn Table.arguments_are_not_bare<Symbol, Atom>(
@@ -155,5 +149,4 @@ proof fn Table.arguments_are_not_bare<Symbol, Atom>(
 
   @arguments_are_not_bare(front, separator, earlier)
   @operand_is_bare(middle, last, @exposes_separator(last))
-  prove identical(front + run, middle + grouped_if(@exposes_separator(last), @printed(last)))
 }

@@ -86,11 +86,13 @@ proof fn Table.onward_is_no_shorter<Symbol, Atom>(
       @onward_is_no_shorter(outer, :infix(symbol, left, term), rest)
     }
   } else {
+    // The term is a left operand, so any pair that it needs has already been paid for.
     if rest.first() is some(:symbol(symbol)) and pull > @hold(context) {
       @onward_is_no_shorter(context, :postfix(symbol, term), rest[1..])
       @operand_is_no_shorter(:infix(context, term, symbol), rest[1..])
     }
 
+    // The same goes for a callee.
     if rest.first() is some(:open) and @calls is some(calls) and pull > @hold(context) {
       @operand_is_no_shorter(:call(context, calls.separator, term, :empty), rest[1..])
     }

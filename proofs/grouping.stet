@@ -88,14 +88,12 @@ proof fn Table.spelled_is_read<Symbol, Atom>(
   }
 
   if term is :prefix(symbol, operand) and rank_of(levels, symbol, :prefix) is some(rank) {
-    @powers_follow_ranks(levels, symbol)
     @spelled_is_read(levels, :prefix(context, symbol), run[1..], operand, rest, rank, after)
   }
 
   if term is :postfix(symbol, operand) and rank_of(levels, symbol, :postfix) is some(rank) {
     @powers_follow_ranks(levels, symbol)
     @spelled_is_read(levels, context, run[..last], operand, [:symbol(symbol)] + rest, before, rank)
-    prove identical(run + rest, run[..last] + ([:symbol(symbol)] + rest))
   }
 
   if term is :infix(symbol, left, right) and rank_of(levels, symbol, :infix) is some(rank) {
@@ -184,7 +182,6 @@ proof fn Table.spelled_are_read<Symbol, Atom>(
     after_earlier = [:symbol(separator)] + (run[at + 1..] + rest)
     @spelled_are_read(levels, outer, separator, callee, run[..at], earlier, after_earlier)
     @spelled_is_read(levels, context, run[at + 1..], last, rest, no_rank, no_rank)
-    prove identical(run + rest, run[..at] + after_earlier)
   }
 }
 
@@ -295,46 +292,6 @@ proof fn argument_is_spelled<Atom, Symbol: Key>(
 
   claim context is :call(_, separator, _, earlier)
     and spells_arguments(levels, tokens[open + 1..at], separator, :more(earlier, term))
-
-  if start > open + 1 {
-    inside = tokens[open + 1..at]
-    prove identical(inside[..start - open - 2], tokens[open + 1..start - 1])
-    prove identical(inside[start - open - 1..], tokens[start..at])
-    prove identical(inside[start - open - 2], tokens[start - 1])
-  }
-}
-
-// A closing parenthesis after the arguments ends the call.
-proof fn call_is_spelled<Atom, Symbol: Key>(
-  levels: [Level<Symbol>],
-  tokens: [Token<Atom, Symbol>],
-  first: Int,
-  open: Int,
-  start: Int,
-  at: Int,
-  context: Context<Atom, Symbol>,
-  arguments: Arguments<Atom, Symbol>,
-  after: Int,
-) {
-  require spells_open_call(levels, tokens, first, open, start, context)
-  require start <= at < tokens.size, tokens[at] is :close
-  require context is :call(_, separator, _, _)
-    and spells_arguments(levels, tokens[open + 1..at], separator, arguments)
-
-  claim context is :call(outer, separator, callee, _)
-    and spells_between(
-      levels,
-      tokens[first..at + 1],
-      :call(separator, callee, arguments),
-      rank_before(levels, outer),
-      after,
-      outer.in_call(),
-    )
-
-  run = tokens[first..at + 1]
-  prove identical(run[..open - first], tokens[first..open])
-  prove identical(run[open - first + 1..run.size - 1], tokens[open + 1..at])
-  prove run[open - first] is :open
 }
 
 proof fn Table.neighbors_follow_ranks<Symbol, Atom>(
@@ -351,7 +308,6 @@ proof fn Table.neighbors_follow_ranks<Symbol, Atom>(
 
   if context is :prefix(_, symbol) | :infix(_, _, symbol) { @powers_follow_ranks(levels, symbol) }
   if rest.first() is some(:symbol(symbol)) { @powers_follow_ranks(levels, symbol) }
-  if @calls is some(calls) { @powers_follow_ranks(levels, calls.separator) }
 }
 
 // A chained operator ties with the one before it, and only a non-associative level has such powers.
@@ -418,8 +374,6 @@ proof fn Table.operand_is_spelled<Symbol, Atom>(
         }
       }
     } by {
-      after = @rank_after(levels, tokens[at + 1..], outer.in_call())
-      call_is_spelled(levels, tokens, first, open, at, at, context, :empty, after)
       @onward_is_spelled(levels, tokens, first, at + 1, outer, :call(separator, callee, :empty))
     }
   }
@@ -475,7 +429,6 @@ proof fn Table.onward_is_spelled<Symbol, Atom>(
     }
   } else if pull > @hold(context) {
     if tokens.get(at) is some(:symbol(symbol)) {
-      @powers_follow_ranks(levels, symbol)
       if @has(symbol, :postfix) {
         @onward_is_spelled(levels, tokens, start, at + 1, context, :postfix(symbol, term))
       } else {
@@ -485,8 +438,6 @@ proof fn Table.onward_is_spelled<Symbol, Atom>(
 
     if tokens.get(at) is some(:open) and @calls is some(calls) {
       inner = Context<Atom, Symbol>.call(context, calls.separator, term, :empty)
-      @powers_follow_ranks(levels, calls.separator)
-      prove spells_open_call(levels, tokens, start, at, at + 1, inner)
       @operand_is_spelled(levels, tokens, at + 1, inner)
     }
   } else {
@@ -507,8 +458,6 @@ proof fn Table.onward_is_spelled<Symbol, Atom>(
       } by {
         argument_is_spelled(levels, tokens, first, open, start, at, context, term)
         if tokens[at] is :close {
-          next = @rank_after(levels, tokens[at + 1..], outer.in_call())
-          call_is_spelled(levels, tokens, first, open, start, at, context, arguments, next)
           @onward_is_spelled(
             levels,
             tokens,
@@ -521,7 +470,6 @@ proof fn Table.onward_is_spelled<Symbol, Atom>(
 
         if identical(tokens[at], :symbol(separator)) {
           inner = Context<Atom, Symbol>.call(outer, separator, callee, arguments)
-          prove spells_open_call(levels, tokens, first, open, at + 1, inner)
           @operand_is_spelled(levels, tokens, at + 1, inner)
         }
       }
