@@ -35,7 +35,7 @@ done
 # and `- 1` would read as the same tree, so the law of the shortest tokens mustn't apply.
 sed "s/:prefix(\['-'\])/:prefix(['-', '+'])/" main.stet > changed.txt
 mv changed.txt main.stet
-if stet prove > report.txt 2>&1; then
+if stet prove sums_print_well > report.txt 2>&1; then
   echo "the laws were proved for a tree that can't tell two operators apart"
   exit 1
 fi
