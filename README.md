@@ -53,7 +53,7 @@ demo/main.stet is a whole program that tidies spreadsheet formulas, from text to
 ## The functions
 | Function | What it does | How it fails |
 |-|-|-|
-| `Table.new(levels)` | Makes a table. Each level is `:left`, `:right` or `:non_associative` for infix operators, or `:prefix` or `:postfix`. One may be `:calls(separator)`. | `Ambiguous`, if a symbol is both infix and postfix, or has one fixity at two levels. A prefix symbol may also be infix, as `-` is, or postfix, as `++` is. It also fails if two levels are of calls, or the separator is also postfix. Then both of its fixities are `:call`, or one is. |
+| `Table.new(levels)` | Makes a table. Each level is `:left`, `:right` or `:non_associative` for infix operators, or `:prefix` or `:postfix`. One may be `:calls(separator)`. | `Ambiguous`, if a symbol is both infix and postfix, or has one fixity at two levels. A prefix symbol may also be infix, as `-` is, or postfix, as `++` is. It also fails for two levels of calls, with `:call` as both of its fixities, and for a separator that's also postfix, with `:call` and `:postfix`. |
 | `print(tree, take_apart)` | Returns the tree's tokens. | `UnknownOperator`, if the tree uses an operator that isn't in the table. Its fixity is `:call` if the tree has a call, and the table has no calls with that separator. |
 | `read(tokens, build)` | Returns the tree that the tokens spell. It only calls `build` if they're all well formed. | `ReadError`, whose `at` is the index of the offending token, or the number of tokens if they end too soon. A failure of `build` passes through. |
 
