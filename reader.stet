@@ -145,7 +145,6 @@ fn Reader.follow_operand(
   at: Size,
 ) fails ReadError {
   require at < tokens.size, @has_operand
-  require if @openings.last() is some(:call(_, count)) { count < @steps.size }
 
   claim if (old self).has_read(operators, tokens[..at]) {
     if fails error {
@@ -166,7 +165,7 @@ fn Reader.follow_operand(
     :symbol(symbol)
         if @openings.last() is some(:call(separator, count)) and separator == symbol => {
       apply_stronger(loosest, edit @waiting, edit @steps)
-      @openings[@openings.size - 1] = :call(symbol, count + 1)
+      @openings[@openings.size - 1] = :call(symbol, one_more(count))
       @has_operand = false
     }
     :symbol(symbol) => {
@@ -191,11 +190,17 @@ fn Reader.follow_operand(
     :close => {
       apply_stronger(loosest, edit @waiting, edit @steps)
       opening = @openings.last() else fail ReadError { at, problem: :unopened }
-      if opening is :call(separator, count) { @steps.push(:call(separator, count + 1)) }
+      if opening is :call(separator, count) { @steps.push(:call(separator, one_more(count))) }
       @close_group()
     }
     :atom(_) => fail ReadError { at, problem: :expected_operator }
   }
+}
+
+// A plain sum here would be a guard that only the claims remove, so each user would have to prove
+// them all. `read` still claims that this never panics.
+fn one_more(count: Size) -> Size {
+  Size.of(count + 1) else panic("a call has fewer arguments than tokens")
 }
 
 // Finishes the left operand of an operator or a call that has this power.
