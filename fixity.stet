@@ -9,9 +9,9 @@ part operators, reader, printer, grammar, laws
 part proofs/reading, proofs/printing, proofs/round_trip, proofs/fewest, proofs/errors
 part proofs/grouping, proofs/arguments
 
-// Where a symbol stands: before its operand, between two of them, after its operand, or between the
-// arguments of a call.
-pub type Fixity = prefix | infix | postfix | call
+// Where a symbol stands: before its operand, between two of them, after its operand, between the
+// arguments of a call, or beside an argument that's left blank.
+pub type Fixity = prefix | infix | postfix | call | blank
 
 // A symbol names an operator. Its place among the tokens says whether it's prefix, infix or
 // postfix.

@@ -10,11 +10,13 @@ pub type Level<Symbol> =
   | non_associative(List<Symbol>)  // Infix, where `a < b < c` is an error.
   | prefix(List<Symbol>)
   | postfix(List<Symbol>)
-  | calls(Symbol)  // Calls such as `f(a, b)`, whose arguments this symbol separates.
+  | calls(Symbol)              // Calls such as `f(a, b)`, whose arguments this symbol separates.
+  | calls_with_blanks(Symbol)  // The same, but an argument may be left blank, as in `f(a, , b)`.
 
 // A table gave a symbol two meanings that a reader couldn't tell apart. `first` is its fixity at
 // the looser level. The two are the same if the symbol just has two precedences. They're both
 // `call` if the table has two levels of calls, and then `symbol` is the tighter one's separator.
+// One is `blank` if the other is `prefix`, and the symbol separates calls that allow blanks.
 pub data Ambiguous<Symbol> { symbol: Symbol, first: Fixity, second: Fixity }
 
 Ambiguous<Symbol: Shown> is Shown {
@@ -22,6 +24,8 @@ Ambiguous<Symbol: Shown> is Shown {
     match (@first, @second) {
       (:call, :call) => "the table has two levels of calls"
       (:call, other) | (other, :call) => "`{@symbol}` is both the separator of calls and {other}"
+      (:blank, other) | (other, :blank) =>
+        "`{@symbol}` is both the separator of calls with blanks and {other}"
       _ if @first == @second => "`{@symbol}` is {@first} at two levels"
       else => "`{@symbol}` is both {@first} and {@second}"
     }
@@ -43,7 +47,7 @@ fn Follower.fixity(self) -> Fixity {
 }
 
 // A call holds its callee with this power, as a postfix operator would.
-data Calls<Symbol> { separator: Symbol, power: Power }
+data Calls<Symbol> { separator: Symbol, power: Power, allows_blanks: Bool }
 
 // A language's operators, which drive both `print` and `read`.
 pub type Table<Symbol: Key + Owned + Copy> {
@@ -58,9 +62,12 @@ pub type Table<Symbol: Key + Owned + Copy> {
     follower.right is not none
   }
 
+  // Where blanks are allowed it's never prefix, or `f(, a)` could have one argument or two.
+  claim if @calls is some(calls) and calls.allows_blanks { not @prefixes.has(calls.separator) }
+
 // Makes a table from its levels, which go from the loosest to the tightest. A symbol may be prefix
 // at one level, and either infix or postfix at one other. One level may be of calls, and its
-// separator may also be prefix or infix.
+// separator may also be infix. It may be prefix too, unless that level allows blanks.
 pub fn Table.new(levels: [Level<Symbol>]) -> Table<Symbol> fails Ambiguous<Symbol> {
   claim fails == any i in 0..levels.size {
     any j in 0..i { levels[i].clashes_with(levels[j]) }
@@ -69,10 +76,10 @@ pub fn Table.new(levels: [Level<Symbol>]) -> Table<Symbol> fails Ambiguous<Symbo
   // The error names the symbol that clashes, and its two fixities in the order of their levels.
   // Two levels of calls clash even if their separators differ.
   claim if fails Ambiguous { symbol, first, second } {
-    (first == :prefix) == (second == :prefix) and any i in 0..levels.size {
+    can_clash(first, second) and any i in 0..levels.size {
       levels[i].declares(symbol, second) and any j in 0..i {
         if first == :call and second == :call {
-          levels[j] is :calls(_)
+          levels[j].is_of_calls()
         } else {
           levels[j].declares(symbol, first)
         }
@@ -106,7 +113,10 @@ pub fn Table.new(levels: [Level<Symbol>]) -> Table<Symbol> fails Ambiguous<Symbo
         operators.add_followers(symbols, Follower { left: weak, right: weak })
       :prefix(symbols) => operators.add_prefixes(symbols, weak)
       :postfix(symbols) => operators.add_followers(symbols, Follower { left: weak, right: none })
-      :calls(separator) => operators.add_calls(separator, weak)
+      :calls(separator) =>
+        operators.add_calls(Calls { separator, power: weak, allows_blanks: false })
+      :calls_with_blanks(separator) =>
+        operators.add_calls(Calls { separator, power: weak, allows_blanks: true })
     }
   }
 
@@ -115,11 +125,17 @@ pub fn Table.new(levels: [Level<Symbol>]) -> Table<Symbol> fails Ambiguous<Symbo
 
 fn Table.add_prefixes(edit self, symbols: [Symbol], power: Power) fails Ambiguous<Symbol> {
   claim fails == any symbol in symbols {
-    (old @prefixes).get(symbol) is some(earlier) and earlier != power
+    ((old @prefixes).get(symbol) is some(earlier) and earlier != power) or @has(symbol, :blank)
   }
 
   claim if fails Ambiguous { symbol, first, second } {
-    symbols.has(symbol) and (old @prefixes).has(symbol) and first == :prefix and second == :prefix
+    symbols.has(symbol)
+      and second == :prefix
+      and if first == :blank {
+        @has(symbol, :blank)
+      } else {
+        first == :prefix and (old @prefixes).has(symbol)
+      }
   }
 
   claim if succeeds {
@@ -134,6 +150,7 @@ fn Table.add_prefixes(edit self, symbols: [Symbol], power: Power) fails Ambiguou
       fail Ambiguous { symbol, first: :prefix, second: :prefix }
     }
 
+    if @allows_blank(symbol) { fail Ambiguous { symbol, first: :blank, second: :prefix } }
     @prefixes[symbol] = power
   }
 }
@@ -174,7 +191,8 @@ fn Table.add_followers(edit self, symbols: [Symbol], follower: Follower) fails A
   }
 }
 
-fn Table.add_calls(edit self, separator: Symbol, power: Power) fails Ambiguous<Symbol> {
+fn Table.add_calls(edit self, calls: Calls<Symbol>) fails Ambiguous<Symbol> {
+  separator = calls.separator
   if @calls is not none {
     fail Ambiguous { symbol: separator, first: :call, second: :call }
   }
@@ -183,12 +201,23 @@ fn Table.add_calls(edit self, separator: Symbol, power: Power) fails Ambiguous<S
     fail Ambiguous { symbol: separator, first: :postfix, second: :call }
   }
 
-  @calls = Calls { separator, power }
+  if calls.allows_blanks and @prefixes.has(separator) {
+    fail Ambiguous { symbol: separator, first: :prefix, second: :blank }
+  }
+
+  @calls = calls
 }
 
 fn Table.is_separator(self, symbol: Symbol) -> Bool {
   @calls is some(calls) and calls.separator == symbol
 }
+
+// Whether an argument beside this symbol may be left blank.
+fn Table.allows_blank(self, symbol: Symbol) -> Bool {
+  @calls is some(calls) and calls.allows_blanks and calls.separator == symbol
+}
+
+spec fn Level.is_of_calls(self) -> Bool { self is :calls(_) | :calls_with_blanks(_) }
 
 spec fn Level.symbols(self) -> [Symbol] {
   match self {
@@ -197,7 +226,7 @@ spec fn Level.symbols(self) -> [Symbol] {
       | :non_associative(symbols)
       | :prefix(symbols)
       | :postfix(symbols) => symbols
-    :calls(separator) => [separator]
+    :calls(separator) | :calls_with_blanks(separator) => [separator]
   }
 }
 
@@ -208,6 +237,7 @@ pub spec fn Level.declares<Symbol: Key>(self, symbol: Symbol, fixity: Fixity) ->
     :prefix(_) => fixity == :prefix
     :postfix(_) => fixity == :postfix
     :calls(_) => fixity == :call
+    :calls_with_blanks(_) => fixity is :call | :blank
   }
 }
 
@@ -218,20 +248,32 @@ pub spec fn Table.has(self, symbol: Symbol, fixity: Fixity) -> Bool {
     :infix => @followers.get(symbol) is some(follower) and follower.right is not none
     :postfix => @followers.get(symbol) is some(follower) and follower.right is none
     :call => @calls is some(calls) and calls.separator == symbol
+    :blank => @calls is some(calls) and calls.separator == symbol and calls.allows_blanks
   }
 }
 
 // Whether two levels are both of calls, or share a symbol that a reader would meet in the same
 // place, which is either before an operand or after one. Parentheses tell a separator from an infix
-// operator, but not from a postfix one.
+// operator, but not from a postfix one. After a blank, a separator stands where a prefix one would.
 spec fn Level.clashes_with<Symbol: Key>(self, other: Level<Symbol>) -> Bool {
-  if self is :calls(separator) {
-    return other is :calls(_) or other.declares(separator, :postfix)
+  if self is :calls_with_blanks(separator) and other.declares(separator, :prefix) { return true }
+  if other is :calls_with_blanks(separator) and @declares(separator, :prefix) { return true }
+  if self is :calls(separator) | :calls_with_blanks(separator) {
+    return other.is_of_calls() or other.declares(separator, :postfix)
   }
 
-  if other is :calls(separator) { return @declares(separator, :postfix) }
+  if other is :calls(separator) | :calls_with_blanks(separator) {
+    return @declares(separator, :postfix)
+  }
+
   (self is :prefix(_)) == (other is :prefix(_))
     and any symbol in @symbols() { other.symbols().has(symbol) }
+}
+
+// Whether a reader would meet these two fixities in the same place.
+spec fn can_clash(first: Fixity, second: Fixity) -> Bool {
+  if first == :blank or second == :blank { return first == :prefix or second == :prefix }
+  (first == :prefix) == (second == :prefix)
 }
 
 // Whether the table gives a symbol the meaning that it has in this level.
@@ -240,8 +282,11 @@ spec fn Table.places(self, symbol: Symbol, rank: Int, level: Level<Symbol>) -> B
     return @prefixes.get(symbol) is some(power) and power == 2 * rank + 1
   }
 
-  if level is :calls(_) {
-    return @calls is some(calls) and calls.separator == symbol and calls.power == 2 * rank + 1
+  if level.is_of_calls() {
+    return @calls is some(calls)
+      and calls.separator == symbol
+      and calls.power == 2 * rank + 1
+      and calls.allows_blanks == (level is :calls_with_blanks(_))
   }
 
   follower = @followers.get(symbol) else return false
@@ -263,8 +308,8 @@ spec fn Table.has_exactly(self, levels: [Level<Symbol>]) -> Bool {
     })
     and (every symbol, _ in @followers {
       any level in levels {
-        level is not (:prefix(_) | :calls(_)) and level.symbols().has(symbol)
+        level is not :prefix(_) and not level.is_of_calls() and level.symbols().has(symbol)
       }
     })
-    and (@calls is none or any level in levels { level is :calls(_) })
+    and (@calls is none or any level in levels { level.is_of_calls() })
 }

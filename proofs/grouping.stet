@@ -51,7 +51,7 @@ proof fn Table.powers_follow_ranks(self, levels: [Level<Symbol>], symbol: Symbol
   }
 
   claim if rank_of(levels, symbol, :call) is some(rank) {
-    levels[rank] is :calls(_) and @has(symbol, :call) and @call_power() == pull_of(levels, rank)
+    levels[rank].is_of_calls() and @has(symbol, :call) and @call_power() == pull_of(levels, rank)
   } else {
     not @has(symbol, :call)
   }

@@ -14,6 +14,7 @@ fn ranks_of(levels: [Level<Text>], symbol: Str, wanted: Fixity) -> List<Int> {
       :prefix(symbols) => wanted == :prefix and symbols.has(symbol)
       :postfix(symbols) => wanted == :postfix and symbols.has(symbol)
       :calls(separator) => wanted == :call and separator == symbol
+      :calls_with_blanks(separator) => wanted is :call | :blank and separator == symbol
     }
 
     if is_match { ranks.push(rank) }

@@ -50,7 +50,7 @@ fn tree_of(levels: [Level<Text>], picks: [(u8, u8)], first_leaf: Int = 0) -> Tre
       left = tree_of(levels, rest[..cut], first_leaf)
       :between(symbols[0], left, tree_of(levels, rest[cut..], first_leaf + cut + 1))
     }
-    :calls(separator) => {
+    :calls(separator) | :calls_with_blanks(separator) => {
       // The first pick of each run only makes room for the argument's leaf.
       runs = rest[cut..].chunks(Int(choice) / levels.size % 8 + 1)
       arguments = runs.map(run => tree_of(levels, run[1..], first_leaf + run.size))
@@ -81,7 +81,9 @@ fn all_trees(levels: [Level<Text>], size: Int) -> List<Tree> {
     :postfix(symbols) => operands.map(tree => Tree.after(symbols[0], tree))
     :left(symbols) | :right(symbols) | :non_associative(symbols) =>
       pairs.map(((left, right)) => Tree.between(symbols[0], left, right))
-    :calls(separator) => operands.map(callee => Tree.call(separator, callee, []))
+    :calls(separator) | :calls_with_blanks(separator) => operands.map(
+      callee => Tree.call(separator, callee, [])
+    )
       + pairs.map(((callee, argument)) => Tree.call(separator, callee, [argument]))
       + pairs.map(((first, second)) => Tree.call(separator, :leaf("f"), [first, second]))
   })

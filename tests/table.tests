@@ -60,3 +60,33 @@ test "a separator may also be prefix or infix" {
   expect verdict([:left([","]), :calls(","), :prefix([","]), :postfix(["!"])]) == "accepted"
   expect verdict([:prefix([","]), :calls(","), :right([","])]) == "accepted"
 }
+
+test "a level that allows blanks is a level of calls like any other" {
+  blanks = Level<Text>.calls_with_blanks(",")
+  expect verdict([:left([","]), blanks, :prefix(["-"]), :postfix(["!"])]) == "accepted"
+  expect verdict([:prefix(["-"]), blanks, :right([","])]) == "accepted"
+  expect verdict([blanks, :postfix([","])]) == "`,` is both the separator of calls and postfix"
+  expect verdict([:postfix([","]), blanks]) == "`,` is both the separator of calls and postfix"
+
+  other: Level<Text> = each(:calls(","), :calls(";"), blanks)
+  expect verdict([blanks, other]) == "the table has two levels of calls"
+  expect verdict([other, blanks]) == "the table has two levels of calls"
+}
+
+// `f(, a)` could be a blank and `a`, or the one argument `, a`.
+test "a separator can't also be prefix where blanks are allowed" {
+  expect Table<Text>.new([:calls_with_blanks(","), :prefix(["-", ","])]) fails Ambiguous {
+    symbol: ",",
+    first: :blank,
+    second: :prefix,
+  }
+
+  expect Table<Text>.new([:prefix([","]), :calls_with_blanks(",")]) fails Ambiguous {
+    symbol: ",",
+    first: :prefix,
+    second: :blank,
+  }
+
+  expect verdict([:prefix([","]), :calls_with_blanks(",")])
+    == "`,` is both the separator of calls with blanks and prefix"
+}
