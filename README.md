@@ -23,7 +23,7 @@ fn build(take shape: Shape<Int, Char, Sum>) -> Sum {
     :atom(n) => :number(n)
     :prefix(_, operand) => :negate(operand)
     :infix(symbol, left, right) => :binary(symbol, left, right)
-    :postfix(_, _) | :call(_, _, _) => panic("the table has no postfix operators or calls")
+    :postfix(_, _) | :call(_, _, _) | :blank(_) => panic("the table has no postfix operators or calls")
   }
 }
 
@@ -93,7 +93,7 @@ fn build(take shape: Shape<Text, Char, Formula>) -> Formula {
     :atom(name) => :name(name)
     :infix(symbol, left, right) => :binary(symbol, left, right)
     :call(_, callee, arguments) => :call(callee, arguments)
-    :prefix(_, _) | :postfix(_, _) => panic("the table has no prefix or postfix operators")
+    :prefix(_, _) | :postfix(_, _) | :blank(_) => panic("the table has none of these")
   }
 }
 

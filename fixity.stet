@@ -17,14 +17,16 @@ pub type Fixity = prefix | infix | postfix | call | blank
 // postfix.
 pub type Token<Atom, Symbol> = atom(Atom) | symbol(Symbol) | open | close
 
-// One node of your tree, as this package sees it: an atom, an operator and its operands, or a call.
-// A call has the symbol that separates its arguments, then its callee, and then its arguments.
+// One node of your tree, as this package sees it: an atom, an operator and its operands, a call or
+// a blank. A call has the symbol that separates its arguments, then its callee, and then its
+// arguments. A blank is an argument that's left out, and has the same symbol as its call.
 pub type Shape<Atom, Symbol, Node> =
   | atom(Atom)
   | prefix(Symbol, Node)
   | infix(Symbol, Node, Node)
   | postfix(Symbol, Node)
   | call(Symbol, Node, List<Node>)
+  | blank(Symbol)
 
 // Inside the package, a tree is a list of steps in which each operator comes after its operands.
 // Loops over that list take the place of recursion, so a tree can be of any depth.
@@ -34,3 +36,4 @@ type Step<Atom, Symbol> =
   | infix(Symbol)
   | postfix(Symbol)
   | call(Symbol, Size)  // It comes after its callee and this many arguments.
+  | blank(Symbol)

@@ -10,9 +10,12 @@ pub spec type Term<Atom, Symbol> =
   | infix(Symbol, Term<Atom, Symbol>, Term<Atom, Symbol>)
   | postfix(Symbol, Term<Atom, Symbol>)
   | call(Symbol, Term<Atom, Symbol>, Arguments<Atom, Symbol>)
+  | blank(Symbol)
 
 // A call's arguments, as the earlier ones and then the last.
 pub spec type Arguments<Atom, Symbol> = empty | more(Arguments<Atom, Symbol>, Term<Atom, Symbol>)
+
+spec fn Arguments.is_lone_blank(self) -> Bool { self is :more(:empty, :blank(_)) }
 
 // The user's tree for a term.
 pub spec fn built<Atom, Symbol, Node, E>(
@@ -30,6 +33,7 @@ pub spec fn built<Atom, Symbol, Node, E>(
       // A term has no size limit, but no list of tokens can spell more arguments than a list holds.
       build(:call(separator, node, built_each(arguments, build).first_items(Size.max_items())))
     }
+    :blank(separator) => build(:blank(separator))
   }
 }
 
@@ -115,6 +119,7 @@ spec fn spells_between<Atom, Symbol: Key>(
           and spells_between(levels, tokens[..at], callee, before, rank, in_call)
           and spells_arguments(levels, tokens[at + 1..last], separator, arguments)
       }
+    :blank(_) => false
   }
 }
 

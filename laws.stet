@@ -37,6 +37,7 @@ spec fn Table.allows<Symbol, Atom, Node>(self, shape: Shape<Atom, Symbol, Node>)
     :infix(symbol, _, _) => @has(symbol, :infix)
     :postfix(symbol, _) => @has(symbol, :postfix)
     :call(separator, _, _) => @has(separator, :call)
+    :blank(separator) => @has(separator, :blank)
   }
 }
 

@@ -4,13 +4,18 @@
 part of fixity
 
 // A tree used a symbol with a fixity that the table doesn't give it. That's `call` if the tree has
-// a call, and the table has no calls with that separator.
+// a call, and the table has no calls with that separator. It's `blank` if the tree has a blank
+// that the table doesn't allow, or one that isn't among two or more arguments of a call.
 pub data UnknownOperator<Symbol> { symbol: Symbol, fixity: Fixity }
 
 UnknownOperator<Symbol: Shown> is Shown {
   fn text(self) -> Text {
     if @fixity == :call {
       return "the table has no calls with `{@symbol}` between their arguments"
+    }
+
+    if @fixity == :blank {
+      return "a blank has to be one of several arguments, in a table that allows it beside `{@symbol}`"
     }
 
     "the table has no {@fixity} operator `{@symbol}`"
@@ -71,6 +76,7 @@ fn flatten<Atom: Owned, Symbol: Owned, Node>(
         unvisited.push(callee)
         unvisited.extend(arguments)
       }
+      :blank(separator) => steps.push(:blank(separator))
     }
   }
 
@@ -83,7 +89,12 @@ fn flatten<Atom: Owned, Symbol: Owned, Node>(
 // as strong would take an operand away from it. Looking at the top operator isn't enough, since
 // `a * not b` ends in a loose `not` that would swallow a `+ c`.
 // A separator is exposed too, if it's an infix operator outside all of the parentheses.
-data Edges { left: Int = tightest, right: Int = tightest, has_separator: Bool = false }
+data Edges {
+  left: Int = tightest,
+  right: Int = tightest,
+  has_separator: Bool = false,
+  is_blank: Bool = false,
+}
 
 // Which of a step's operands are in parentheses, and whether its whole expression needs a pair if
 // it turns out to be an argument.
@@ -127,12 +138,21 @@ fn Table.choose_groups<Symbol, Atom: Owned>(self, steps: [Step<Atom, Symbol>]) -
 
     (left_power, right_power) = @powers_of(step)
     var groups = Groups {}
-    var edges = Edges { has_separator: step is :infix(symbol) and @is_separator(symbol) }
+    var edges = Edges {
+      has_separator: step is :infix(symbol) and @is_separator(symbol),
+      is_blank: step is :blank(_),
+    }
 
-    // A call's own parentheses cover the edges of its arguments.
-    if step is :call(_, count) { _ = pop_arguments(edit operands, count) }
+    // A call's own parentheses cover the edges of its arguments. If the only one were a blank, the
+    // call would read back as having none.
+    if step is :call(_, count) {
+      arguments = pop_arguments(edit operands, count)
+      if arguments is [only] { @refuse_blank(only) }
+    }
+
     if right_power is some(power) {
       operand = pop_operand(edit operands)
+      @refuse_blank(operand)
       groups.right = operand.left <= power
       edges.right = if groups.right { power } else { min(power, operand.right) }
       if operand.has_separator and not groups.right { edges.has_separator = true }
@@ -140,6 +160,7 @@ fn Table.choose_groups<Symbol, Atom: Owned>(self, steps: [Step<Atom, Symbol>]) -
 
     if left_power is some(power) {
       operand = pop_operand(edit operands)
+      @refuse_blank(operand)
       groups.left = operand.right <= power
       edges.left = if groups.left { power } else { min(power, operand.left) }
       if operand.has_separator and not groups.left { edges.has_separator = true }
@@ -150,7 +171,15 @@ fn Table.choose_groups<Symbol, Atom: Owned>(self, steps: [Step<Atom, Symbol>]) -
     operands.push(edges)
   }
 
+  if operands is [whole] { @refuse_blank(whole) }
   chosen
+}
+
+// Fails if this is a blank. `powers_of` has already checked that it has the table's separator.
+fn Table.refuse_blank(self, operand: Edges) fails UnknownOperator<Symbol> {
+  if operand.is_blank and @calls is some(calls) {
+    fail UnknownOperator { symbol: calls.separator, fixity: :blank }
+  }
 }
 
 // Returns a step's powers on its left and its right, with none for a side that has no operand.
@@ -167,6 +196,10 @@ fn Table.powers_of<Symbol, Atom: Owned>(self, step: Step<Atom, Symbol>) -> (Powe
     :call(symbol, _) => {
       if @calls is some(calls) and calls.separator == symbol { return (calls.power, none) }
       fail UnknownOperator { symbol, fixity: :call }
+    }
+    :blank(symbol) => {
+      if @allows_blank(symbol) { return (none, none) }
+      fail UnknownOperator { symbol, fixity: :blank }
     }
   }
 }
@@ -235,6 +268,7 @@ fn add_slots<Atom: Owned + Copy, Symbol: Owned + Copy>(
     :atom(atom) => slots.push(:token(:atom(atom)))
     :prefix(symbol) | :infix(symbol) | :postfix(symbol) => slots.push(:token(:symbol(symbol)))
     :call(separator, count) => add_argument_slots(edit slots, separator, count)
+    :blank(_) => {}
   }
 
   if step is :infix(_) | :prefix(_) { add_operand_slot(edit slots, groups.right) }

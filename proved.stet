@@ -9,6 +9,7 @@ pub type Tree =
   | between(Int, Tree, Tree)
   | after(Int, Tree)
   | call(Int, Tree, List<Tree>)
+  | blank(Int)
 
 fn take_apart(tree: Tree) -> Shape<Int, Int, read Tree> {
   match tree {
@@ -17,6 +18,7 @@ fn take_apart(tree: Tree) -> Shape<Int, Int, read Tree> {
     :between(symbol, left, right) => :infix(symbol, left, right)
     :after(symbol, operand) => :postfix(symbol, operand)
     :call(separator, callee, arguments) => :call(separator, callee, arguments.map(node => node))
+    :blank(separator) => :blank(separator)
   }
 }
 
@@ -27,6 +29,7 @@ fn build(take shape: Shape<Int, Int, Tree>) -> Tree {
     :infix(symbol, left, right) => :between(symbol, left, right)
     :postfix(symbol, operand) => :after(symbol, operand)
     :call(separator, callee, arguments) => :call(separator, callee, arguments)
+    :blank(separator) => :blank(separator)
   }
 }
 

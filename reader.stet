@@ -293,6 +293,7 @@ fn assemble<Atom: Owned, Symbol: Owned, Node, E>(
         arguments = pop_arguments(edit nodes, count)
         :call(separator, pop_operand(edit nodes), arguments)
       }
+      :blank(separator) => :blank(separator)
     }
 
     nodes.push(build(shape))

@@ -11,6 +11,7 @@ pub type Formula =
   | binary(Text, Formula, Formula)
   | percent(Formula)
   | call(Formula, List<Formula>)
+  | blank  // An argument that's left out.
 
 fn formula_operators() -> Table<Text> {
   Table<Text>.new([
@@ -35,6 +36,7 @@ fn take_apart(formula: Formula) -> Shape<Text, Text, read Formula> {
     :binary(symbol, left, right) => :infix(symbol, left, right)
     :percent(operand) => :postfix("%", operand)
     :call(callee, arguments) => :call(",", callee, arguments.map(argument => argument))
+    :blank => :blank(",")
   }
 }
 
@@ -45,6 +47,7 @@ fn build(take shape: Shape<Text, Text, Formula>) -> Formula {
     :infix(symbol, left, right) => :binary(symbol, left, right)
     :postfix(_, operand) => :percent(operand)
     :call(_, callee, arguments) => :call(callee, arguments)
+    :blank(_) => :blank
   }
 }
 

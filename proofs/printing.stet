@@ -2,7 +2,7 @@
 
 part of fixity
 
-// Whether the table has each of a term's operators.
+// Whether the table has each of a term's operators, and each blank is one of several arguments.
 spec fn Table.knows<Symbol, Atom>(self, term: Term<Atom, Symbol>) -> Bool {
   match term {
     :atom(_) => true
@@ -10,21 +10,28 @@ spec fn Table.knows<Symbol, Atom>(self, term: Term<Atom, Symbol>) -> Bool {
     :infix(symbol, left, right) => @right_power(symbol) > loosest and @knows(left) and @knows(right)
     :postfix(symbol, operand) =>
       @followers.has(symbol) and @right_power(symbol) == loosest and @knows(operand)
-    :call(separator, callee, arguments) =>
-      @has(separator, :call) and @knows(callee) and @knows_each(arguments)
+    :call(separator, callee, arguments) => @has(separator, :call)
+      and @knows(callee)
+      and @knows_each(arguments)
+      and not arguments.is_lone_blank()
+    :blank(_) => false
   }
+}
+
+spec fn Table.knows_argument<Symbol, Atom>(self, term: Term<Atom, Symbol>) -> Bool {
+  if term is :blank(separator) { @has(separator, :blank) } else { @knows(term) }
 }
 
 spec fn Table.knows_each<Symbol, Atom>(self, arguments: Arguments<Atom, Symbol>) -> Bool {
   match arguments {
     :empty => true
-    :more(earlier, last) => @knows_each(earlier) and @knows(last)
+    :more(earlier, last) => @knows_each(earlier) and @knows_argument(last)
   }
 }
 
 spec fn Table.left_edge<Symbol, Atom>(self, term: Term<Atom, Symbol>) -> Int {
   match term {
-    :atom(_) | :prefix(_, _) => tightest
+    :atom(_) | :blank(_) | :prefix(_, _) => tightest
     :infix(symbol, operand, _) | :postfix(symbol, operand) => {
       power = @left_power(symbol)
       if @right_edge(operand) <= power { power } else { min(power, @left_edge(operand)) }
@@ -38,7 +45,7 @@ spec fn Table.left_edge<Symbol, Atom>(self, term: Term<Atom, Symbol>) -> Int {
 
 spec fn Table.right_edge<Symbol, Atom>(self, term: Term<Atom, Symbol>) -> Int {
   match term {
-    :atom(_) | :postfix(_, _) | :call(_, _, _) => tightest
+    :atom(_) | :blank(_) | :postfix(_, _) | :call(_, _, _) => tightest
     :prefix(symbol, operand) => {
       power = @prefix_power(symbol)
       if @left_edge(operand) <= power { power } else { min(power, @right_edge(operand)) }
@@ -53,7 +60,7 @@ spec fn Table.right_edge<Symbol, Atom>(self, term: Term<Atom, Symbol>) -> Int {
 // Whether a term prints with the separator as an infix operator, outside all of its parentheses.
 spec fn Table.exposes_separator<Symbol, Atom>(self, term: Term<Atom, Symbol>) -> Bool {
   match term {
-    :atom(_) => false
+    :atom(_) | :blank(_) => false
     :prefix(symbol, operand) =>
       @left_edge(operand) > @prefix_power(symbol) and @exposes_separator(operand)
     :infix(symbol, left, right) => @has(symbol, :call)
@@ -92,6 +99,7 @@ spec fn Table.printed<Symbol, Atom>(self, term: Term<Atom, Symbol>) -> [Token<At
       + [:open]
       + @printed_each(separator, arguments)
       + [:close]
+    :blank(_) => []
   }
 }
 
@@ -138,7 +146,7 @@ spec fn runs_of<Atom, Symbol>(
 
 spec fn Step.operand_count(self) -> Int {
   match self {
-    :atom(_) => 0
+    :atom(_) | :blank(_) => 0
     :prefix(_) | :postfix(_) => 1
     :infix(_) => 2
     :call(_, count) => count + 1
@@ -163,6 +171,7 @@ spec fn with_step<Atom, Symbol>(
       + [:open]
       + separated(separator, runs[first + 1..])
       + [:close]
+    :blank(_) => []
   }
 
   runs[..first] + [Run { tokens, as_argument: groups.as_argument }]
@@ -268,6 +277,7 @@ spec fn step_slots<Atom, Symbol>(step: Step<Atom, Symbol>, groups: Groups) -> [S
       + [:token(:open)]
       + argument_slots(separator, count)
       + [:token(:close)]
+    :blank(_) => []
   }
 }
 
@@ -364,6 +374,7 @@ spec fn describes<Atom, Symbol, Node>(
       and identical(found, separator)
       and describes(callee, first, take_apart)
       and describes_each(arguments, others.map(other => other), take_apart)
+    :blank(separator) => shape is :blank(found) and identical(found, separator)
   }
 }
 
@@ -411,6 +422,7 @@ spec fn left_to_visit<Atom, Symbol, Node>(
     :postfix(symbol, operand) if identical(step, :postfix(symbol)) => others + [operand]
     :call(separator, callee, arguments) if identical(step, :call(separator, arguments.size)) =>
       others + [callee] + arguments.map(argument => argument)
+    :blank(separator) if identical(step, :blank(separator)) => others
     else => none
   }
 }
@@ -468,6 +480,7 @@ spec fn Term.uses(self, symbol: Symbol, fixity: Fixity) -> Bool {
     :call(top, callee, arguments) => (fixity == :call and identical(top, symbol))
       or callee.uses(symbol, fixity)
       or arguments.use(symbol, fixity)
+    :blank(top) => fixity == :blank and identical(top, symbol)
   }
 }
 
@@ -488,6 +501,7 @@ spec fn Step.operator(self) -> (Symbol, Fixity)? {
     :infix(symbol) => (symbol, :infix)
     :postfix(symbol) => (symbol, :postfix)
     :call(symbol, _) => (symbol, :call)
+    :blank(symbol) => (symbol, :blank)
   }
 }
 

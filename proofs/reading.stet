@@ -11,6 +11,7 @@ spec fn terms_of<Atom, Symbol>(steps: [Step<Atom, Symbol>]) -> [Term<Atom, Symbo
   last = terms.size - 1
   match step {
     :atom(atom) => terms + [:atom(atom)]
+    :blank(separator) => terms + [:blank(separator)]
     :prefix(symbol) => if last < 0 { none } else { terms[..last] + [:prefix(symbol, terms[last])] }
     :postfix(symbol) => if last < 0 {
       none

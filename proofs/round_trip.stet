@@ -130,7 +130,7 @@ spec fn Term.size(self) -> Int {
   claim result >= 1
 
   match self {
-    :atom(_) => 1
+    :atom(_) | :blank(_) => 1
     :prefix(_, operand) | :postfix(_, operand) => operand.size() + 1
     :infix(_, left, right) => left.size() + right.size() + 1
     :call(_, callee, arguments) => callee.size() + arguments.size() + 1
@@ -156,6 +156,7 @@ spec fn owned<Atom, Symbol, Node>(
     :infix(symbol, left, right) => :infix(symbol, left, right)
     :postfix(symbol, operand) => :postfix(symbol, operand)
     :call(separator, callee, arguments) => :call(separator, callee, arguments.map(node => node))
+    :blank(separator) => :blank(separator)
   }
 }
 

@@ -20,6 +20,7 @@ fn build(take shape: Shape<Char, Char, Tree>) -> Tree {
     :infix(symbol, left, right) => :between(symbol, left, right)
     :postfix(symbol, operand) => :after(symbol, operand)
     :call(separator, callee, arguments) => :call(separator, callee, arguments)
+    :blank(_) => panic("the table has no blanks")
   }
 }
 

@@ -13,7 +13,7 @@ fn build(take shape: Shape<Char, Char, Tree>) -> Tree {
     :atom(_) => :leaf
     :infix(symbol, left, right) => :between(symbol, left, right)
     :call(_, callee, arguments) => :call(callee, arguments)
-    :prefix(_, _) | :postfix(_, _) => fail NotATree {}
+    :prefix(_, _) | :postfix(_, _) | :blank(_) => fail NotATree {}
   }
 }
 

@@ -23,6 +23,7 @@ fn main() -> u8 {
       :infix(symbol, left, right) => :infix(symbol, left, right)
       :postfix(symbol, operand) => :postfix(symbol, operand)
       :call(separator, callee, arguments) => :call(separator, callee, arguments.map(node => node))
+      :blank(separator) => :blank(separator)
     })
 
     nodes.size - 1

@@ -14,7 +14,7 @@ fn build(take shape: Shape<Value, Char, Sum>) -> Sum {
   match take shape {
     :atom(value) => :value(value)
     :infix(_, left, right) => :plus(left, right)
-    :prefix(_, _) | :postfix(_, _) | :call(_, _, _) => fail NotASum {}
+    :prefix(_, _) | :postfix(_, _) | :call(_, _, _) | :blank(_) => fail NotASum {}
   }
 }
 

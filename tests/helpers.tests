@@ -8,6 +8,7 @@ pub type Tree =
   | between(Text, Tree, Tree)
   | after(Text, Tree)
   | call(Text, Tree, List<Tree>)
+  | blank(Text)
 
 pub fn build(take shape: Shape<Text, Text, Tree>) -> Tree {
   match take shape {
@@ -16,6 +17,7 @@ pub fn build(take shape: Shape<Text, Text, Tree>) -> Tree {
     :infix(symbol, left, right) => :between(symbol, left, right)
     :postfix(symbol, operand) => :after(symbol, operand)
     :call(separator, callee, arguments) => :call(separator, callee, arguments)
+    :blank(separator) => :blank(separator)
   }
 }
 
@@ -26,6 +28,7 @@ pub fn take_apart(tree: Tree) -> Shape<Text, Text, read Tree> {
     :between(symbol, left, right) => :infix(symbol, left, right)
     :after(symbol, operand) => :postfix(symbol, operand)
     :call(separator, callee, arguments) => :call(separator, callee, arguments.map(node => node))
+    :blank(separator) => :blank(separator)
   }
 }
 
@@ -76,6 +79,7 @@ pub fn bracketed(take shape: Shape<Text, Text, Text>) -> Text {
     :infix(symbol, left, right) => "[{left} {symbol} {right}]"
     :postfix(symbol, operand) => "[{operand} {symbol}]"
     :call(_, callee, arguments) => "<{([callee] + arguments).join("; ")}>"
+    :blank(_) => "_"
   }
 }
 

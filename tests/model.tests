@@ -122,7 +122,7 @@ fn model_outcome(levels: [Level<Text>], tokens: [Token<Text, Text>]) -> Outcome 
 
 fn node_count(tree: Tree) -> Int {
   1 + match tree {
-    :leaf(_) => 0
+    :leaf(_) | :blank(_) => 0
     :before(_, operand) | :after(_, operand) => node_count(operand)
     :between(_, left, right) => node_count(left) + node_count(right)
     :call(_, callee, arguments) => node_count(callee) + arguments.sum(node_count)
@@ -231,6 +231,7 @@ fn operators_in(tree: Tree) -> List<(Text, Fixity)> {
     :after(symbol, operand) => operators_in(operand) + [(symbol, :postfix)]
     :call(separator, callee, arguments) =>
       operators_in(callee) + arguments.flat_map(operators_in) + [(separator, :call)]
+    :blank(separator) => [(separator, :blank)]
   }
 }
 

@@ -119,6 +119,7 @@ fn all_writings(tree: Tree) -> List<List<Token<Text, Text>>> {
   var bare = List<List<Token<Text, Text>>>()
   match tree {
     :leaf(name) => return [[:atom(name)]]
+    :blank(_) => return [[]]
     :before(symbol, operand) => for inner in all_writings(operand) {
       bare.push([:symbol(symbol)] + inner)
     }
@@ -210,7 +211,7 @@ test "an argument prints as it would alone, whatever is around its call" (
 // Replaces the last operand or argument of a node.
 fn with_operand(top: Tree, operand: Tree) -> Tree {
   match top {
-    :leaf(_) => operand
+    :leaf(_) | :blank(_) => operand
     :before(symbol, _) => :before(symbol, operand)
     :between(symbol, left, _) => :between(symbol, left, operand)
     :after(symbol, _) => :after(symbol, operand)
