@@ -120,21 +120,42 @@ fn Reader.start_operand(
       @has_operand = true
     }
     :symbol(symbol) => {
-      power =
-        operators.prefixes.get(symbol) else fail operators.misplaced(symbol, at, :expected_operand)
-      @waiting.push(:prefix(symbol, power))
+      if operators.prefixes.get(symbol) is some(power) {
+        @waiting.push(:prefix(symbol, power))
+      } else if @call_at_argument() is some((_, count)) and operators.allows_blank(symbol) {
+        @steps.push(:blank(symbol))
+        @openings[@openings.size - 1] = :call(symbol, one_more(count))
+      } else {
+        fail operators.misplaced(symbol, at, :expected_operand)
+      }
     }
     :open => @open_group(at, :operand)
     :close => {
-      // Only a call's own parentheses may be empty.
-      if @waiting.last() is some(:group(_)) and @openings.last() is some(:call(separator, 0)) {
+      // Only a call's own parentheses may be empty, and then it has no arguments.
+      (separator, count) = @call_at_argument()
+        else fail ReadError { at, problem: :expected_operand }
+      if count == 0 {
         @steps.push(:call(separator, 0))
-        @close_group()
+      } else if operators.allows_blank(separator) {
+        @steps.push(:blank(separator))
+        @steps.push(:call(separator, one_more(count)))
       } else {
         fail ReadError { at, problem: :expected_operand }
       }
+
+      @close_group()
     }
   }
+}
+
+// If the operand that has to start would begin an argument, this returns the call's separator and
+// the number of its earlier arguments.
+fn Reader.call_at_argument(self) -> (Symbol, Size)? {
+  if @waiting.last() is some(:group(_)) and @openings.last() is some(:call(separator, count)) {
+    return (separator, count)
+  }
+
+  none
 }
 
 // Reads a token that comes after an operand.

@@ -1,17 +1,14 @@
 // Blank arguments, by example.
 
-import fixity { Level, Table, UnknownOperator }
-import ./helpers { Tree, spelled, take_apart }
+import fixity { Level, ReadError, UnknownOperator }
+import ./examples { error_in, kept, printed, reprinted }
+import ./helpers { Tree }
 
 fn levels_with(calls: Level<Text>) -> List<Level<Text>> {
   [:prefix(["not"]), :left(["+"]), :left(["*"]), :prefix(["-"]), calls]
 }
 
 fn blank_levels() -> List<Level<Text>> { levels_with(:calls_with_blanks(",")) }
-
-fn printed(levels: [Level<Text>], tree: Tree) -> Text {
-  spelled(Table.new(levels).print(tree, take_apart))
-}
 
 fn call(arguments: List<Tree>) -> Tree { :call(",", :leaf("f"), arguments) }
 
@@ -62,4 +59,45 @@ test "a blank has to have its call's separator" {
 test "the error says that a blank is the trouble" {
   expect "{UnknownOperator<Char> { symbol: ',', fixity: :blank }}"
     == "a blank has to be one of several arguments, in a table that allows it beside `,`"
+}
+
+test "an argument with no tokens is a blank, but empty parentheses have no arguments" {
+  levels = blank_levels()
+  expect kept(levels, "f ( a , , b )") == "<f; a; _; b>"
+  expect kept(levels, "f ( , a )") == "<f; _; a>"
+  expect kept(levels, "f ( a , )") == "<f; a; _>"
+  expect kept(levels, "f ( , )") == "<f; _; _>"
+  expect kept(levels, "f ( , , )") == "<f; _; _; _>"
+  expect kept(levels, "f ( )") == "<f>"
+}
+
+test "a blank changes nothing around it" {
+  levels = blank_levels()
+  expect reprinted(levels, "f ( ( a + b ) , , g ( , ( - c ) ) ) * d")
+    == "f ( a + b , , g ( , - c ) ) * d"
+  expect kept(levels, "f ( not a , ) + b") == "[<f; [not a]; _> + b]"
+}
+
+test "an operator still needs its operands, and a call its closing parenthesis" {
+  levels = blank_levels()
+  expect error_in(levels, "f ( a + , b )") == ReadError { at: 4, problem: :expected_operand }
+  expect error_in(levels, "f ( a , - )") == ReadError { at: 5, problem: :expected_operand }
+  expect error_in(levels, "f ( a ,") == ReadError { at: 4, problem: :expected_operand }
+  expect error_in(levels, ", a") == ReadError { at: 0, problem: :expected_operand }
+  expect error_in(levels, "f ( a , , b") == ReadError { at: 1, problem: :unclosed }
+  expect error_in(levels, "f ( a , ( ) )") == ReadError { at: 5, problem: :expected_operand }
+  expect error_in(levels, "f ( , + a )") == ReadError { at: 3, problem: :expected_operand }
+}
+
+test "a separator that's also infix only has blanks beside it directly inside a call" {
+  var levels = blank_levels()
+  levels.insert(3, :left([","]))
+  expect kept(levels, "f ( ( a , b ) , , c )") == "<f; [a , b]; _; c>"
+  expect error_in(levels, "f ( ( a , ) )") == ReadError { at: 5, problem: :expected_operand }
+  expect error_in(levels, "a , , b") == ReadError { at: 2, problem: :expected_operand }
+}
+
+test "plain calls have no blanks" {
+  expect error_in(levels_with(:calls(",")), "f ( a , , b )")
+    == ReadError { at: 4, problem: :expected_operand }
 }

@@ -1,7 +1,8 @@
 // Calls, by example.
 
-import fixity { Level, ReadError, Shape, Table, UnknownOperator }
-import ./helpers { Tree, bracketed, build, spelled, take_apart, tokens_of }
+import fixity { Level, ReadError, Table, UnknownOperator }
+import ./examples { error_in, kept, printed, reprinted }
+import ./helpers { Tree }
 
 fn call_levels() -> List<Level<Text>> {
   [
@@ -20,10 +21,6 @@ fn union_levels() -> List<Level<Text>> {
   var levels = call_levels()
   levels.insert(4, :left([","]))
   levels
-}
-
-fn printed(levels: [Level<Text>], tree: Tree) -> Text {
-  spelled(Table.new(levels).print(tree, take_apart))
 }
 
 fn call(callee: Tree, arguments: List<Tree>) -> Tree { :call(",", callee, arguments) }
@@ -53,35 +50,6 @@ test "a call is refused by a table without calls, or with another separator" {
 
   expect "{UnknownOperator<Char> { symbol: ',', fixity: :call }}"
     == "the table has no calls with `,` between their arguments"
-}
-
-// Shows a call as `<callee; argument; argument>`.
-fn grouped(levels: [Level<Text>], text: Str) -> Text {
-  Table.new(levels).read(tokens_of(text), bracketed)
-}
-
-fn reprinted(levels: [Level<Text>], text: Str) -> Text {
-  printed(levels, Table.new(levels).read(tokens_of(text), build))
-}
-
-// Shows how the text is grouped, and checks that it prints unchanged.
-fn kept(levels: [Level<Text>], text: Str) -> Text {
-  expect reprinted(levels, text) == text
-  grouped(levels, text)
-}
-
-// Returns the text's error, and checks that no node was built.
-fn error_in(levels: [Level<Text>], text: Str) -> ReadError? {
-  var built = 0
-  _ = Table.new(levels).read(tokens_of(text), (take shape: Shape<Text, Text, Tree>) => {
-    built += 1
-    build(shape)
-  }) catch ReadError(error) {
-    expect built == 0
-    return error
-  }
-
-  none
 }
 
 test "a call has any number of arguments" {
