@@ -37,13 +37,13 @@ fn Model.rank_here(self, wanted: Fixity) -> Int? {
   ranks_of(@levels, symbol, wanted).first()
 }
 
+fn is_calls(level: Level<Text>) -> Bool { level is :calls(_) | :calls_with_blanks(_) }
+
 fn Model.is_at_separator(self) -> Bool { @rank_here(:call) is not none }
 
 // The rank of the operator or the call that follows an operand.
 fn Model.follower_rank(self) -> Int fails ReadError {
-  if @tokens[@at] is :open and @levels.find_where(level => level is :calls(_)) is some(rank) {
-    return rank
-  }
+  if @tokens[@at] is :open and @levels.find_where(is_calls) is some(rank) { return rank }
 
   @rank_here(:infix)
     else @rank_here(:postfix)
@@ -64,8 +64,8 @@ fn Model.expression(edit self, outer: Int, in_call: Bool) -> Tree fails ReadErro
     level = @levels[rank]
     if rank < outer or (rank == outer and level is :left(_)) { break }
     if rank == outer and level is :non_associative(_) { fail @error(:chained) }
-    if level is :calls(separator) {
-      tree = :call(separator, tree, @arguments())
+    if level is :calls(separator) | :calls_with_blanks(separator) {
+      tree = :call(separator, tree, @arguments(level))
       continue
     }
 
@@ -81,19 +81,25 @@ fn Model.expression(edit self, outer: Int, in_call: Bool) -> Tree fails ReadErro
 }
 
 // Reads a call's parentheses, and what's between them.
-fn Model.arguments(edit self) -> List<Tree> fails ReadError {
+fn Model.arguments(edit self, level: Level<Text>) -> List<Tree> fails ReadError {
   start = @at
   @at += 1
   var arguments = List<Tree>()
-  if @tokens.get(@at) is not some(:close) { arguments.push(@expression(-1, true)) }
+  if @tokens.get(@at) is not some(:close) { arguments.push(@argument(level)) }
   while @is_at_separator() {
     @at += 1
-    arguments.push(@expression(-1, true))
+    arguments.push(@argument(level))
   }
 
   if @at == @tokens.size { fail ReadError { at: start, problem: :unclosed } }
   @at += 1
   arguments
+}
+
+fn Model.argument(edit self, level: Level<Text>) -> Tree fails ReadError {
+  has_no_tokens = @is_at_separator() or @tokens.get(@at) is some(:close)
+  if has_no_tokens and level is :calls_with_blanks(separator) { return :blank(separator) }
+  @expression(-1, true)
 }
 
 fn Model.operand(edit self, in_call: Bool) -> Tree fails ReadError {
@@ -178,14 +184,26 @@ test "so do longer runs of calls, groups and separators" {
   compare_from(levels, Table.new(levels), [], tokens_of("a ( ) ,"), 12)
 }
 
+test "so does every short run where blanks are allowed" {
+  var levels: List<Level<Text>> = [:prefix(["not"]), :non_associative(["<"]), :postfix(["!"])]
+  levels.insert(each(0, 2, 3), :calls_with_blanks(","))
+  levels.insert(each(0, 4), each(:left([]), :right([","]), :non_associative([","])))
+  compare_from(levels, Table.new(levels), [], tokens_of("a ( ) , not < !"), 7)
+}
+
+test "so do longer runs of calls, groups and blanks" {
+  levels: List<Level<Text>> = [:calls_with_blanks(","), :left(each([], [","]))]
+  compare_from(levels, Table.new(levels), [], tokens_of("a ( ) ,"), 11)
+}
+
 type Sign = plus | minus | bang
 
 fn is_ambiguous(levels: [Level<Text>], symbol: Str) -> Bool {
   ranks_of(levels, symbol, :prefix).size > 1
     or ranks_of(levels, symbol, :infix).size + ranks_of(levels, symbol, :postfix).size > 1
+    or (ranks_of(levels, symbol, :blank).size > 0 and ranks_of(levels, symbol, :prefix).size > 0)
     or (ranks_of(levels, symbol, :call).size > 0
-      and (ranks_of(levels, symbol, :postfix).size > 0
-        or levels.count(level => level is :calls(_)) > 1))
+      and (ranks_of(levels, symbol, :postfix).size > 0 or levels.count(is_calls) > 1))
 }
 
 test "any table is refused if it's ambiguous, and otherwise reads as the model does" (
@@ -206,6 +224,12 @@ test "so is any table with calls" (
     }
   }
 
+  compare_table(levels)
+}
+
+test "so is any table with blanks" (rows: List<(Kind, List<Sign>)>, place: u8, sign: Sign) {
+  var levels = levels_of(rows)
+  levels.insert(Int(place) % (levels.size + 1), :calls_with_blanks(sign.name))
   compare_table(levels)
 }
 
@@ -261,6 +285,40 @@ test "a tree is refused exactly if the table lacks one of its operators, and the
       }
 
       expect lacking.is_empty()
+    }
+  }
+}
+
+// Whether a blank stands anywhere but among two or more arguments.
+fn has_misplaced_blank(tree: Tree, may_be_blank: Bool = false) -> Bool {
+  match tree {
+    :leaf(_) => false
+    :blank(_) => not may_be_blank
+    :before(_, operand) | :after(_, operand) => has_misplaced_blank(operand)
+    :between(_, left, right) => has_misplaced_blank(left) or has_misplaced_blank(right)
+    :call(_, callee, arguments) => has_misplaced_blank(callee)
+      or arguments.any(argument => has_misplaced_blank(argument, arguments.size > 1))
+  }
+}
+
+test "a tree with a blank is also refused if that's misplaced, and otherwise reads back" {
+  levels = sample_levels() + [each(:calls("-"), :calls("*"), :calls_with_blanks("*"), :left([]))]
+  operators = Table.new(levels)
+  var trees: List<Tree> = [:blank(each("*", "-"))]
+  for _ in 0..3 {
+    trees = trees.flat_map(
+      tree => ["-", "*", "!"].flat_map(top => grown(tree, top) + [:call(top, :leaf("f"), [tree])])
+    )
+    for tree in trees {
+      lacking = operators_in(tree).filter(((top, kind)) => ranks_of(levels, top, kind).is_empty())
+      tokens = operators.print(tree, take_apart) catch UnknownOperator { symbol, fixity } {
+        expect lacking.has((symbol, fixity))
+          or (symbol == "*" and fixity == :blank and has_misplaced_blank(tree))
+        continue
+      }
+
+      expect lacking.is_empty() and not has_misplaced_blank(tree)
+      expect model_outcome(levels, tokens) == :tree(tree)
     }
   }
 }
