@@ -146,11 +146,13 @@ fn all_writings(tree: Tree) -> List<List<Token<Text, Text>>> {
 
 fn expect_shortest(levels: [Level<Text>], tree_size: Int) {
   operators = Table.new(levels)
-  for tree in all_trees(levels, tree_size) {
-    size = operators.print(tree, take_apart).size
-    expect all_writings(tree)
-      .all(tokens => tokens.size >= size or not reads_as(operators, tokens, tree))
-  }
+  for tree in all_trees(levels, tree_size) { expect_no_shorter_writing(operators, tree) }
+}
+
+fn expect_no_shorter_writing(operators: Table<Text>, tree: Tree) {
+  size = operators.print(tree, take_apart).size
+  expect all_writings(tree)
+    .all(tokens => tokens.size >= size or not reads_as(operators, tokens, tree))
 }
 
 // It takes five operators, with a loose prefix and postfix among them, for the place of a pair to
@@ -216,5 +218,70 @@ fn with_operand(top: Tree, operand: Tree) -> Tree {
     :between(symbol, left, _) => :between(symbol, left, operand)
     :after(symbol, _) => :after(symbol, operand)
     :call(separator, _, arguments) => :call(separator, :leaf("g"), arguments + [operand])
+  }
+}
+
+// The same levels, but their calls allow blanks. A separator that's prefix gives way to a comma.
+fn allowing_blanks(levels: [Level<Text>]) -> List<Level<Text>> {
+  levels.map(level => {
+    :calls(separator) = level else return level
+    :calls_with_blanks(if levels.has(:prefix([separator])) { "," } else { separator })
+  })
+}
+
+// Puts `filler` among the arguments of each call that has some, wherever `places` has a bit.
+fn with_fillers(tree: Tree, filler: Tree, places: u8) -> Tree {
+  match tree {
+    :leaf(_) | :blank(_) => tree
+    :before(symbol, operand) => :before(symbol, with_fillers(operand, filler, places))
+    :after(symbol, operand) => :after(symbol, with_fillers(operand, filler, places))
+    :between(symbol, left, right) =>
+      :between(symbol, with_fillers(left, filler, places), with_fillers(right, filler, places))
+    :call(separator, callee, arguments) => {
+      var filled = arguments.map(argument => with_fillers(argument, filler, places))
+      for at in 0..8 {
+        if filled.size > 0 and ((places >> at) & 1) == 1 {
+          filled.insert(at % (filled.size + 1), filler)
+        }
+      }
+
+      :call(separator, with_fillers(callee, filler, places), filled)
+    }
+  }
+}
+
+fn blank_of(levels: [Level<Text>]) -> Tree {
+  for level in levels {
+    if level is :calls_with_blanks(separator) { return :blank(separator) }
+  }
+
+  panic("the levels allow blanks")
+}
+
+test "a tree with blanks keeps both promises, and prints as it would with atoms there" (
+  kinds: Kinds,
+  rank: u8,
+  shared: u8,
+  picks: List<(u8, u8)>,
+  places: u8,
+) {
+  levels =
+    allowing_blanks(with_calls(kinds, Int(rank) % (kinds.size + 1), Int(shared) % (kinds.size + 1)))
+  operators = Table.new(levels)
+  tree = tree_of(levels, picks)
+  with_blanks = with_fillers(tree, blank_of(levels), places)
+  expect_both_promises(operators, with_blanks)
+
+  with_atoms = operators.print(with_fillers(tree, :leaf("_"), places), take_apart)
+  expect operators.print(with_blanks, take_apart) == with_atoms.filter(token => token != :atom("_"))
+}
+
+test "no other way to write a tree with blanks is shorter" {
+  levels = allowing_blanks(with_calls([:prefix, :left], each(0..3), 1))
+  operators = Table.new(levels)
+  for plain in all_trees(levels, 3) {
+    for places in [u8(1), 2, 7] {
+      expect_no_shorter_writing(operators, with_fillers(plain, blank_of(levels), places))
+    }
   }
 }
