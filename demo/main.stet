@@ -25,7 +25,7 @@ fn formula_operators() -> Table<Text> {
     :right(["^"]),
     :postfix(["%"]),
     :left([":"]),
-    :calls(","),
+    :calls_with_blanks(","),
   ])
 }
 
@@ -139,13 +139,13 @@ fn is_name(token: Token<Text, Text>) -> Bool {
 
 fn spell(tokens: [Token<Text, Text>]) -> Text {
   var line = "", wants_operand = true
-  for token in tokens {
+  for at, token in tokens {
     match token {
       :atom(text) => line.add(text)
       :open => line.add("(")
       :close => line.add(")")
       :symbol("not") => line.add("not ")
-      :symbol(",") => line.add(", ")
+      :symbol(",") => line.add(if tokens.get(at + 1) is some(:close) { "," } else { ", " })
       :symbol(symbol) =>
         line.add(if wants_operand or symbol is "%" | ":" { symbol } else { " {symbol} " })
     }

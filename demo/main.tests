@@ -74,8 +74,16 @@ test "calls and ranges are tidied" {
   expect tidies_to("A1:(B1:C1)", "A1:(B1:C1)")
 }
 
+test "an argument may be left blank" {
+  expect tidies_to("SUM(A1,,B1)", "SUM(A1, , B1)")
+  expect tidies_to("IF((A1>0),,(B1))", "IF(A1 > 0, , B1)")
+  expect tidies_to("VLOOKUP(A1,B:C,2,)", "VLOOKUP(A1, B:C, 2,)")
+  expect tidies_to("IF( , , )", "IF(, ,)")
+  expect tidies_to("IF(,-1,)-NOW( )", "IF(, -1,) - NOW()")
+}
+
 test "a comma only separates arguments" {
-  expect tidied("SUM(A1,,B1)") == "SUM(A1,,B1)\n       ^ expected an operand\n"
+  expect tidied("SUM(A1+,B1)") == "SUM(A1+,B1)\n       ^ expected an operand\n"
   expect tidied("SUM((A1,B1))")
     == "SUM((A1,B1))\n       ^ this separator belongs between a call's arguments\n"
 }
