@@ -83,6 +83,8 @@ spec fn spells_between<Atom, Symbol: Key>(
 ) -> Bool {
   decreases (tokens.size, 0)
 
+  claim if term is :blank(_) { not result }
+
   last = tokens.size - 1
   if last < 0 { return false }
   if last > 0
@@ -113,6 +115,7 @@ spec fn spells_between<Atom, Symbol: Key>(
       }
     :call(separator, callee, arguments) => rank_of(levels, separator, :call) is some(rank)
       and rank > before
+      and not arguments.is_lone_blank()  // Empty parentheses have no arguments.
       and tokens[last] is :close
       and any at in 0..last {
         tokens[at] is :open
@@ -123,26 +126,38 @@ spec fn spells_between<Atom, Symbol: Key>(
   }
 }
 
-// Whether the tokens are a way to write these arguments. Each is a whole expression, and nothing
-// outside the call has a say in it.
+// Whether the tokens are a way to write these arguments. Nothing outside an argument has a say in
+// it.
 spec fn spells_arguments<Atom, Symbol: Key>(
   levels: [Level<Symbol>],
   tokens: [Token<Atom, Symbol>],
   separator: Symbol,
   arguments: Arguments<Atom, Symbol>,
 ) -> Bool {
-  decreases (tokens.size, 1)
+  decreases (tokens.size, 2)
 
   :more(earlier, last) = arguments else return tokens.is_empty()
-  if earlier is :empty {
-    return spells_between(levels, tokens, last, no_rank, no_rank, true)
-  }
-
+  if earlier is :empty { return spells_argument(levels, tokens, separator, last) }
   any at in 0..tokens.size {
     identical(tokens[at], :symbol(separator))
       and spells_arguments(levels, tokens[..at], separator, earlier)
-      and spells_between(levels, tokens[at + 1..], last, no_rank, no_rank, true)
+      and spells_argument(levels, tokens[at + 1..], separator, last)
   }
+}
+
+// An argument is a whole expression, or a blank with no tokens if the levels allow that.
+spec fn spells_argument<Atom, Symbol: Key>(
+  levels: [Level<Symbol>],
+  tokens: [Token<Atom, Symbol>],
+  separator: Symbol,
+  term: Term<Atom, Symbol>,
+) -> Bool {
+  decreases (tokens.size, 1)
+
+  :blank(symbol) = term else return spells_between(levels, tokens, term, no_rank, no_rank, true)
+  tokens.is_empty()
+    and identical(symbol, separator)
+    and rank_of(levels, separator, :blank) is not none
 }
 
 // Whether the tokens are a way to write the term as a whole expression.
@@ -168,7 +183,7 @@ pub spec fn left_open<Atom, Symbol>(tokens: [Token<Atom, Symbol>]) -> [Int] {
 }
 
 // Whether an operand has to come next, after tokens that are right so far. After a call's opening
-// parenthesis, its closing one would also do.
+// parenthesis, its closing one would also do, and so would whatever ends a blank.
 pub spec fn Table.wants_operand<Symbol, Atom>(self, tokens: [Token<Atom, Symbol>]) -> Bool {
   token = tokens.last() else return true
   match token {

@@ -152,7 +152,7 @@ pub proof fn only_spelled_terms_are_read<Symbol: Key + Owned + Copy, Atom: Owned
 }
 
 // `spells` lets nothing outside a call affect an argument. Tokens that spell one there also spell
-// it alone, so they're read as the same tree in both places.
+// it alone, so they're read as the same tree in both places. Only a blank has no tokens.
 pub proof fn arguments_are_read_as_alone<Symbol: Key, Atom>(
   levels: [Level<Symbol>],
   tokens: [Token<Atom, Symbol>],
@@ -161,7 +161,7 @@ pub proof fn arguments_are_read_as_alone<Symbol: Key, Atom>(
 ) {
   require spells_arguments(levels, tokens, separator, :more(:empty, argument))
 
-  claim spells(levels, tokens, argument)
+  claim if argument is :blank(_) { tokens.is_empty() } else { spells(levels, tokens, argument) }
 
   spelled_outside_call(levels, tokens, argument, no_rank, no_rank)
 }
@@ -182,14 +182,14 @@ pub proof fn Table.arguments_are_printed_as_alone<Symbol, Atom>(
     @printed_each(separator, earlier) + [:symbol(separator)]
   }
 
-  require @knows(argument)
+  require @knows_argument(argument)
 
   claim identical(
     @printed_each(separator, :more(earlier, argument)),
     before + if @has_bare_separator(alone) { [:open] + alone + [:close] } else { alone },
   )
 
-  @exposed_is_bare([], argument)
+  if argument is not :blank(_) { @exposed_is_bare([], argument) }
 }
 
 // Only a non-associative operator is ever said to be chained.

@@ -33,11 +33,10 @@ pub fn Table.print<Symbol, Atom: Owned + Copy, Node>(
     and describes(term, tree, take_apart)
     and if succeeds { @knows(term) and identical(result, @printed(term)) } else { not @knows(term) }
 
-  // The error names an operator that the tree uses and the table lacks.
+  // The error names an operator or a blank that the tree uses and the table lacks, or else it says
+  // that a blank is out of place.
   claim if fails UnknownOperator { symbol, fixity } {
-    term_of(flatten(tree, take_apart)) is some(term)
-      and term.uses(symbol, fixity)
-      and not @has(symbol, fixity)
+    term_of(flatten(tree, take_apart)) is some(term) and @objects_to(term, symbol, fixity)
   }
 
   steps = flatten(tree, take_apart)
@@ -114,9 +113,10 @@ fn Table.choose_groups<Symbol, Atom: Owned>(self, steps: [Step<Atom, Symbol>]) -
   }
 
   claim if fails UnknownOperator { symbol, fixity } and term_of(steps) is some(term) {
-    term.uses(symbol, fixity) and not @has(symbol, fixity)
+    @objects_to(term, symbol, fixity)
   }
 
+  proof if term_of(steps) is some(term) { @known_has_no_stray_blank(term) }
   var chosen = List<Groups>(), operands = List<Edges>()
   chosen.reserve(steps.size)
   for at, step in steps {
@@ -128,6 +128,7 @@ fn Table.choose_groups<Symbol, Atom: Owned>(self, steps: [Step<Atom, Symbol>]) -
     proof start_has_terms(steps, at + 1)
     proof @knows_each_step(steps, at)
     proof uses_each_step(steps, at)
+    proof start_has_no_stray_blank(steps, at + 1)
     proof if step is :call(separator, count)
         and terms_of(steps[..at]) is some(terms)
         and runs_of(steps[..at], chosen) is some(runs)

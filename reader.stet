@@ -64,6 +64,7 @@ fn Table.parse<Symbol, Atom: Owned + Copy>(
   tokens: [Token<Atom, Symbol>],
 ) -> List<Step<Atom, Symbol>> fails ReadError {
   claim terminates
+  claim never panics
   claim fails == (@reading(tokens) is none)
   claim if succeeds { identical(term_of(result), @reading(tokens)) }
   claim if fails error { @is_error_for(tokens, error) }
@@ -71,6 +72,9 @@ fn Table.parse<Symbol, Atom: Owned + Copy>(
   var reader = Reader<Atom, Symbol> {}
   for at in 0..tokens.size {
     invariant reader.has_read(self, tokens[..at])
+
+    // This is why `one_more` can't panic. The proof of that is slow without it.
+    invariant counts_at_most(reader.openings, at)
 
     proof @reading_resumes(tokens[..at + 1], tokens[at + 1..])
     proof @start_can_begin(tokens, at + 1)
@@ -105,6 +109,7 @@ fn Reader.start_operand(
 ) fails ReadError {
   require at < tokens.size, not @has_operand
 
+  claim if counts_at_most(old @openings, at) { counts_at_most(@openings, at + 1) }
   claim if (old self).has_read(operators, tokens[..at]) {
     if fails error {
       not operators.can_begin(tokens[..at + 1])
@@ -167,6 +172,7 @@ fn Reader.follow_operand(
 ) fails ReadError {
   require at < tokens.size, @has_operand
 
+  claim if counts_at_most(old @openings, at) { counts_at_most(@openings, at + 1) }
   claim if (old self).has_read(operators, tokens[..at]) {
     if fails error {
       not operators.can_begin(tokens[..at + 1])

@@ -148,5 +148,5 @@ proof fn Table.arguments_are_not_bare<Symbol, Atom>(
   }
 
   @arguments_are_not_bare(front, separator, earlier)
-  @operand_is_bare(middle, last, @exposes_separator(last))
+  if last is not :blank(_) { @operand_is_bare(middle, last, @exposes_separator(last)) }
 }

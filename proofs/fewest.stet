@@ -60,6 +60,21 @@ proof fn Table.operand_is_no_shorter<Symbol, Atom>(
   if rest.first() is some(:close) and context is :call(outer, separator, callee, :empty) {
     @onward_is_no_shorter(outer, :call(separator, callee, :empty), rest[1..])
   }
+
+  if rest.size > 0 and context is :call(outer, separator, callee, earlier) {
+    if rest[0] is :symbol(symbol) {
+      @operand_is_no_shorter(
+        :call(outer, separator, callee, :more(earlier, :blank(symbol))),
+        rest[1..],
+      )
+    }
+
+    @onward_is_no_shorter(
+      outer,
+      :call(separator, callee, :more(earlier, :blank(separator))),
+      rest[1..],
+    )
+  }
 }
 
 proof fn Table.onward_is_no_shorter<Symbol, Atom>(
@@ -117,7 +132,7 @@ proof fn Table.built_is_described<Symbol, Atom, Node>(
   build: fn(take Shape<Atom, Symbol, Node>) -> Node,
 ) {
   require @keeps_parts(take_apart, build),
-    @knows(term),
+    @knows_argument(term),
     @printed(term).size <= Size.max_items(),
     describes(other, built(term, build), take_apart)
   decreases term.size()

@@ -55,6 +55,8 @@ proof fn Table.powers_follow_ranks(self, levels: [Level<Symbol>], symbol: Symbol
   } else {
     not @has(symbol, :call)
   }
+
+  claim (rank_of(levels, symbol, :blank) is not none) == @has(symbol, :blank)
 }
 
 // Tokens that spell a term between their neighbors are read as that one operand.
@@ -160,28 +162,53 @@ proof fn Table.spelled_are_read<Symbol, Atom>(
   }
 
   require @is_for(levels), spells_arguments(levels, run, separator, arguments)
-  require @has(separator, :call), @pull(rest, true) == loosest
-  decreases (run.size, 1)
+  require @has(separator, :call), can_follow(separator, arguments, rest)
+  decreases (run.size, 2)
 
   claim is_read
 
   :more(earlier, last) = arguments else return
   context = Context<Atom, Symbol>.call(outer, separator, callee, earlier)
   if earlier is :empty {
-    @spelled_is_read(levels, context, run, last, rest, no_rank, no_rank)
+    @argument_is_read(levels, context, run, last, rest)
     return
   }
 
   prove every at in 0..run.size {
     if identical(run[at], :symbol(separator))
         and spells_arguments(levels, run[..at], separator, earlier)
-        and spells_between(levels, run[at + 1..], last, no_rank, no_rank, true) {
+        and spells_argument(levels, run[at + 1..], separator, last) {
       is_read
     }
   } by {
     after_earlier = [:symbol(separator)] + (run[at + 1..] + rest)
     @spelled_are_read(levels, outer, separator, callee, run[..at], earlier, after_earlier)
-    @spelled_is_read(levels, context, run[at + 1..], last, rest, no_rank, no_rank)
+    @argument_is_read(levels, context, run[at + 1..], last, rest)
+  }
+}
+
+proof fn Table.argument_is_read<Symbol, Atom>(
+  self,
+  levels: [Level<Symbol>],
+  context: Context<Atom, Symbol>,
+  run: [Token<Atom, Symbol>],
+  term: Term<Atom, Symbol>,
+  rest: [Token<Atom, Symbol>],
+) {
+  require @is_for(levels)
+  require context is :call(_, separator, _, earlier)
+    and @has(separator, :call)
+    and spells_argument(levels, run, separator, term)
+    and can_follow(separator, :more(earlier, term), rest)
+  decreases (run.size, 1)
+
+  claim identical(@read_operand(context, run + rest), @read_onward(context, term, rest))
+
+  if term is :blank(symbol) {
+    @powers_follow_ranks(levels, symbol)
+    @nothing_is_a_blank(context, rest)
+  } else {
+    @spelled_is_read(levels, context, run, term, rest, no_rank, no_rank)
   }
 }
 
@@ -287,8 +314,9 @@ proof fn argument_is_spelled<Atom, Symbol: Key>(
   context: Context<Atom, Symbol>,
   term: Term<Atom, Symbol>,
 ) {
-  require spells_open_call(levels, tokens, first, open, start, context), start < at <= tokens.size
-  require spells_between(levels, tokens[start..at], term, no_rank, no_rank, true)
+  require spells_open_call(levels, tokens, first, open, start, context), start <= at <= tokens.size
+  require context is :call(_, separator, _, _)
+    and spells_argument(levels, tokens[start..at], separator, term)
 
   claim context is :call(_, separator, _, earlier)
     and spells_arguments(levels, tokens[open + 1..at], separator, :more(earlier, term))
@@ -377,6 +405,15 @@ proof fn Table.operand_is_spelled<Symbol, Atom>(
       @onward_is_spelled(levels, tokens, first, at + 1, outer, :call(separator, callee, :empty))
     }
   }
+
+  if context is :call(_, separator, _, earlier) {
+    @powers_follow_ranks(levels, separator)
+    if @has(separator, :blank)
+        and can_follow(separator, :more(earlier, :blank(separator)), tokens[at..]) {
+      @nothing_is_a_blank(context, tokens[at..])
+      @after_argument_is_spelled(levels, tokens, at, at, context, :blank(separator))
+    }
+  }
 }
 
 proof fn Table.onward_is_spelled<Symbol, Atom>(
@@ -445,34 +482,56 @@ proof fn Table.onward_is_spelled<Symbol, Atom>(
       @onward_is_spelled(levels, tokens, start - 1, at + 1, outer, term)
     }
 
-    if at < tokens.size and context is :call(outer, separator, callee, earlier) {
-      arguments = Arguments<Atom, Symbol>.more(earlier, term)
+    if context is :call(_, separator, _, earlier) {
       @powers_follow_ranks(levels, separator)
-      prove every first in 0..start {
-        every open in first..start {
-          if spells_context(levels, tokens, first, outer)
-              and spells_open_call(levels, tokens, first, open, start, context) {
-            is_spelled
-          }
-        }
-      } by {
-        argument_is_spelled(levels, tokens, first, open, start, at, context, term)
-        if tokens[at] is :close {
-          @onward_is_spelled(
-            levels,
-            tokens,
-            first,
-            at + 1,
-            outer,
-            :call(separator, callee, arguments),
-          )
-        }
-
-        if identical(tokens[at], :symbol(separator)) {
-          inner = Context<Atom, Symbol>.call(outer, separator, callee, arguments)
-          @operand_is_spelled(levels, tokens, at + 1, inner)
-        }
+      if can_follow(separator, :more(earlier, term), tokens[at..]) {
+        @after_argument_is_spelled(levels, tokens, start, at, context, term)
       }
+    }
+  }
+}
+
+// The same, where the term is a whole argument, which may be a blank.
+proof fn Table.after_argument_is_spelled<Symbol, Atom>(
+  self,
+  levels: [Level<Symbol>],
+  tokens: [Token<Atom, Symbol>],
+  start: Int,
+  at: Int,
+  context: Context<Atom, Symbol>,
+  term: Term<Atom, Symbol>,
+) {
+  spec is_spelled = if @read_onward(context, term, tokens[at..]) is some(whole) {
+    spells(levels, tokens, whole)
+  } else {
+    true
+  }
+
+  require @is_for(levels), 0 <= start <= at < tokens.size
+  require spells_context(levels, tokens, start, context)
+  require context is :call(_, separator, _, earlier)
+    and spells_argument(levels, tokens[start..at], separator, term)
+    and can_follow(separator, :more(earlier, term), tokens[at..])
+  decreases (tokens.size - at, 0)
+
+  claim is_spelled
+
+  :call(outer, separator, callee, earlier) = context else return
+  arguments = Arguments<Atom, Symbol>.more(earlier, term)
+  @powers_follow_ranks(levels, separator)
+  prove every first in 0..start {
+    every open in first..start {
+      if spells_context(levels, tokens, first, outer)
+          and spells_open_call(levels, tokens, first, open, start, context) {
+        is_spelled
+      }
+    }
+  } by {
+    argument_is_spelled(levels, tokens, first, open, start, at, context, term)
+    if tokens[at] is :close {
+      @onward_is_spelled(levels, tokens, first, at + 1, outer, :call(separator, callee, arguments))
+    } else {
+      @operand_is_spelled(levels, tokens, at + 1, :call(outer, separator, callee, arguments))
     }
   }
 }

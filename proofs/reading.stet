@@ -127,12 +127,16 @@ spec fn Table.read_operand<Symbol, Atom>(
     :atom(atom) => @read_onward(context, :atom(atom), rest[1..])
     :symbol(symbol) => if @prefixes.has(symbol) {
       @read_operand(:prefix(context, symbol), rest[1..])
+    } else if context is :call(outer, separator, callee, earlier) and @has(symbol, :blank) {
+      @read_operand(:call(outer, separator, callee, :more(earlier, :blank(symbol))), rest[1..])
     } else {
       none
     }
     :open => @read_operand(:group(context), rest[1..])
     :close => if context is :call(outer, separator, callee, :empty) {
       @read_onward(outer, :call(separator, callee, :empty), rest[1..])
+    } else if context is :call(outer, separator, callee, earlier) and @has(separator, :blank) {
+      @read_onward(outer, :call(separator, callee, :more(earlier, :blank(separator))), rest[1..])
     } else {
       none
     }
@@ -190,6 +194,31 @@ spec fn Table.reading<Symbol, Atom>(self, tokens: [Token<Atom, Symbol>]) -> Term
   @read_operand(:outermost, tokens)
 }
 
+// Whether the rest begins with a token that can come after these arguments. A closing parenthesis
+// can't come after a lone blank, since that call would have no arguments.
+spec fn can_follow<Atom, Symbol>(
+  separator: Symbol,
+  arguments: Arguments<Atom, Symbol>,
+  rest: [Token<Atom, Symbol>],
+) -> Bool {
+  rest.first() is some(token)
+    and (identical(token, :symbol(separator))
+      or (token is :close and not arguments.is_lone_blank()))
+}
+
+// An argument with no tokens is read as if a blank had just ended.
+proof fn Table.nothing_is_a_blank<Symbol, Atom>(
+  self,
+  context: Context<Atom, Symbol>,
+  rest: [Token<Atom, Symbol>],
+) {
+  claim if context is :call(_, separator, _, earlier)
+      and @has(separator, :blank)
+      and can_follow(separator, :more(earlier, :blank(separator)), rest) {
+    identical(@read_operand(context, rest), @read_onward(context, :blank(separator), rest))
+  }
+}
+
 // How far some tokens get: a context, and the operand in it if they end with one.
 spec data Progress<Atom, Symbol> { context: Context<Atom, Symbol>, operand: Term<Atom, Symbol>? }
 
@@ -225,11 +254,23 @@ spec fn Table.advanced<Symbol, Atom>(
       context: :prefix(progress.context, symbol),
       operand: none,
     }
+    :symbol(symbol)
+      if progress.context is :call(outer, separator, callee, earlier)
+        and @has(symbol, :blank) => Progress {
+          context: :call(outer, separator, callee, :more(earlier, :blank(symbol))),
+          operand: none,
+        }
     :open => Progress { context: :group(progress.context), operand: none }
     :close if progress.context is :call(outer, separator, callee, :empty) => Progress {
       context: outer,
       operand: :call(separator, callee, :empty),
     }
+    :close
+      if progress.context is :call(outer, separator, callee, earlier)
+        and @has(separator, :blank) => Progress {
+          context: outer,
+          operand: :call(separator, callee, :more(earlier, :blank(separator))),
+        }
     :symbol(_) | :close => none
   }
 
@@ -410,6 +451,13 @@ spec fn Reader.has_read(self, operators: Table<Symbol>, tokens: [Token<Atom, Sym
     and @has_operand == not operators.wants_operand(tokens)
 }
 
+// Whether no open call has had more than this many arguments.
+spec fn counts_at_most<Symbol>(openings: [Opening<Symbol>], limit: Int) -> Bool {
+  every opening in openings {
+    if opening is :call(_, count) { count <= limit }
+  }
+}
+
 // Where each group on the stack was opened.
 spec fn groups_in<Symbol>(waiting: [Waiting<Symbol>]) -> [Int] {
   top = waiting.last() else return []
@@ -470,12 +518,28 @@ proof fn Table.applying_settles<Symbol, Atom>(
     )
   }
 
-  if waiting.last() is some(:prefix(symbol, held)) and held > power {
-    @applying_settles(waiting[..waiting.size - 1], openings, steps + [:prefix(symbol)], power)
+  top = waiting.last() else return
+  below = waiting[..waiting.size - 1]
+  some(Progress { context: inner, operand: some(last) }) =
+    @progress_of(waiting, openings, steps, true) else return
+
+  // Each `prove` says what one operator's step does. The proof is slow without them.
+  if top is :prefix(symbol, held) and held > power {
+    prove inner is :prefix(outer, _)
+      and identical(
+        @progress_of(below, openings, steps + [:prefix(symbol)], true),
+        some(Progress { context: outer, operand: :prefix(symbol, last) }),
+      )
+    @applying_settles(below, openings, steps + [:prefix(symbol)], power)
   }
 
-  if waiting.last() is some(:infix(symbol, held)) and held > power {
-    @applying_settles(waiting[..waiting.size - 1], openings, steps + [:infix(symbol)], power)
+  if top is :infix(symbol, held) and held > power {
+    prove inner is :infix(outer, left, _)
+      and identical(
+        @progress_of(below, openings, steps + [:infix(symbol)], true),
+        some(Progress { context: outer, operand: :infix(symbol, left, last) }),
+      )
+    @applying_settles(below, openings, steps + [:infix(symbol)], power)
   }
 }
 

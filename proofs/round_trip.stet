@@ -78,7 +78,7 @@ proof fn Table.arguments_read_back<Symbol, Atom>(
   arguments: Arguments<Atom, Symbol>,
   rest: [Token<Atom, Symbol>],
 ) {
-  require @has(separator, :call), @knows_each(arguments), @pull(rest, true) == loosest
+  require @has(separator, :call), @knows_each(arguments), can_follow(separator, arguments, rest)
   decreases (arguments.size(), 0)
 
   claim if arguments is :more(earlier, last) {
@@ -94,9 +94,13 @@ proof fn Table.arguments_read_back<Symbol, Atom>(
   if arguments is :more(earlier, last) {
     is_grouped = @exposes_separator(last)
     after_earlier = [:symbol(separator)] + (grouped_if(is_grouped, @printed(last)) + rest)
-    @edges_are_powers(last)
     @arguments_read_back(outer, separator, callee, earlier, after_earlier)
-    @operand_reads_back(:call(outer, separator, callee, earlier), last, is_grouped, rest)
+    if last is :blank(_) {
+      @nothing_is_a_blank(:call(outer, separator, callee, earlier), rest)
+    } else {
+      @edges_are_powers(last)
+      @operand_reads_back(:call(outer, separator, callee, earlier), last, is_grouped, rest)
+    }
   }
 }
 

@@ -12,6 +12,7 @@ type Tree =
   | between(Char, Tree, Tree)
   | after(Char, Tree)
   | call(Char, Tree, List<Tree>)
+  | blank(Char)
 
 fn build(take shape: Shape<Char, Char, Tree>) -> Tree {
   match take shape {
@@ -20,7 +21,7 @@ fn build(take shape: Shape<Char, Char, Tree>) -> Tree {
     :infix(symbol, left, right) => :between(symbol, left, right)
     :postfix(symbol, operand) => :after(symbol, operand)
     :call(separator, callee, arguments) => :call(separator, callee, arguments)
-    :blank(_) => panic("the table has no blanks")
+    :blank(separator) => :blank(separator)
   }
 }
 
@@ -31,6 +32,7 @@ fn take_apart(tree: Tree) -> Shape<Char, Char, read Tree> {
     :between(symbol, left, right) => :infix(symbol, left, right)
     :after(symbol, operand) => :postfix(symbol, operand)
     :call(separator, callee, arguments) => :call(separator, callee, arguments.map(node => node))
+    :blank(separator) => :blank(separator)
   }
 }
 
