@@ -80,6 +80,26 @@ pub proof fn Table.printing_is_shortest<Symbol, Atom: Owned + Copy, Node>(
   }
 }
 
+// Whatever is read can be printed. So `read` never makes a blank that `print` would refuse.
+pub proof fn Table.reading_can_be_printed<Symbol, Atom: Owned + Copy, Node>(
+  self,
+  tokens: [Token<Atom, Symbol>],
+  take_apart: fn(Node) -> Shape<Atom, Symbol, read Node>,
+  build: fn(take Shape<Atom, Symbol, Node>) -> Node,
+) {
+  require @keeps_parts(take_apart, build)
+
+  claim if @read(tokens, build) returns tree { not (@print(tree, take_apart) fails) }
+
+  @operand_is_no_shorter(:outermost, tokens)
+  @reading_is_known(tokens)
+  if tokens.size <= Size.max_items()
+      and @reading(tokens) is some(term)
+      and term_of(flatten(built(term, build), take_apart)) is some(other) {
+    @built_is_described(term, other, take_apart, build)
+  }
+}
+
 // An error is neither early nor late. The tokens before it can be completed to an expression, and
 // nothing can be added to mend those up to and including it. An unclosed parenthesis is the
 // exception, and is only blamed if closing the open ones is all that's needed.

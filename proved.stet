@@ -55,6 +55,14 @@ pub proof fn needs_each_pair(operators: Table<Int>, tree: Tree, open: Size, clos
   }
 }
 
+pub proof fn prints_what_is_read(operators: Table<Int>, tokens: [Token<Int, Int>]) {
+  claim if operators.read(tokens, build) returns tree {
+    not (operators.print(tree, take_apart) fails)
+  }
+
+  operators.reading_can_be_printed(tokens, take_apart, build)
+}
+
 // `print` can only promise this for a `take_apart` that never panics itself.
 pub fn tokens_for(operators: Table<Int>, tree: Tree) -> List<Token<Int, Int>>? {
   claim never panics
@@ -144,7 +152,8 @@ pub proof fn infix_then_call(levels: [Level<Int>], i: Size, j: Size, first: Int,
   spec tokens = [Token<Int, Int>.atom(1), :symbol(first), :atom(2), :open, :atom(3), :close]
 
   require i < levels.size, j < levels.size
-  require has_infix(levels[i], first), levels[j] == :calls(separator)
+  require has_infix(levels[i], first)
+  require levels[j] == :calls(separator) or levels[j] == :calls_with_blanks(separator)
 
   claim if Table.new(levels) returns operators {
     operators.read(tokens, build)
@@ -160,9 +169,34 @@ pub proof fn infix_then_call(levels: [Level<Int>], i: Size, j: Size, first: Int,
 pub proof fn two_arguments(levels: [Level<Int>], separator: Int) {
   spec tokens = [Token<Int, Int>.atom(1), :open, :atom(2), :symbol(separator), :atom(3), :close]
 
-  require levels.has(:calls(separator))
+  require levels.has(:calls(separator)) or levels.has(:calls_with_blanks(separator))
 
   claim if Table.new(levels) returns operators {
     operators.read(tokens, build) == :call(separator, :leaf(1), [:leaf(2), :leaf(3)])
+  }
+}
+
+// An argument with no tokens is a blank, exactly where the levels allow that.
+pub proof fn two_blanks(levels: [Level<Int>], separator: Int) {
+  spec tokens = [Token<Int, Int>.atom(1), :open, :symbol(separator), :close]
+
+  claim if Table.new(levels) returns operators {
+    if levels.has(:calls_with_blanks(separator)) {
+      operators.read(tokens, build)
+        == :call(separator, :leaf(1), [:blank(separator), :blank(separator)])
+    } else {
+      operators.read(tokens, build) fails
+    }
+  }
+}
+
+// Empty parentheses have no arguments, even where blanks are allowed.
+pub proof fn no_arguments(levels: [Level<Int>], separator: Int) {
+  spec tokens = [Token<Int, Int>.atom(1), :open, :close]
+
+  require levels.has(:calls(separator)) or levels.has(:calls_with_blanks(separator))
+
+  claim if Table.new(levels) returns operators {
+    operators.read(tokens, build) == :call(separator, :leaf(1), [])
   }
 }
