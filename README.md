@@ -53,8 +53,8 @@ demo/main.stet is a whole program that tidies spreadsheet formulas, from text to
 ## The functions
 | Function | What it does | How it fails |
 |-|-|-|
-| `Table.new(levels)` | Makes a table. Each level is `:left`, `:right` or `:non_associative` for infix operators, or `:prefix` or `:postfix`. One may be `:calls(separator)`. | `Ambiguous`, if a symbol is both infix and postfix, or has one fixity at two levels. A prefix symbol may also be infix, as `-` is, or postfix, as `++` is. It also fails for two levels of calls, with `:call` as both of its fixities, and for a separator that's also postfix, with `:call` and `:postfix`. |
-| `print(tree, take_apart)` | Returns the tree's tokens. | `UnknownOperator`, if the tree uses an operator that isn't in the table. Its fixity is `:call` if the tree has a call, and the table has no calls with that separator. |
+| `Table.new(levels)` | Makes a table. Each level is `:left`, `:right` or `:non_associative` for infix operators, or `:prefix` or `:postfix`. One may be `:calls(separator)` or `:calls_with_blanks(separator)`. | `Ambiguous`, if a symbol is both infix and postfix, or has one fixity at two levels. A prefix symbol may also be infix, as `-` is, or postfix, as `++` is. It also fails for two levels of calls, with `:call` as both of its fixities, for a separator that's also postfix, with `:call` and `:postfix`, and for one that's also prefix where blanks are allowed, with `:blank` and `:prefix`. |
+| `print(tree, take_apart)` | Returns the tree's tokens. | `UnknownOperator`, if the tree uses an operator that isn't in the table. Its fixity is `:call` if the tree has a call, and the table has no calls with that separator. It's `:blank` if a blank is the trouble. |
 | `read(tokens, build)` | Returns the tree that the tokens spell. It only calls `build` if they're all well formed. | `ReadError`, whose `at` is the index of the offending token, or the number of tokens if they end too soon. A failure of `build` passes through. |
 
 A symbol can be of any type that can be a Map's key, and an atom of any type that you own and can copy. If your nodes live in a list, use their indexes as the tree, with `read Int` for the operands.
@@ -127,22 +127,72 @@ fn main() {
 }
 ```
 
-An opening parenthesis after any operand begins a call, which groups as a postfix operator at its level would. Each argument is a whole expression, and none may be left out.
+An opening parenthesis after any operand begins a call, which groups as a postfix operator at its level would. Each argument is a whole expression, and none may be left out unless the level allows blanks.
 
 The separator may also be a prefix or an infix operator. After an operand, it always separates if the innermost open parenthesis is a call's own. Anywhere else there it's the infix operator, or a `stray_separator` if it isn't one. So `f(a, b)` has two arguments, and `f((a, b))` has one. An argument that would show that operator outside all of its parentheses is printed with one pair around the whole of it, and no other argument gets a pair.
 
+## Blank arguments
+Declare the level as `:calls_with_blanks(separator)` to let an argument be left out, as in `IF(A1, , 0)`. A blank is a node with no operands, which holds its place among the arguments. Its shape has the separator, as its call's does, and your tree needn't store that.
+
+```stet
+import local/fixity { Shape, Table, Token }
+
+pub type Formula = name(Text) | call(Formula, List<Formula>) | blank
+
+fn take_apart(formula: Formula) -> Shape<Text, Char, read Formula> {
+  match formula {
+    :name(name) => :atom(name)
+    :call(callee, arguments) => :call(',', callee, arguments.map(argument => argument))
+    :blank => :blank(',')
+  }
+}
+
+fn build(take shape: Shape<Text, Char, Formula>) -> Formula {
+  match take shape {
+    :atom(name) => :name(name)
+    :call(_, callee, arguments) => :call(callee, arguments)
+    :blank(_) => :blank
+    :prefix(_, _) | :infix(_, _, _) | :postfix(_, _) => panic("the table has no operators")
+  }
+}
+
+fn main() {
+  operators = Table<Char>.new([:calls_with_blanks(',')])
+
+  // IF(A1,)
+  tokens: List<Token<Text, Char>> = [:atom("IF"), :open, :atom("A1"), :symbol(','), :close]
+  formula = operators.read(tokens, build)
+  Console.print("{formula is :call(_, [:name("A1"), :blank])}")  // true
+  Console.print("{operators.print(formula, take_apart) == tokens}")  // true
+
+  _ = operators.print(Formula.blank, take_apart) catch error {
+    Console.print("{error.fixity}")  // blank
+  }
+}
+```
+
+An argument with no tokens is a blank, whether it's before the first separator, between two or after the last. So `f(,)` has two blanks, but `f()` still has no arguments. An operator still needs its operands, so `f(a + , b)` is an error. A blank prints as no tokens, and the separators beside it stay.
+
+`print` fails with an `UnknownOperator` whose fixity is `:blank` for:
+- A blank that the table doesn't allow, or that has another separator.
+- A blank that isn't an argument, such as an operand, a callee or a whole tree.
+- A blank that's a call's only argument, since `f()` would read back with none. If your code removes arguments and leaves only a blank, remove that too.
+
+The separator may still be infix, but it can't be prefix, since `f(, a)` could then have one argument or two.
+
 ## What's proved
-These hold for every table and every tree, with or without calls:
+These hold for every table and every tree, with or without calls and blanks:
 - A printed tree reads back as the same tree, if building a node from its own parts gives that node.
-- No shorter run of tokens reads as that tree, if a new node comes apart into the parts that it was built from. That's only asked of atoms and the table's own operators and calls. So without any printed pair of parentheses, the rest reads differently or fails.
-- `print` refuses a tree exactly when it uses an operator or a call's separator that no level declares as one, and the error names such a symbol.
-- A table is refused exactly when a symbol is prefix at two levels, or is infix or postfix at two, or when it has two levels of calls or a separator that's also postfix. The error names such a symbol, and its fixities at those levels. For two levels of calls, it names the tighter one's separator.
-- Expressions of any length group as their levels and associativity say, and other tokens are refused. `spells` in grammar.stet states that rule from the levels alone, and `read` is proved to accept exactly the tokens that spell a tree, and to build that tree, unless `build` fails on one of its nodes. By that rule, a call groups as a postfix operator does, and the separator is never infix directly inside a call.
-- Each argument is read as it would be alone, whatever surrounds its call. It's printed as it would be alone too, with one pair around it exactly if those tokens have the separator as an infix operator outside all of their parentheses.
+- No shorter run of tokens reads as that tree, if a new node comes apart into the parts that it was built from. That's only asked of atoms and the table's own operators, calls and blanks. So without any printed pair of parentheses, the rest reads differently or fails.
+- `print` refuses a tree exactly when it uses an operator or a call's separator that no level declares as one, or has a blank that no level allows or that isn't among two or more arguments. The error names such a symbol, and its fixity is `:blank` only if the tree has such a blank.
+- `print` never refuses a tree that `read` made with the same table, if a new node comes apart into the parts that it was built from.
+- A table is refused exactly when a symbol is prefix at two levels, or is infix or postfix at two, or when it has two levels of calls, a separator that's also postfix, or one that's also prefix where blanks are allowed. The error names such a symbol, and its fixities at those levels. For two levels of calls, it names the tighter one's separator.
+- Expressions of any length group as their levels and associativity say, and other tokens are refused. `spells` in grammar.stet states that rule from the levels alone, and `read` is proved to accept exactly the tokens that spell a tree, and to build that tree, unless `build` fails on one of its nodes. By that rule, a call groups as a postfix operator does, and the separator is never infix directly inside a call. An argument with no tokens is a blank if the level allows that, nothing else ever is, and empty parentheses have no arguments.
+- Each argument is read as it would be alone, whatever surrounds its call, and whichever other arguments are blank. It's printed as it would be alone too, with one pair around it exactly if those tokens have the separator as an infix operator outside all of their parentheses. A blank has no tokens.
 - The `ReadError` for malformed tokens points to the first token that can't continue an expression: the tokens before it can be completed to one, and nothing can mend them once it's added. If there's no such token, it points just past the end if an operand is missing, and otherwise to the innermost open parenthesis. So its `at` is never more than the number of tokens. Its `problem` is the one that `problem_with` in grammar.stet defines, and only a non-associative operator is ever `chained`.
 - `read` doesn't panic unless `build` does.
 
-The proofs take your two functions to have no effects, and say nothing of a call in which one of them panics. Those about the round trip and the fewest tokens take `build` not to fail, and those about errors take it not to fail with a `ReadError`. They're checked with Int for symbols and atoms, and some also with Text or Char. The first two are checked for the first example's tree, and for two that have calls: the demo's, and the one in proved.stet, for which `print` is also proved not to panic.
+The proofs take your two functions to have no effects, and say nothing of a call in which one of them panics. Those about the round trip, the fewest tokens and printing what was read take `build` not to fail, and those about errors take it not to fail with a `ReadError`. They're checked with Int for symbols and atoms, and some also with Text or Char. The first two are checked for the first example's tree, and for two that have calls and blanks: the demo's, and the one in proved.stet, for which `print` is also proved not to panic.
 
 Under `must not panic`, call `read` and `print` from functions of your own that say `claim never panics`, as `tokens_for` in proved.stet does. A direct call is refused.
 
@@ -167,7 +217,7 @@ pub proof fn sums_print_well(sum: Sum, other: [Token<Int, Char>]) {
 ## What's only tested
 - Other types of symbol and atom, and functions that have effects.
 - That `read` stops at the first failure of `build`, and passes that one on.
-- That `print` ends, that depth is no limit, and the time that both calls take. A script reads, prints and refuses trees that are a million operators deep, and another reads and prints a million nested calls, a million chained ones and a million arguments, each within 10 seconds.
+- That `print` ends, that depth is no limit, and the time that both calls take. A script reads, prints and refuses trees that are a million operators deep, and another reads and prints a million nested calls, a million chained ones, a million arguments and a million blanks, each within 10 seconds.
 - That `build` is called once for each node, and never for malformed tokens. Tests count its calls as they compare the reader with a recursive model, on every short run of tokens and on generated tables.
 - The demo's work on text: how it splits a formula into tokens, lets only a name be called, spells the tokens and places its caret.
 - What the examples above print. A script pastes each into a new project, runs them, and checks their proof.
