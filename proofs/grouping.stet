@@ -205,7 +205,6 @@ proof fn Table.argument_is_read<Symbol, Atom>(
   claim identical(@read_operand(context, run + rest), @read_onward(context, term, rest))
 
   if term is :blank(symbol) {
-    @powers_follow_ranks(levels, symbol)
     @nothing_is_a_blank(context, rest)
   } else {
     @spelled_is_read(levels, context, run, term, rest, no_rank, no_rank)
@@ -335,7 +334,6 @@ proof fn Table.neighbors_follow_ranks<Symbol, Atom>(
     == pull_of(levels, @rank_after(levels, rest, context.in_call()))
 
   if context is :prefix(_, symbol) | :infix(_, _, symbol) { @powers_follow_ranks(levels, symbol) }
-  if rest.first() is some(:symbol(symbol)) { @powers_follow_ranks(levels, symbol) }
 }
 
 // A chained operator ties with the one before it, and only a non-associative level has such powers.
@@ -407,9 +405,9 @@ proof fn Table.operand_is_spelled<Symbol, Atom>(
   }
 
   if context is :call(_, separator, _, earlier) {
-    @powers_follow_ranks(levels, separator)
     if @has(separator, :blank)
         and can_follow(separator, :more(earlier, :blank(separator)), tokens[at..]) {
+      // A blank is an argument that ends where it starts.
       @nothing_is_a_blank(context, tokens[at..])
       @after_argument_is_spelled(levels, tokens, at, at, context, :blank(separator))
     }
