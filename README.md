@@ -181,22 +181,39 @@ An argument with no tokens is a blank, whether it's before the first separator, 
 The separator may still be infix, but it can't be prefix, since `f(, a)` could then have one argument or two.
 
 ## What's proved
-These hold for every table and every tree, with or without calls and blanks:
-- A printed tree reads back as the same tree, if building a node from its own parts gives that node.
-- No shorter run of tokens reads as that tree, if a new node comes apart into the parts that it was built from. That's only asked of atoms and the table's own operators, calls and blanks. So without any printed pair of parentheses, the rest reads differently or fails.
-- `print` refuses a tree exactly when it uses an operator or a call's separator that no level declares as one, or has a blank that no level allows or that isn't among two or more arguments. The error names such a symbol, and its fixity is `:blank` only if the tree has such a blank.
-- `print` never refuses a tree that `read` made with the same table, if a new node comes apart into the parts that it was built from.
-- A table is refused exactly when a symbol is prefix at two levels, or is infix or postfix at two, or when it has two levels of calls, a separator that's also postfix, or one that's also prefix where blanks are allowed. The error names such a symbol, and its fixities at those levels. For two levels of calls, it names the tighter one's separator.
-- Expressions of any length group as their levels and associativity say, and other tokens are refused. `spells` in grammar.stet states that rule from the levels alone, and `read` is proved to accept exactly the tokens that spell a tree, and to build that tree, unless `build` fails on one of its nodes. By that rule, a call groups as a postfix operator does, and the separator is never infix directly inside a call. An argument with no tokens is a blank if the level allows that, nothing else ever is, and empty parentheses have no arguments.
-- Each argument is read as it would be alone, whatever surrounds its call, and whichever other arguments are blank. It's printed as it would be alone too, with one pair around it exactly if those tokens have the separator as an infix operator outside all of their parentheses. A blank has no tokens.
-- The `ReadError` for malformed tokens points to the first token that can't continue an expression: the tokens before it can be completed to one, and nothing can mend them once it's added. If there's no such token, it points just past the end if an operand is missing, and otherwise to the innermost open parenthesis. So its `at` is never more than the number of tokens. Its `problem` is the one that `problem_with` in grammar.stet defines, and only a non-associative operator is ever `chained`.
+These hold for every table and every finite tree, with or without calls and blanks.
+
+Printing and reading back, as long as your two functions undo each other:
+- A printed tree reads back as the same tree.
+- No shorter run of tokens reads as that tree. So if you remove any printed pair of parentheses, the rest reads differently or fails.
+- `print` never refuses a tree that `read` made with the same table.
+
+The first of those needs `build` to give a node back from its own parts. The other two need `take_apart` to give back the parts that a node was built from, though only for atoms and the table's own operators, calls and blanks.
+
+Grouping:
+- Operators group as their levels and associativity say, and a call groups as a postfix operator does. `read` accepts exactly the tokens that spell a tree, and builds that tree unless `build` fails. `spells` in grammar.stet has the full rule.
+- Directly inside a call, the separator is never infix.
+- An argument with no tokens is a blank if the level allows that, and nothing else ever is. `f()` has no arguments, and a blank prints as no tokens.
+- Each argument is read and printed as it would be alone, whatever is around it. It gets one more pair of parentheses exactly when an infix separator would otherwise split it.
+
+Refusals:
+- `Table.new` refuses exactly the tables that are listed under [The functions](#the-functions). Its error names a symbol and fixities that the table really has. That those are the ones that clash is only tested.
+- `print` refuses a tree exactly when it has an operator or a call that the table lacks, or a blank that's listed under [Blank arguments](#blank-arguments). Its error names a symbol and a fixity that are at fault.
+- A `ReadError` points to the first token that can't continue an expression. The tokens before it could be completed, and nothing after it could mend them.
+- If no token is at fault, the error points just past the end when the tokens stop where an operand could start, as `a +`, `f(` and `f(a,` do. Otherwise it points to the innermost parenthesis that's left open.
+- The error's `problem` is the one that `problem_with` in grammar.stet gives that token. Only a non-associative operator is ever `chained`.
 - `read` doesn't panic unless `build` does.
 
-The proofs take your two functions to have no effects, and say nothing of a call in which one of them panics. Those about the round trip, the fewest tokens and printing what was read take `build` not to fail, and those about errors take it not to fail with a `ReadError`. They're checked with Int for symbols and atoms, and some also with Text or Char. The first two are checked for the first example's tree, and for two that have calls and blanks: the demo's, and the one in proved.stet, for which `print` is also proved not to panic.
+Where the proofs stop:
+- They take your two functions to have no effects, and say nothing of a call in which one of them panics.
+- The first three rules take `build` not to fail. Those about errors take it not to fail with a `ReadError`.
+- They're checked with Int for symbols and atoms, and some also with Text or Char.
+- The first two rules are also checked for three real trees: the first example's, the demo's and the one in proved.stet. The last two trees have calls and blanks.
+- `print` is only proved not to panic for the tree in proved.stet.
 
 Under `must not panic`, call `read` and `print` from functions of your own that say `claim never panics`, as `tokens_for` in proved.stet does. A direct call is refused.
 
-To prove the first two for your own tree, cite the lemmas in laws.stet, and run `stet prove`. For the first example:
+To prove the first two rules for your own tree, cite the lemmas in laws.stet, and run `stet prove`. For the first example:
 
 ```stet
 pub proof fn sums_print_well(sum: Sum, other: [Token<Int, Char>]) {
@@ -217,7 +234,7 @@ pub proof fn sums_print_well(sum: Sum, other: [Token<Int, Char>]) {
 ## What's only tested
 - Other types of symbol and atom, and functions that have effects.
 - That `read` stops at the first failure of `build`, and passes that one on.
-- That `print` ends, that depth is no limit, and the time that both calls take. A script reads, prints and refuses trees that are a million operators deep, and another reads and prints a million nested calls, a million chained ones, a million arguments and a million blanks, each within 10 seconds.
+- That `print` ends for a finite tree, that depth is no limit, and the time that both calls take. A script reads, prints and refuses trees that are a million operators deep, and another reads and prints a million nested calls, a million chained ones, a million arguments and a million blanks, each within 10 seconds. If your nodes form a cycle, `print` runs out of memory.
 - That `build` is called once for each node, and never for malformed tokens. Tests count its calls as they compare the reader with a recursive model, on every short run of tokens and on generated tables.
 - The demo's work on text: how it splits a formula into tokens, lets only a name be called, spells the tokens and places its caret.
 - What the examples above print. A script pastes each into a new project, runs them, and checks their proof.

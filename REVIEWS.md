@@ -13,7 +13,7 @@
 ### For the owner to decide
 None of these breaks the spec, but each could hurt a user.
 1. **The demo's output can mean something else in a spreadsheet.** It tidies `-(A1^2)` to `-A1 ^ 2`, and `2^(3^2)` to `2 ^ 3 ^ 2`. Both are right by its own table. But Excel negates first and groups `^` from the left, so it would read `(-A1)^2` and 64, where the user wrote `-(A1^2)` and 512. (That's from Excel's known rules, and wasn't run here.) Likewise `not(A1)+1` becomes `not A1 + 1`, which negates the whole sum, while `NOT(A1)+1` stays a call. Should the demo follow a spreadsheet's rules, or say that it doesn't?
-2. **A cycle takes all the memory, and quickly.** NOTES.md names this gap, and README.md doesn't. With nodes in a list, as README.md suggests, `print` of a sum that is its own left operand took 2 GB in 0.6 s, and was then stopped by hand. A program that loads such a list from a file has to check it first. Should `print` take a limit?
+2. **A cycle takes all the memory, and quickly.** NOTES.md names this gap, and README.md now does too. With nodes in a list, as README.md suggests, `print` of a sum that is its own left operand took 2 GB in 0.6 s, and was then stopped by hand. A program that loads such a list from a file has to check it first. Should `print` take a limit?
 3. **A `ReadError` from inside `build` points into other tokens.** README.md names this gap. Reading one atom, whose `build` read `1 + 2 +`, failed with "at token 4". A caller that indexes its own tokens with that, as the demo does, would panic.
 
 ### What's called proved
