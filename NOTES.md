@@ -1,9 +1,7 @@
 # Notes
 
 ## Open questions
-- Should a call whose only argument is a blank be refused? The ticket doesn't list it among the refusals, but it would print as `f()`, which reads back with no arguments. Rule 1 outranks that, so `print` refuses it, and the error says that a blank is the trouble. `read` never makes such a call.
-- May a separator be prefix where blanks are allowed? The ticket doesn't say, and `f(, a)` would then be either a blank and `a`, or the one argument `, a`. So by rule 4 `Table.new` refuses that table. The alternative is to let the blank win, and print a pair around any argument that begins with that operator.
-- Should a blank's `Shape` name its separator? Here it's `:blank(separator)`, as a call's shape does, and a user's tree needn't store it. That lets `print` refuse any blank with today's `UnknownOperator`, which has to name a symbol even if the table has no calls. A second type of failure would stop existing programs that read `error.symbol` from compiling.
+None.
 
 ## Rules that must always hold
 1. A tree that I print reads back as the same tree, calls and blanks and all, as long as my two functions undo each other.
@@ -14,6 +12,9 @@
 6. No expression is too long or too deeply nested to print or read. Both take linear time, however deeply calls nest and however many arguments they have.
 7. Each argument is read and printed as it would be alone, whatever surrounds its call, but for the one pair that shields a separator. A blank changes nothing in how the other arguments are read or printed.
 8. If my table doesn't allow blanks, I never get one: an argument with no tokens is an error, and a tree with a blank is refused. Other tokens and trees get the answers and errors that they got before there were blanks.
+9. If taking a node apart fails, I get that failure or a true refusal, and never tokens. If it doesn't fail, I get the answer that a function that can't fail would get.
+10. A formula that the demo has tidied reads there as the same tree as the original, and tidying it again changes nothing.
+11. The error for a refused table names two things in it that would be refused on their own.
 
 ## Other rules
 - A level may be empty, and may repeat a symbol, since neither is ambiguous.
@@ -26,6 +27,6 @@
 - Tokens that end right after a separator lack an operand, even where blanks are allowed.
 - If a tree has both an unknown operator and a blank that's refused, the error may name either.
 - The error for two levels of calls names the tighter one's separator.
-- `take_apart` has to describe a finite tree. Printing has no size limit, so one that has a cycle runs out of memory.
+- Printing has no limit of its own. It stops at the first failure of `take_apart`, calls it no more, and passes that failure on unwrapped. If the tree also has something that's refused, either failure may be given.
 - In the demo, `<=`, `>=` and `<>` have no space inside, and a called word may have a space before its parenthesis. `and`, `or` and `not` are still operators, and can't be called.
 - The demo allows blanks, and spells a comma with a space after it, except directly before a closing parenthesis.
