@@ -108,3 +108,17 @@ test "a comparison of two characters is one operator, beside `<`" {
   expect has_caret("A1{symbol[..1]} {symbol[1..]}B1", 4, "expected an operand")
   expect has_caret("A1{symbol}=B1", 4, "expected an operand")
 }
+
+test "a power keeps the parentheses that a spreadsheet needs" {
+  expect tidies_to("EXP(-(A1^2)/2)", "EXP(-(A1 ^ 2) / 2)")
+  expect tidies_to("(-A1)^2", "-A1 ^ 2")
+  expect tidies_to("2^(3^2)", "2 ^ (3 ^ 2)")
+  expect tidies_to("(2^3)^2", "2 ^ 3 ^ 2")
+}
+
+test "a sign is tighter than `%` and `^`, and looser than a range" {
+  expect tidies_to("-(A1%)", "-(A1%)")
+  expect tidies_to("(-A1)%", "-A1%")
+  expect tidies_to("(2^(-n))^(3%)", "2 ^ -n ^ 3%")
+  expect tidies_to("-(A1:B2)", "-A1:B2")
+}
