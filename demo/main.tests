@@ -122,3 +122,81 @@ test "a sign is tighter than `%` and `^`, and looser than a range" {
   expect tidies_to("(2^(-n))^(3%)", "2 ^ -n ^ 3%")
   expect tidies_to("-(A1:B2)", "-A1:B2")
 }
+
+// A spreadsheet's order of operators, with the demo's `or`, `and` and `not` below them. It's
+// written apart from the demo's table, so that it can judge that.
+table spreadsheet_rank(word: Str, is_prefix: Bool) -> Int {
+  ":"                                       | false => 10
+  "-"                                       | true  => 9
+  "%"                                       | false => 8
+  "^"                                       | false => 7
+  "*" or "/"                                | false => 6
+  "+" or "-"                                | false => 5
+  "=" or "<" or ">" or "<=" or ">=" or "<>" | false => 4
+  "not"                                     | true  => 3
+  "and"                                     | false => 2
+  "or"                                      | false => 1
+  _                                         | _     => 0
+}
+
+// Reads as far as an operator of this rank reaches. A spreadsheet groups every tie from the left.
+fn spreadsheet_operand(edit words: List<Text>, rank: Int) -> Text {
+  var left = words.remove(0)
+  if left == "(" {
+    left = spreadsheet_operand(edit words, 0)
+    expect words.remove(0) == ")"
+  } else if spreadsheet_rank(left, true) > 0 {
+    left = "({left} {spreadsheet_operand(edit words, spreadsheet_rank(left, true))})"
+  }
+
+  while not words.is_empty() and spreadsheet_rank(words[0], false) > rank {
+    symbol = words.remove(0)
+    left = if symbol == "%" {
+      "({left}%)"
+    } else {
+      "({left} {symbol} {spreadsheet_operand(edit words, spreadsheet_rank(symbol, false))})"
+    }
+  }
+
+  left
+}
+
+// A formula that has no calls, with a pair around each operation that a spreadsheet would see.
+fn spreadsheet_grouping(line: Str) -> Text {
+  var words: List<Text> = split_words(line).map(word => word.text)
+  spreadsheet_operand(edit words, 0)
+}
+
+// Every formula with exactly this many operators, with a pair around each operation.
+fn all_formulas(size: Int) -> List<Text> {
+  if size == 0 { return ["A1"] }
+  var formulas = List<Text>()
+  for operand in all_formulas(size - 1) {
+    formulas.extend(["(- {operand})", "(not {operand})", "({operand}%)"])
+  }
+
+  for cut in 0..size {
+    for left in all_formulas(cut) {
+      for right in all_formulas(size - 1 - cut) {
+        for symbol in "or and = < > <= >= <> + - * / ^ :".words() {
+          formulas.push("({left} {symbol} {right})")
+        }
+      }
+    }
+  }
+
+  formulas
+}
+
+// The tidied formula, or none if the line is refused.
+fn tidy_form(line: Str) -> Text? {
+  output = tidied(line)
+  (try output.strip_prefix("{line}  =>  ")).trim_suffix("\n")
+}
+
+test "a spreadsheet groups any tidied formula as it did the original" {
+  for line in all_formulas(each(1..=3)) {
+    tidy_line = tidy_form(line) else panic("{line} was refused")
+    expect spreadsheet_grouping(tidy_line) == line
+  }
+}
