@@ -21,9 +21,10 @@ fn formula_operators() -> Table<Text> {
     :non_associative(["=", "<", ">", "<=", ">=", "<>"]),
     :left(["+", "-"]),
     :left(["*", "/"]),
-    :prefix(["-"]),
-    :right(["^"]),
+    // As in a spreadsheet, `2^3^2` is `(2^3)^2`, and `-A1^2` is `(-A1)^2`.
+    :left(["^"]),
     :postfix(["%"]),
+    :prefix(["-"]),
     :left([":"]),
     :calls_with_blanks(","),
   ])
