@@ -200,3 +200,12 @@ test "a spreadsheet groups any tidied formula as it did the original" {
     expect spreadsheet_grouping(tidy_line) == line
   }
 }
+
+test "`not` is called if a parenthesis touches it, and is otherwise the operator" {
+  expect tidies_to("not(A1)+1", "not(A1) + 1")
+  expect tidies_to("not (A1)+1", "not A1 + 1")
+  expect tidies_to("not ((A1 or B1))", "not (A1 or B1)")
+  expect tidies_to("not\t(not(A1,B1))", "not not(A1, B1)")
+  expect tidies_to("A1 and(B1)", "A1 and B1")
+  expect tidies_to("A1 or(B1)", "A1 or B1")
+}
