@@ -209,3 +209,36 @@ test "`not` is called if a parenthesis touches it, and is otherwise the operator
   expect tidies_to("A1 and(B1)", "A1 and B1")
   expect tidies_to("A1 or(B1)", "A1 or B1")
 }
+
+// Each text of up to six of these pieces that the demo accepts, with what it's tidied to.
+fn short_formulas(pieces: [Str]) -> List<(Text, Text)> {
+  var lines: List<Text> = [""], formulas = List<(Text, Text)>()
+  for _ in 0..6 {
+    lines = lines.flat_map(line => pieces.map(piece => line + piece))
+    formulas.extend(lines.filter_map(line => (line, try tidy_form(line))))
+  }
+
+  formulas
+}
+
+// The names that a spreadsheet would call, which are those that touch an opening parenthesis. The
+// demo's own `and` and `or` aren't names.
+fn called_names(line: Str) -> List<Text> {
+  var names = List<Text>(), word = ""
+  for byte in line.bytes {
+    if byte == '(' and word.size > 0 and word[0].is_letter() and word is not "and" | "or" {
+      names.push(word)
+    }
+
+    if byte.is_letter() or byte.is_digit() { word.push(byte) } else { word.clear() }
+  }
+
+  names
+}
+
+test "tidying keeps every call" {
+  name = each("not", "NOT", "and", "or", "SUM")
+  for (line, tidy_line) in short_formulas([name, "A1", "2", "(", ")", " ", ",", "-"]) {
+    expect called_names(line).all(called => called_names(tidy_line).has(called))
+  }
+}
