@@ -73,7 +73,7 @@ pub proof fn tidying_is_safe_and_shortest(formula: Formula, other: [Token<Text, 
 // Spelling and spacing are the caller's job, so the rest of this file is up to you.
 
 // A token's text, and the column where it starts.
-data Word { text: Text, column: Int }
+data Word { text: Text, column: Size }
 
 fn is_word_char(char: Char) -> Bool { char is 'a'..='z' | 'A'..='Z' | '0'..='9' | '.' }
 
@@ -118,15 +118,24 @@ fn token_of(word: Str) -> Token<Text, Text> {
   }
 }
 
+// Whether an opening parenthesis follows the word at this index, with no space between.
+fn touches_parenthesis(words: [Word], at: Int) -> Bool {
+  words.get(at) is some(word)
+    and words.get(at + 1) is some(next)
+    and next.text == "("
+    and next.column == word.column + word.text.char_count()
+}
+
 // The package lets any operand be called, but here only a name can be. After any other operand, an
 // opening parenthesis is passed as an atom. That's refused where it stands, like any second
 // operand.
 fn tokens_of(words: [Word]) -> List<Token<Text, Text>> {
   var tokens = List<Token<Text, Text>>()
-  for word in words {
+  for at, word in words {
+    is_called_not = word.text == "not" and touches_parenthesis(words, at)
     is_misplaced =
       word.text == "(" and tokens.last() is some(last) and ends_operand(last) and not is_name(last)
-    tokens.push(if is_misplaced { :atom(word.text) } else { token_of(word.text) })
+    tokens.push(if is_called_not or is_misplaced { :atom(word.text) } else { token_of(word.text) })
   }
 
   tokens
