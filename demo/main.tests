@@ -23,11 +23,10 @@ test "the caret is under the mistake in a formula that has a tab or a line break
 }
 
 test "a mistake is shown in the same way, whatever kind of space a formula has" {
+  lines = [" A1 + )", "A1  B1", "2 * ( A1 ", "2 * ", "SUM(A1:C3 (B2:D4))", "MAX (-1,not(A1),(2%))"]
   chars = List.filled_by(0x10000, code => u32(code)).filter_map(code => Char.of(code))
   for space in chars.filter(char => char.is_space()) {
-    for line in [" A1 + )", "A1  B1", "2 * ( A1 ", "2 * "] {
-      expect tidied(line.replace(" ", "{space}")) == tidied(line)
-    }
+    for line in lines { expect tidied(line.replace(" ", "{space}")) == tidied(line) }
   }
 }
 
@@ -241,4 +240,13 @@ test "tidying keeps every call" {
   for (line, tidy_line) in short_formulas([name, "A1", "2", "(", ")", " ", ",", "-"]) {
     expect called_names(line).all(called => called_names(tidy_line).has(called))
   }
+}
+
+test "a call's parenthesis has to touch its name" {
+  message = "expected an infix or postfix operator"
+  expect has_caret("SUM(A1:C3 (B2:D4))", 10, message)
+  expect has_caret("SUM(A1:C3 B2:D4)", 10, message)
+  expect has_caret("MAX (-1,not(A1),(2%))", 4, message)
+  expect has_caret("NOW  ()", 5, message)
+  expect tidies_to("A1:(LOG10( B1 ))", "A1:LOG10(B1)")
 }
