@@ -235,10 +235,10 @@ fn called_names(line: Str) -> List<Text> {
   names
 }
 
-test "tidying keeps every call" {
+test "tidying keeps every call, and makes no other" {
   name = each("not", "NOT", "and", "or", "SUM")
   for (line, tidy_line) in short_formulas([name, "A1", "2", "(", ")", " ", ",", "-"]) {
-    expect called_names(line).all(called => called_names(tidy_line).has(called))
+    expect called_names(tidy_line) == called_names(line)
   }
 }
 
