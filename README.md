@@ -48,7 +48,7 @@ fn main() {
 }
 ```
 
-demo/main.stet is a whole program that tidies spreadsheet formulas, from text to text, and puts a caret under a mistake. Try it with `stet run demo/main.stet -- '(SUM(A1:A9,B1)*2)+(C1%)'`.
+[The demo](#the-demo) is a whole program that works from text to text.
 
 ## The functions
 | Function | What it does | How it fails |
@@ -180,6 +180,29 @@ An argument with no tokens is a blank, whether it's before the first separator, 
 
 The separator may still be infix, but it can't be prefix, since `f(, a)` could then have one argument or two.
 
+## The demo
+demo/main.stet tidies spreadsheet formulas, and puts a caret under a mistake. Try it with `stet run demo/main.stet -- '(SUM(A1:A9,B1)*2)+(C1%)'`.
+
+It reads only part of a spreadsheet's language: numbers, names such as `A1`, calls and the operators below. It refuses quoted text, `$A$1`, `&`, and ranges that are intersected by a space. `and`, `or` and `not` are operators of its own, which a spreadsheet doesn't have.
+
+Its levels, from the loosest to the tightest:
+
+| Level | How it groups |
+|-|-|
+| `or` | From the left |
+| `and` | From the left |
+| `not` | Prefix |
+| `=` `<` `>` `<=` `>=` `<>` | Non-associative |
+| `+` `-` | From the left |
+| `*` `/` | From the left |
+| `^` | From the left, so `2^3^2` is `(2^3)^2` |
+| `%` | Postfix |
+| `-` | Prefix, so `-A1^2` is `(-A1)^2` |
+| `:` | From the left |
+| Calls | `,` separates the arguments, which may be blank |
+
+Only a name can be called, and its opening parenthesis has to touch it. So `MAX(A1)` is a call, and `MAX (A1)` is refused. `not` is a name where a parenthesis touches it, and is otherwise the operator: `not(A1)+1` adds 1 to a call, and `not (A1)+1` negates the whole sum. `and` and `or` are always operators.
+
 ## What's proved
 These hold for every table and every finite tree, with or without calls and blanks.
 
@@ -236,5 +259,5 @@ pub proof fn sums_print_well(sum: Sum, other: [Token<Int, Char>]) {
 - That `read` stops at the first failure of `build`, and passes that one on.
 - That `print` ends for a finite tree, that depth is no limit, and the time that both calls take. A script reads, prints and refuses trees that are a million operators deep, and another reads and prints a million nested calls, a million chained ones, a million arguments and a million blanks, each within 10 seconds. If your nodes form a cycle, `print` runs out of memory.
 - That `build` is called once for each node, and never for malformed tokens. Tests count its calls as they compare the reader with a recursive model, on every short run of tokens and on generated tables.
-- The demo's work on text: how it splits a formula into tokens, lets only a name be called, spells the tokens and places its caret.
+- The demo's work on text: how it splits a formula into tokens, decides what's a call, spells the tokens and places its caret. Tests compare its order of operators with a model of a spreadsheet's, on every formula of up to three operators, and check on short texts that it neither makes a call nor loses one.
 - What the examples above print. A script pastes each into a new project, runs them, and checks their proof.

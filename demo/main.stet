@@ -126,15 +126,17 @@ fn touches_parenthesis(words: [Word], at: Int) -> Bool {
     and next.column == word.column + word.text.char_count()
 }
 
-// The package lets any operand be called, but here only a name can be. After any other operand, an
-// opening parenthesis is passed as an atom. That's refused where it stands, like any second
-// operand.
+// The package lets any operand be called, but here only a name that touches its parenthesis can be,
+// since in a spreadsheet a space there intersects two ranges. Any other opening parenthesis after
+// an operand is passed as an atom. That's refused where it stands, like any second operand.
 fn tokens_of(words: [Word]) -> List<Token<Text, Text>> {
   var tokens = List<Token<Text, Text>>()
   for at, word in words {
     is_called_not = word.text == "not" and touches_parenthesis(words, at)
-    is_misplaced =
-      word.text == "(" and tokens.last() is some(last) and ends_operand(last) and not is_name(last)
+    is_misplaced = word.text == "("
+      and tokens.last() is some(last)
+      and ends_operand(last)
+      and not (is_name(last) and touches_parenthesis(words, at - 1))
     tokens.push(if is_called_not or is_misplaced { :atom(word.text) } else { token_of(word.text) })
   }
 

@@ -68,7 +68,7 @@ test "calls and ranges are tidied" {
     "IF(A1 >= 0, ROUND(SUM(B1:B9) * (1 + C1%), 2), NOW())",
   )
   expect tidies_to("A1:(INDEX(B1:B9,2))", "A1:INDEX(B1:B9, 2)")
-  expect tidies_to("MAX (-1,not(A1),(2%))", "MAX(-1, not(A1), 2%)")
+  expect tidies_to("MAX(-1,not(A1),(2%))", "MAX(-1, not(A1), 2%)")
   expect tidies_to("-((A1 : B1):C1)%", "-A1:B1:C1%")
   expect tidies_to("A1:(B1:C1)", "A1:(B1:C1)")
 }
