@@ -260,4 +260,5 @@ pub proof fn sums_print_well(sum: Sum, other: [Token<Int, Char>]) {
 - That `print` ends for a finite tree, that depth is no limit, and the time that both calls take. A script reads, prints and refuses trees that are a million operators deep, and another reads and prints a million nested calls, a million chained ones, a million arguments and a million blanks, each within 10 seconds. If your nodes form a cycle, `print` runs out of memory.
 - That `build` is called once for each node, and never for malformed tokens. Tests count its calls as they compare the reader with a recursive model, on every short run of tokens and on generated tables.
 - The demo's work on text: how it splits a formula into tokens, decides what's a call, spells the tokens and places its caret. Tests compare its order of operators with a model of a spreadsheet's, on every formula of up to three operators, and check on short texts that it neither makes a call nor loses one.
+- That the demo's tidied text reads there as the same tree, and doesn't change when it's tidied again.
 - What the examples above print. A script pastes each into a new project, runs them, and checks their proof.

@@ -250,3 +250,27 @@ test "a call's parenthesis has to touch its name" {
   expect has_caret("NOW  ()", 5, message)
   expect tidies_to("A1:(LOG10( B1 ))", "A1:LOG10(B1)")
 }
+
+fn tree_of(line: Str) -> Formula {
+  formula_operators().read(tokens_of(split_words(line)), build)
+}
+
+fn expect_settled(line: Str, tidy_line: Str) {
+  expect tree_of(tidy_line) == tree_of(line)
+  expect tidies_to(tidy_line, tidy_line)
+}
+
+test "a tidied formula reads as the same tree, and tidying it again changes nothing" {
+  operand = each("A1", "1e", "not(A1)", "IF(,not (2),)")
+  for formula in all_formulas(3) {
+    line = formula.replace("A1", operand)
+    expect_settled(line, tidy_form(line) else panic("{line} was refused"))
+  }
+}
+
+test "so does any short text that's accepted, however its words run together" {
+  pieces = each("not A1 or ,", "not A1 : %", "1e 5 - :", "A1 < > =", "2 - ^ %").words().list()
+  for (line, tidy_line) in short_formulas(pieces + ["(", ")", " "]) {
+    expect_settled(line, tidy_line)
+  }
+}
