@@ -90,3 +90,13 @@ test "a separator can't also be prefix where blanks are allowed" {
   expect verdict([:prefix([","]), :calls_with_blanks(",")])
     == "`,` is both the separator of calls with blanks and prefix"
 }
+
+test "two levels of calls are blamed, and not an infix operator that's also their separator" {
+  var levels: List<Level<Text>> = [
+    each(:calls(","), :calls_with_blanks(",")),
+    each(:calls(","), :calls_with_blanks(",")),
+  ]
+  levels.insert(each(0..=2), :left([","]))
+  expect Table.new(levels) fails Ambiguous { symbol: ",", first: :call, second: :call }
+  expect verdict(levels) == "the table has two levels of calls"
+}
