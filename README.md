@@ -220,7 +220,7 @@ Grouping:
 - Each argument is read and printed as it would be alone, whatever is around it. It gets one more pair of parentheses exactly when an infix separator would otherwise split it.
 
 Refusals:
-- `Table.new` refuses exactly the tables that are listed under [The functions](#the-functions). Its error names a symbol and fixities that the table really has. That those are the ones that clash is only tested.
+- `Table.new` refuses exactly the tables that are listed under [The functions](#the-functions). Its error names two things that the table really has, and that would be refused on their own.
 - `print` refuses a tree exactly when it has an operator or a call that the table lacks, or a blank that's listed under [Blank arguments](#blank-arguments). Its error names a symbol and a fixity that are at fault.
 - A `ReadError` points to the first token that can't continue an expression. The tokens before it could be completed, and nothing after it could mend them.
 - If no token is at fault, the error points just past the end when the tokens stop where an operand could start, as `a +`, `f(` and `f(a,` do. Otherwise it points to the innermost parenthesis that's left open.

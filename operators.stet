@@ -76,7 +76,7 @@ pub fn Table.new(levels: [Level<Symbol>]) -> Table<Symbol> fails Ambiguous<Symbo
   // The error names the symbol that clashes, and its two fixities in the order of their levels.
   // Two levels of calls clash even if their separators differ.
   claim if fails Ambiguous { symbol, first, second } {
-    can_clash(first, second) and any i in 0..levels.size {
+    any i in 0..levels.size {
       levels[i].declares(symbol, second) and any j in 0..i {
         if first == :call and second == :call {
           levels[j].is_of_calls()
@@ -85,6 +85,11 @@ pub fn Table.new(levels: [Level<Symbol>]) -> Table<Symbol> fails Ambiguous<Symbo
         }
       }
     }
+  }
+
+  // A table with only those two things in it would be refused too.
+  claim if fails Ambiguous { symbol, first, second } {
+    lone_level(symbol, second).clashes_with(lone_level(symbol, first))
   }
 
   claim if succeeds { result.has_exactly(levels) }
@@ -270,10 +275,15 @@ spec fn Level.clashes_with<Symbol: Key>(self, other: Level<Symbol>) -> Bool {
     and any symbol in @symbols() { other.symbols().has(symbol) }
 }
 
-// Whether a reader would meet these two fixities in the same place.
-spec fn can_clash(first: Fixity, second: Fixity) -> Bool {
-  if first == :blank or second == :blank { return first == :prefix or second == :prefix }
-  (first == :prefix) == (second == :prefix)
+// A level that has only this symbol, with this fixity.
+spec fn lone_level<Symbol>(symbol: Symbol, fixity: Fixity) -> Level<Symbol> {
+  match fixity {
+    :prefix => :prefix([symbol])
+    :infix => :left([symbol])
+    :postfix => :postfix([symbol])
+    :call => :calls(symbol)
+    :blank => :calls_with_blanks(symbol)
+  }
 }
 
 // Whether the table gives a symbol the meaning that it has in this level.

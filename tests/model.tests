@@ -1,7 +1,7 @@
 // Compares the table, the reader and the printer's refusals with a slow, recursive model. The model
 // searches the levels as they were declared, and knows nothing of binding powers.
 
-import fixity { Fixity, Level, Problem, ReadError, Shape, Table, Token, UnknownOperator }
+import fixity { Ambiguous, Fixity, Level, Problem, ReadError, Shape, Table, Token, UnknownOperator }
 import ./helpers { Kind, Tree, build, level_of, sample_levels, spelled, take_apart, tokens_of }
 
 // The ranks of the levels that give a symbol this fixity.
@@ -240,11 +240,56 @@ fn levels_of(rows: [(Kind, List<Sign>)]) -> List<Level<Text>> {
 fn compare_table(levels: [Level<Text>]) {
   operators = Table.new(levels) catch problem {
     expect is_ambiguous(levels, problem.symbol)
+    expect_real_clash(levels, problem)
     return
   }
 
   expect Sign.all.all(sign => not is_ambiguous(levels, sign.name))
   compare_from(levels, operators, [], tokens_of("a ( ) plus minus bang"), 5)
+}
+
+// The level, with no operator but this one.
+fn cut_down(level: Level<Text>, symbol: Str) -> Level<Text> {
+  match level {
+    :left(_) => :left([symbol])
+    :right(_) => :right([symbol])
+    :non_associative(_) => :non_associative([symbol])
+    :prefix(_) => :prefix([symbol])
+    :postfix(_) => :postfix([symbol])
+    :calls(_) | :calls_with_blanks(_) => level
+  }
+}
+
+// The levels have the two things that the error names, in that order, and those alone are refused.
+fn expect_real_clash(levels: [Level<Text>], problem: Ambiguous<Text>) {
+  Ambiguous { symbol, first, second } = problem
+  looser = if first == :call and second == :call {
+    levels.find_where(is_calls)
+  } else {
+    ranks_of(levels, symbol, first).first()
+  }
+
+  expect looser is some(i)
+    and ranks_of(levels, symbol, second).last() is some(j)
+    and i < j
+    and Table.new([cut_down(levels[i], symbol), cut_down(levels[j], symbol)]) fails Ambiguous { .. }
+}
+
+test "the error for any table of four levels names two things that are refused on their own" {
+  var choices: List<Level<Text>> = [:calls(","), :calls(";")]
+  choices.extend([:calls_with_blanks(","), :calls_with_blanks(";")])
+  for kind in Kind.all {
+    choices.extend([level_of(kind, [","]), level_of(kind, [";"]), level_of(kind, [";", ",", ","])])
+  }
+
+  var tables: List<List<Level<Text>>> = [[]]
+  for _ in 0..4 {
+    tables = tables.flat_map(levels => choices.map(level => levels + [level]))
+  }
+
+  for levels in tables {
+    _ = Table.new(levels) catch problem { expect_real_clash(levels, problem) }
+  }
 }
 
 fn operators_in(tree: Tree) -> List<(Text, Fixity)> {
