@@ -23,19 +23,29 @@ UnknownOperator<Symbol: Shown> is Shown {
 }
 
 // Returns the tokens for a tree, with as few parentheses as will read back as that tree.
-// `take_apart` is called once for each node, and lends that node's operands.
-pub fn Table.print<Symbol, Atom: Owned + Copy, Node>(
+// `take_apart` is called once for each node, and lends that node's operands. If it fails, so does
+// this, with the same failure and no more calls. There's no other limit, and a shared node is
+// printed again for each use, so have it count its calls if a tree may share nodes or have a cycle.
+pub fn Table.print<Symbol, Atom: Owned + Copy, Node, E>(
   self,
   tree: Node,
-  take_apart: fn(Node) -> Shape<Atom, Symbol, read Node>,
-) -> List<Token<Atom, Symbol>> fails UnknownOperator<Symbol> {
-  claim term_of(flatten(tree, take_apart)) is some(term)
-    and describes(term, tree, take_apart)
-    and if succeeds { @knows(term) and identical(result, @printed(term)) } else { not @knows(term) }
+  take_apart: fn(Node) -> Shape<Atom, Symbol, read Node> fails E,
+) -> List<Token<Atom, Symbol>> fails UnknownOperator<Symbol> | E {
+  claim if flatten(tree, take_apart) succeeds {
+    term_of(flatten(tree, take_apart)) is some(term)
+      and describes(term, tree, take_apart)
+      and if succeeds {
+        @knows(term) and identical(result, @printed(term))
+      } else {
+        not @knows(term)
+      }
+  } else {
+    fails
+  }
 
   // The error names an operator or a blank that the tree uses and the table lacks, or else it says
   // that a blank is out of place.
-  claim if fails UnknownOperator { symbol, fixity } {
+  claim if fails UnknownOperator { symbol, fixity } and flatten(tree, take_apart) succeeds {
     term_of(flatten(tree, take_apart)) is some(term) and @objects_to(term, symbol, fixity)
   }
 
@@ -43,11 +53,13 @@ pub fn Table.print<Symbol, Atom: Owned + Copy, Node>(
   lay_out(steps, @choose_groups(steps))
 }
 
-fn flatten<Atom: Owned, Symbol: Owned, Node>(
+fn flatten<Atom: Owned, Symbol: Owned, Node, E>(
   tree: Node,
-  take_apart: fn(Node) -> Shape<Atom, Symbol, read Node>,
-) -> List<Step<Atom, Symbol>> {
-  claim term_of(result) is some(term) and describes(term, tree, take_apart)
+  take_apart: fn(Node) -> Shape<Atom, Symbol, read Node> fails E,
+) -> List<Step<Atom, Symbol>> fails E {
+  claim if succeeds {
+    term_of(result) is some(term) and describes(term, tree, take_apart)
+  }
 
   var steps = List<Step<Atom, Symbol>>(), unvisited = List<read Node>()
   unvisited.push(tree)

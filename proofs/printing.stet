@@ -350,15 +350,15 @@ proof fn filling_a_step<Atom, Symbol>(
   }
 }
 
-// Whether taking the user's node apart, all the way down, gives this term.
-spec fn describes<Atom, Symbol, Node>(
+// Whether taking the user's node apart, all the way down, never fails and gives this term.
+spec fn describes<Atom, Symbol, Node, E>(
   term: Term<Atom, Symbol>,
   node: Node,
-  take_apart: fn(Node) -> Shape<Atom, Symbol, read Node>,
+  take_apart: fn(Node) -> Shape<Atom, Symbol, read Node> fails E,
 ) -> Bool {
   decreases term.size()
 
-  shape = take_apart(node)
+  shape = take_apart(node) catch _ { return false }
   match term {
     :atom(atom) => shape is :atom(found) and identical(found, atom)
     :prefix(symbol, operand) => shape is :prefix(found, inner)
@@ -379,10 +379,10 @@ spec fn describes<Atom, Symbol, Node>(
   }
 }
 
-spec fn describes_each<Atom, Symbol, Node>(
+spec fn describes_each<Atom, Symbol, Node, E>(
   arguments: Arguments<Atom, Symbol>,
   nodes: [Node],
-  take_apart: fn(Node) -> Shape<Atom, Symbol, read Node>,
+  take_apart: fn(Node) -> Shape<Atom, Symbol, read Node> fails E,
 ) -> Bool {
   decreases arguments.size()
 
@@ -392,10 +392,10 @@ spec fn describes_each<Atom, Symbol, Node>(
     and describes(last, nodes[nodes.size - 1], take_apart)
 }
 
-proof fn listed_are_described<Atom, Symbol, Node>(
+proof fn listed_are_described<Atom, Symbol, Node, E>(
   terms: [Term<Atom, Symbol>],
   nodes: [Node],
-  take_apart: fn(Node) -> Shape<Atom, Symbol, read Node>,
+  take_apart: fn(Node) -> Shape<Atom, Symbol, read Node> fails E,
 ) {
   require terms.size == nodes.size, every i, term in terms { describes(term, nodes[i], take_apart) }
 
@@ -407,16 +407,17 @@ proof fn listed_are_described<Atom, Symbol, Node>(
 }
 
 // The nodes that are left to visit once these last steps are known, or none if the tree has others.
-spec fn left_to_visit<Atom, Symbol, Node>(
+spec fn left_to_visit<Atom, Symbol, Node, E>(
   tree: Node,
   steps: [Step<Atom, Symbol>],
-  take_apart: fn(Node) -> Shape<Atom, Symbol, read Node>,
+  take_apart: fn(Node) -> Shape<Atom, Symbol, read Node> fails E,
 ) -> [Node]? {
   step = steps.first() else return [tree]
   nodes = try left_to_visit(tree, steps[1..], take_apart)
   node = try nodes.last()
   others = nodes[..nodes.size - 1]
-  match take_apart(node) {
+  shape = take_apart(node) catch _ { return none }
+  match shape {
     :atom(atom) if identical(step, :atom(atom)) => others
     :prefix(symbol, operand) if identical(step, :prefix(symbol)) => others + [operand]
     :infix(symbol, left, right) if identical(step, :infix(symbol)) => others + [left, right]
@@ -429,11 +430,11 @@ spec fn left_to_visit<Atom, Symbol, Node>(
 }
 
 // Wherever a finished walk is cut, the steps before the cut describe the nodes that were left.
-proof fn walk_describes<Atom, Symbol, Node>(
+proof fn walk_describes<Atom, Symbol, Node, E>(
   tree: Node,
   steps: [Step<Atom, Symbol>],
   cut: Int,
-  take_apart: fn(Node) -> Shape<Atom, Symbol, read Node>,
+  take_apart: fn(Node) -> Shape<Atom, Symbol, read Node> fails E,
 ) {
   require 0 <= cut <= steps.size,
     left_to_visit(tree, steps, take_apart) is some(left) and left.is_empty()
