@@ -3,26 +3,28 @@
 
 part of fixity
 
-// Whether building each node from its own parts gives that node.
-pub spec fn rebuilds<Atom, Symbol, Node>(
-  take_apart: fn(Node) -> Shape<Atom, Symbol, read Node>,
+// Whether building each node from its own parts gives that node, unless `take_apart` refuses it.
+pub spec fn rebuilds<Atom, Symbol, Node, E>(
+  take_apart: fn(Node) -> Shape<Atom, Symbol, read Node> fails E,
   build: fn(take Shape<Atom, Symbol, Node>) -> Node,
 ) -> Bool {
-  every node: Node { identical(build(owned(take_apart(node))), node) }
+  every node: Node {
+    (take_apart(node) fails) or identical(build(owned(take_apart(node))), node)
+  }
 }
 
 // A printed tree reads back as itself.
-pub proof fn Table.printing_reads_back<Symbol, Atom: Owned + Copy, Node>(
+pub proof fn Table.printing_reads_back<Symbol, Atom: Owned + Copy, Node, E>(
   self,
   tree: Node,
-  take_apart: fn(Node) -> Shape<Atom, Symbol, read Node>,
+  take_apart: fn(Node) -> Shape<Atom, Symbol, read Node> fails E,
   build: fn(take Shape<Atom, Symbol, Node>) -> Node,
 ) {
   require rebuilds(take_apart, build)
 
   claim if @print(tree, take_apart) returns tokens { identical(@read(tokens, build), tree) }
 
-  if term_of(flatten(tree, take_apart)) is some(term) and @knows(term) {
+  if flatten(tree, take_apart) returns steps and term_of(steps) is some(term) and @knows(term) {
     @edges_are_powers(term)
     @term_reads_back(:outermost, term, [])
     described_is_built(term, tree, take_apart, build)
@@ -43,23 +45,25 @@ spec fn Table.allows<Symbol, Atom, Node>(self, shape: Shape<Atom, Symbol, Node>)
 
 // Whether taking a new node apart gives the parts that it was built from. That's only asked of
 // atoms and this table's operators, so `build` may do anything with others, and needn't store a
-// symbol that can be only one thing.
-pub spec fn Table.keeps_parts<Symbol, Atom, Node>(
+// symbol that can be only one thing. `take_apart` may refuse any node.
+pub spec fn Table.keeps_parts<Symbol, Atom, Node, E>(
   self,
-  take_apart: fn(Node) -> Shape<Atom, Symbol, read Node>,
+  take_apart: fn(Node) -> Shape<Atom, Symbol, read Node> fails E,
   build: fn(take Shape<Atom, Symbol, Node>) -> Node,
 ) -> Bool {
   every shape: Shape<Atom, Symbol, Node> {
-    if @allows(shape) { identical(owned(take_apart(build(shape))), shape) }
+    if @allows(shape) {
+      (take_apart(build(shape)) fails) or identical(owned(take_apart(build(shape))), shape)
+    }
   }
 }
 
 // No tokens that read as a tree are fewer than the ones that it prints as.
-pub proof fn Table.printing_is_shortest<Symbol, Atom: Owned + Copy, Node>(
+pub proof fn Table.printing_is_shortest<Symbol, Atom: Owned + Copy, Node, E>(
   self,
   tree: Node,
   other: [Token<Atom, Symbol>],
-  take_apart: fn(Node) -> Shape<Atom, Symbol, read Node>,
+  take_apart: fn(Node) -> Shape<Atom, Symbol, read Node> fails E,
   build: fn(take Shape<Atom, Symbol, Node>) -> Node,
 ) {
   require @keeps_parts(take_apart, build)
@@ -72,7 +76,8 @@ pub proof fn Table.printing_is_shortest<Symbol, Atom: Owned + Copy, Node>(
 
   @operand_is_no_shorter(:outermost, other)
   @reading_is_known(other)
-  if term_of(flatten(tree, take_apart)) is some(term)
+  if flatten(tree, take_apart) returns steps
+      and term_of(steps) is some(term)
       and other.size <= Size.max_items()
       and @reading(other) is some(other_term)
       and identical(built(other_term, build), tree) {

@@ -49,6 +49,9 @@ pub fn Table.print<Symbol, Atom: Owned + Copy, Node, E>(
     term_of(flatten(tree, take_apart)) is some(term) and @objects_to(term, symbol, fixity)
   }
 
+  // Any other failure is the very one that `take_apart` gave.
+  claim if flattening(tree, take_apart) fails problem { fails error and identical(error, problem) }
+
   steps = flatten(tree, take_apart)
   lay_out(steps, @choose_groups(steps))
 }
@@ -59,6 +62,10 @@ fn flatten<Atom: Owned, Symbol: Owned, Node, E>(
 ) -> List<Step<Atom, Symbol>> fails E {
   claim if succeeds {
     term_of(result) is some(term) and describes(term, tree, take_apart)
+  }
+
+  claim if fails error {
+    any walked: [Step<Atom, Symbol>] { fails_next(tree, walked.reversed(), take_apart, error) }
   }
 
   var steps = List<Step<Atom, Symbol>>(), unvisited = List<read Node>()

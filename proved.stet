@@ -70,6 +70,39 @@ pub fn tokens_for(operators: Table<Int>, tree: Tree) -> List<Token<Int, Int>>? {
   operators.print(tree, take_apart) catch _ { return none }
 }
 
+pub data Negative { value: Int }
+
+// A `take_apart` that can fail.
+fn refuse_negatives(tree: Tree) -> Shape<Int, Int, read Tree> fails Negative {
+  if tree is :leaf(value) and value < 0 { fail Negative { value } }
+  take_apart(tree)
+}
+
+pub proof fn prints_well_or_fails(operators: Table<Int>, tree: Tree, other: [Token<Int, Int>]) {
+  claim if operators.print(tree, refuse_negatives) returns tokens {
+    operators.read(tokens, build) == tree
+  }
+
+  claim if operators.print(tree, refuse_negatives) returns tokens
+      and operators.read(other, build) returns found
+      and found == tree {
+    tokens.size <= other.size
+  }
+
+  operators.printing_reads_back(tree, refuse_negatives, build)
+  operators.printing_is_shortest(tree, other, refuse_negatives, build)
+}
+
+// A failure is neither lost nor made up.
+pub proof fn passes_failures_on(operators: Table<Int>, tree: Tree) {
+  claim if tree is :between(_, :leaf(value), _)
+      and operators.print(tree, refuse_negatives) succeeds {
+    value >= 0
+  }
+
+  claim if operators.print(tree, refuse_negatives) fails Negative { value } { value < 0 }
+}
+
 // The rest say how two operators share the operand between them, in terms of the declared levels.
 // They don't use `spells`, so they'd catch a slip that it shared with the reader.
 

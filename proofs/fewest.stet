@@ -124,11 +124,11 @@ proof fn Table.onward_is_no_shorter<Symbol, Atom>(
 }
 
 // Two terms can't stand for one node, if each node comes apart as it was built.
-proof fn Table.built_is_described<Symbol, Atom, Node>(
+proof fn Table.built_is_described<Symbol, Atom, Node, E>(
   self,
   term: Term<Atom, Symbol>,
   other: Term<Atom, Symbol>,
-  take_apart: fn(Node) -> Shape<Atom, Symbol, read Node>,
+  take_apart: fn(Node) -> Shape<Atom, Symbol, read Node> fails E,
   build: fn(take Shape<Atom, Symbol, Node>) -> Node,
 ) {
   require @keeps_parts(take_apart, build),
@@ -159,12 +159,12 @@ proof fn Table.built_is_described<Symbol, Atom, Node>(
   }
 }
 
-proof fn Table.built_are_described<Symbol, Atom, Node>(
+proof fn Table.built_are_described<Symbol, Atom, Node, E>(
   self,
   separator: Symbol,
   arguments: Arguments<Atom, Symbol>,
   others: Arguments<Atom, Symbol>,
-  take_apart: fn(Node) -> Shape<Atom, Symbol, read Node>,
+  take_apart: fn(Node) -> Shape<Atom, Symbol, read Node> fails E,
   build: fn(take Shape<Atom, Symbol, Node>) -> Node,
 ) {
   require @keeps_parts(take_apart, build),

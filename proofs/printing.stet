@@ -429,6 +429,27 @@ spec fn left_to_visit<Atom, Symbol, Node, E>(
   }
 }
 
+// Whether the node that's visited next, after these last steps, fails with this error.
+spec fn fails_next<Atom, Symbol, Node, E>(
+  tree: Node,
+  steps: [Step<Atom, Symbol>],
+  take_apart: fn(Node) -> Shape<Atom, Symbol, read Node> fails E,
+  error: E,
+) -> Bool {
+  left_to_visit(tree, steps, take_apart) is some(nodes)
+    and nodes.last() is some(node)
+    and take_apart(node) fails problem
+    and identical(problem, error)
+}
+
+// This is `flatten` with the failure type of `print`, so that their failures can be compared.
+spec fn flattening<Atom: Owned, Symbol: Owned, Node, E>(
+  tree: Node,
+  take_apart: fn(Node) -> Shape<Atom, Symbol, read Node> fails E,
+) -> [Step<Atom, Symbol>] fails UnknownOperator<Symbol> | E {
+  flatten(tree, take_apart)
+}
+
 // Wherever a finished walk is cut, the steps before the cut describe the nodes that were left.
 proof fn walk_describes<Atom, Symbol, Node, E>(
   tree: Node,

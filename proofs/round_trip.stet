@@ -164,10 +164,10 @@ spec fn owned<Atom, Symbol, Node>(
   }
 }
 
-proof fn described_is_built<Atom, Symbol, Node>(
+proof fn described_is_built<Atom, Symbol, Node, E>(
   term: Term<Atom, Symbol>,
   node: Node,
-  take_apart: fn(Node) -> Shape<Atom, Symbol, read Node>,
+  take_apart: fn(Node) -> Shape<Atom, Symbol, read Node> fails E,
   build: fn(take Shape<Atom, Symbol, Node>) -> Node,
 ) {
   require rebuilds(take_apart, build), describes(term, node, take_apart)
@@ -192,10 +192,10 @@ proof fn described_is_built<Atom, Symbol, Node>(
   }
 }
 
-proof fn described_are_built<Atom, Symbol, Node>(
+proof fn described_are_built<Atom, Symbol, Node, E>(
   arguments: Arguments<Atom, Symbol>,
   nodes: [Node],
-  take_apart: fn(Node) -> Shape<Atom, Symbol, read Node>,
+  take_apart: fn(Node) -> Shape<Atom, Symbol, read Node> fails E,
   build: fn(take Shape<Atom, Symbol, Node>) -> Node,
 ) {
   require rebuilds(take_apart, build), describes_each(arguments, nodes, take_apart)
