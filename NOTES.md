@@ -27,6 +27,5 @@ None.
 - Tokens that end right after a separator lack an operand, even where blanks are allowed.
 - If a tree has both an unknown operator and a blank that's refused, the error may name either.
 - The error for two levels of calls names the tighter one's separator.
-- Printing has no limit of its own. It stops at the first failure of `take_apart`, calls it no more, and passes that failure on unwrapped. If the tree also has something that's refused, either failure may be given.
 - In the demo, `<=`, `>=` and `<>` have no space inside.
 - The demo allows blanks, and spells a comma with a space after it, except directly before a closing parenthesis.

@@ -54,10 +54,10 @@ fn main() {
 | Function | What it does | How it fails |
 |-|-|-|
 | `Table.new(levels)` | Makes a table. Each level is `:left`, `:right` or `:non_associative` for infix operators, or `:prefix` or `:postfix`. One may be `:calls(separator)` or `:calls_with_blanks(separator)`. | `Ambiguous`, if a symbol is both infix and postfix, or has one fixity at two levels. A prefix symbol may also be infix, as `-` is, or postfix, as `++` is. It also fails for two levels of calls, with `:call` as both of its fixities, for a separator that's also postfix, with `:call` and `:postfix`, and for one that's also prefix where blanks are allowed, with `:blank` and `:prefix`. |
-| `print(tree, take_apart)` | Returns the tree's tokens. | `UnknownOperator`, if the tree uses an operator that isn't in the table. Its fixity is `:call` if the tree has a call, and the table has no calls with that separator. It's `:blank` if a blank is the trouble. |
+| `print(tree, take_apart)` | Returns the tree's tokens. | `UnknownOperator`, if the tree uses an operator that isn't in the table. Its fixity is `:call` if the tree has a call, and the table has no calls with that separator. It's `:blank` if a blank is the trouble. A failure of `take_apart` passes through. |
 | `read(tokens, build)` | Returns the tree that the tokens spell. It only calls `build` if they're all well formed. | `ReadError`, whose `at` is the index of the offending token, or the number of tokens if they end too soon. A failure of `build` passes through. |
 
-A symbol can be of any type that can be a Map's key, and an atom of any type that you own and can copy. If your nodes live in a list, use their indexes as the tree, with `read Int` for the operands.
+A symbol can be of any type that can be a Map's key, and an atom of any type that you own and can copy. If your nodes live in a list, use their indexes as the tree, with `read Int` for the operands, but beware of [cycles and shared nodes](#cycles-and-shared-nodes).
 
 Both directions copy each atom, so keep a large one in a `Frozen`.
 
@@ -180,6 +180,54 @@ An argument with no tokens is a blank, whether it's before the first separator, 
 
 The separator may still be infix, but it can't be prefix, since `f(, a)` could then have one argument or two.
 
+## Cycles and shared nodes
+`print` has no limit of its own. It runs out of memory if your nodes form a cycle. Shared nodes can do that with no cycle, since a node is printed again for each use: if each definition uses the one before twice, each doubles the output.
+
+So if your nodes come from a file or a user, have `take_apart` count its calls, and fail after as many as you can afford. `print` then stops, calls it no more, and passes that failure on as it is.
+
+```stet
+import local/fixity { Shape, Table, Token }
+
+// A sum's operands are the indexes of other definitions.
+type Definition = name(Text) | sum(Int, Int)
+data TooLarge { max_nodes: Int }
+
+fn take_apart(definition: Definition) -> Shape<Text, Char, read Int> {
+  match definition {
+    :name(name) => :atom(name)
+    :sum(left, right) => :infix('+', left, right)
+  }
+}
+
+fn tokens_for(definitions: [Definition], root: Int, max_nodes: Int) -> List<Token<Text, Char>> {
+  var nodes = 0
+  Table<Char>.new([:left(['+'])]).print(root, index => {
+    if nodes >= max_nodes { fail TooLarge { max_nodes } }
+    nodes += 1
+    take_apart(definitions[index])
+  })
+}
+
+fn main() {
+  var definitions: List<Definition> = [:name("a")]
+  for index in 0..59 { definitions.push(:sum(index, index)) }
+
+  // a + a + (a + a)
+  Console.print("{tokens_for(definitions, 2, 1000).size} tokens")  // 9 tokens
+
+  _ = tokens_for(definitions, 59, 1000) catch TooLarge { max_nodes } {
+    Console.print("gave up after {max_nodes} nodes")  // gave up after 1000 nodes
+  }
+
+  // This sum is its own left operand.
+  _ = tokens_for([:name("a"), :sum(1, 0)], 1, 1000) catch TooLarge { max_nodes } {
+    Console.print("gave up after {max_nodes} nodes")  // gave up after 1000 nodes
+  }
+}
+```
+
+If the tree also has an operator, a call or a blank that's refused, you may get either failure.
+
 ## The demo
 demo/main.stet tidies spreadsheet formulas, and puts a caret under a mistake. Try it with `stet run demo/main.stet -- '(SUM(A1:A9,B1)*2)+(C1%)'`.
 
@@ -221,15 +269,16 @@ Grouping:
 
 Refusals:
 - `Table.new` refuses exactly the tables that are listed under [The functions](#the-functions). Its error names two things that the table really has, and that would be refused on their own.
-- `print` refuses a tree exactly when it has an operator or a call that the table lacks, or a blank that's listed under [Blank arguments](#blank-arguments). Its error names a symbol and a fixity that are at fault.
+- Unless `take_apart` fails, `print` refuses a tree exactly when it has an operator or a call that the table lacks, or a blank that's listed under [Blank arguments](#blank-arguments). Its error names a symbol and a fixity that are at fault.
+- `print` returns tokens only if `take_apart` succeeds for every node. Any failure but a refusal is the one that `take_apart` gave for a node of the tree.
 - A `ReadError` points to the first token that can't continue an expression. The tokens before it could be completed, and nothing after it could mend them.
 - If no token is at fault, the error points just past the end when the tokens stop where an operand could start, as `a +`, `f(` and `f(a,` do. Otherwise it points to the innermost parenthesis that's left open.
 - The error's `problem` is the one that `problem_with` in grammar.stet gives that token. Only a non-associative operator is ever `chained`.
 - `read` doesn't panic unless `build` does.
 
 Where the proofs stop:
-- They take your two functions to have no effects, and say nothing of a call in which one of them panics.
-- The first three rules take `build` not to fail. Those about errors take it not to fail with a `ReadError`.
+- They take your two functions to have no effects, and say nothing of a call in which one of them panics. Counting calls is an effect.
+- The first three rules take `build` not to fail, and the third takes `take_apart` not to either. Those about errors take `build` not to fail with a `ReadError`.
 - They're checked with Int for symbols and atoms, and some also with Text or Char.
 - The first two rules are also checked for three real trees: the first example's, the demo's and the one in proved.stet. The last two trees have calls and blanks.
 - `print` is only proved not to panic for the tree in proved.stet.
@@ -257,7 +306,8 @@ pub proof fn sums_print_well(sum: Sum, other: [Token<Int, Char>]) {
 ## What's only tested
 - Other types of symbol and atom, and functions that have effects.
 - That `read` stops at the first failure of `build`, and passes that one on.
-- That `print` ends for a finite tree, that depth is no limit, and the time that both calls take. A script reads, prints and refuses trees that are a million operators deep, and another reads and prints a million nested calls, a million chained ones, a million arguments and a million blanks, each within 10 seconds. If your nodes form a cycle, `print` runs out of memory.
+- That `print` calls `take_apart` no more once it has failed, and that counting its calls stops a cycle or shared nodes.
+- That `print` ends for a finite tree, that depth is no limit, and the time that both calls take. A script reads, prints and refuses trees that are a million operators deep, and another reads and prints a million nested calls, a million chained ones, a million arguments and a million blanks, each within 10 seconds.
 - That `build` is called once for each node, and never for malformed tokens. Tests count its calls as they compare the reader with a recursive model, on every short run of tokens and on generated tables.
 - The demo's work on text: how it splits a formula into tokens, decides what's a call, spells the tokens and places its caret. Tests compare its order of operators with a model of a spreadsheet's, on every formula of up to three operators, and check on short texts that it neither makes a call nor loses one.
 - That the demo's tidied text reads there as the same tree, and doesn't change when it's tidied again.

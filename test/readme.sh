@@ -21,7 +21,7 @@ paste_example() {
   ' "$package/README.md" > main.stet
 }
 
-for example in 3 2 1; do
+for example in 4 3 2 1; do
   paste_example "$example"
   sed -n 's|.*Console\.print(.*)  // ||p' main.stet > expected.txt
   test -s expected.txt
