@@ -62,10 +62,10 @@ fn flatten<Atom: Owned, Symbol: Owned, Node, E>(
 ) -> List<Step<Atom, Symbol>> fails E {
   claim if succeeds {
     term_of(result) is some(term) and describes(term, tree, take_apart)
-  }
-
-  claim if fails error {
-    any walked: [Step<Atom, Symbol>] { fails_next(tree, walked.reversed(), take_apart, error) }
+  } else {
+    fails error and any walked: [Step<Atom, Symbol>] {
+      fails_next(tree, walked.reversed(), take_apart, error)
+    }
   }
 
   var steps = List<Step<Atom, Symbol>>(), unvisited = List<read Node>()
