@@ -281,6 +281,7 @@ Where the proofs stop:
 - The first three rules take `build` not to fail, and the third takes `take_apart` not to either. Those about errors take `build` not to fail with a `ReadError`.
 - They're checked with Int for symbols and atoms, and some also with Text or Char.
 - The first two rules are also checked for three real trees: the first example's, the demo's and the one in proved.stet. The last two trees have calls and blanks.
+- The rules are checked for one `take_apart` that can fail, which is in proved.stet.
 - `print` is only proved not to panic for the tree in proved.stet.
 
 Under `must not panic`, call `read` and `print` from functions of your own that say `claim never panics`, as `tokens_for` in proved.stet does. A direct call is refused.
