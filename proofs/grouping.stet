@@ -205,6 +205,7 @@ proof fn Table.argument_is_read<Symbol, Atom>(
   claim identical(@read_operand(context, run + rest), @read_onward(context, term, rest))
 
   if term is :blank(symbol) {
+    // A blank has no tokens, so it's read from the separator or the parenthesis after it.
     @nothing_is_a_blank(context, rest)
   } else {
     @spelled_is_read(levels, context, run, term, rest, no_rank, no_rank)
@@ -333,6 +334,7 @@ proof fn Table.neighbors_follow_ranks<Symbol, Atom>(
   claim @pull(rest, context.in_call())
     == pull_of(levels, @rank_after(levels, rest, context.in_call()))
 
+  // The context holds its operand with the power of its innermost operator.
   if context is :prefix(_, symbol) | :infix(_, _, symbol) { @powers_follow_ranks(levels, symbol) }
 }
 
