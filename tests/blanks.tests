@@ -1,8 +1,7 @@
 // Blank arguments, by example.
 
 import fixity { Level, ReadError, UnknownOperator }
-import ./examples { error_in, kept, printed, reprinted }
-import ./helpers { Tree }
+import ./helpers { Tree, call, error_in, kept, printed, reprinted }
 
 fn levels_with(calls: Level<Text>) -> List<Level<Text>> {
   [:prefix(["not"]), :left(["+"]), :left(["*"]), :prefix(["-"]), calls]
@@ -10,18 +9,16 @@ fn levels_with(calls: Level<Text>) -> List<Level<Text>> {
 
 fn blank_levels() -> List<Level<Text>> { levels_with(:calls_with_blanks(",")) }
 
-fn call(arguments: List<Tree>) -> Tree { :call(",", :leaf("f"), arguments) }
-
 test "a blank prints as no tokens, and the separators beside it stay" {
-  (a, b, blank) = (Tree.leaf("a"), Tree.leaf("b"), Tree.blank(","))
-  expect printed(blank_levels(), call([a, blank, b])) == "f ( a , , b )"
-  expect printed(blank_levels(), call([blank, a])) == "f ( , a )"
-  expect printed(blank_levels(), call([a, blank])) == "f ( a , )"
-  expect printed(blank_levels(), call([blank, blank, blank])) == "f ( , , )"
+  (f, a, b, blank) = (Tree.leaf("f"), Tree.leaf("a"), Tree.leaf("b"), Tree.blank(","))
+  expect printed(blank_levels(), call(f, [a, blank, b])) == "f ( a , , b )"
+  expect printed(blank_levels(), call(f, [blank, a])) == "f ( , a )"
+  expect printed(blank_levels(), call(f, [a, blank])) == "f ( a , )"
+  expect printed(blank_levels(), call(f, [blank, blank, blank])) == "f ( , , )"
 }
 
 test "a blank that isn't an argument is refused" {
-  (a, blank) = (Tree.leaf("a"), Tree.blank(","))
+  (f, a, blank) = (Tree.leaf("f"), Tree.leaf("a"), Tree.blank(","))
   tree: Tree = each(
     blank,
     :between("+", a, blank),
@@ -29,7 +26,7 @@ test "a blank that isn't an argument is refused" {
     :before("-", blank),
     :after("!", blank),
     :call(",", blank, [a, a]),
-    call([a, :before("-", blank)]),
+    call(f, [a, :before("-", blank)]),
   )
   expect printed(blank_levels() + [:postfix(["!"])], tree) fails UnknownOperator {
     symbol: ",",
@@ -38,22 +35,22 @@ test "a blank that isn't an argument is refused" {
 }
 
 test "a blank can't be a call's only argument, since that would read back as none" {
-  lone = call([:blank(",")])
-  tree = each(lone, call([lone, :leaf("a")]))
+  lone = call(:leaf("f"), [:blank(",")])
+  tree = each(lone, call(:leaf("f"), [lone, :leaf("a")]))
   expect printed(blank_levels(), tree) fails UnknownOperator { symbol: ",", fixity: :blank }
 }
 
 test "a blank is refused by a table that doesn't allow it" {
   levels = levels_with(each(:calls(","), :calls_with_blanks(";"), :left([","])))
-  tree = each(call([:leaf("a"), :blank(","), :leaf("b")]), :blank(","))
+  tree = each(call(:leaf("f"), [:leaf("a"), :blank(","), :leaf("b")]), :blank(","))
   expect printed(levels, tree) fails UnknownOperator { symbol: ",", fixity: :blank }
 }
 
 test "a blank has to have its call's separator" {
-  expect printed(blank_levels(), call([:leaf("a"), :blank(";")])) fails UnknownOperator {
-    symbol: ";",
-    fixity: :blank,
-  }
+  expect printed(
+    blank_levels(),
+    call(:leaf("f"), [:leaf("a"), :blank(";")]),
+  ) fails UnknownOperator { symbol: ";", fixity: :blank }
 }
 
 test "the error says that a blank is the trouble" {

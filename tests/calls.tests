@@ -1,8 +1,7 @@
 // Calls, by example.
 
 import fixity { Level, ReadError, Table, UnknownOperator }
-import ./examples { error_in, kept, printed, reprinted }
-import ./helpers { Tree }
+import ./helpers { Tree, call, error_in, kept, printed, reprinted }
 
 fn call_levels() -> List<Level<Text>> {
   [
@@ -22,8 +21,6 @@ fn union_levels() -> List<Level<Text>> {
   levels.insert(4, :left([","]))
   levels
 }
-
-fn call(callee: Tree, arguments: List<Tree>) -> Tree { :call(",", callee, arguments) }
 
 test "a call prints as its callee and its arguments" {
   (f, a, b) = (Tree.leaf("f"), Tree.leaf("a"), Tree.leaf("b"))

@@ -1,6 +1,7 @@
-// A user's tree type, a table and a spelling for tokens, which the tests share.
+// What the tests share: a user's tree type, a table, a spelling for tokens, and ways to read and
+// print that spelling.
 
-import fixity { Level, Shape, Table, Token }
+import fixity { Level, ReadError, Shape, Table, Token }
 
 pub type Tree =
   | leaf(Text)
@@ -9,6 +10,8 @@ pub type Tree =
   | after(Text, Tree)
   | call(Text, Tree, List<Tree>)
   | blank(Text)
+
+pub fn call(callee: Tree, arguments: List<Tree>) -> Tree { :call(",", callee, arguments) }
 
 pub fn build(take shape: Shape<Text, Text, Tree>) -> Tree {
   match take shape {
@@ -72,7 +75,7 @@ pub fn tokens_of(text: Str) -> List<Token<Text, Text>> {
 }
 
 // Builds a text that shows how the tokens were grouped.
-pub fn bracketed(take shape: Shape<Text, Text, Text>) -> Text {
+fn bracketed(take shape: Shape<Text, Text, Text>) -> Text {
   match shape {
     :atom(name) => name
     :prefix(symbol, operand) => "[{symbol} {operand}]"
@@ -91,4 +94,37 @@ pub fn spelled(tokens: [Token<Text, Text>]) -> Text {
   })
 
   words.join(" ")
+}
+
+pub fn printed(levels: [Level<Text>], tree: Tree) -> Text {
+  spelled(Table.new(levels).print(tree, take_apart))
+}
+
+pub fn reprinted(levels: [Level<Text>], text: Str) -> Text {
+  printed(levels, Table.new(levels).read(tokens_of(text), build))
+}
+
+// Shows a call as `<callee; argument; argument>`, and a blank as `_`.
+pub fn grouped(levels: [Level<Text>], text: Str) -> Text {
+  Table.new(levels).read(tokens_of(text), bracketed)
+}
+
+// Shows how the text is grouped, and checks that it prints unchanged.
+pub fn kept(levels: [Level<Text>], text: Str) -> Text {
+  expect reprinted(levels, text) == text
+  grouped(levels, text)
+}
+
+// Returns the text's error, and checks that no node was built.
+pub fn error_in(levels: [Level<Text>], text: Str) -> ReadError? {
+  var built = 0
+  _ = Table.new(levels).read(tokens_of(text), (take shape: Shape<Text, Text, Tree>) => {
+    built += 1
+    build(shape)
+  }) catch ReadError(error) {
+    expect built == 0
+    return error
+  }
+
+  none
 }

@@ -1,48 +1,49 @@
 import fixity { Shape, Table, UnknownOperator }
-import ./helpers { Tree, build, sample_table, spelled, take_apart, tokens_of }
+import ./helpers { Tree, printed, reprinted, sample_levels }
 
-fn printed(tree: Tree) -> Text { spelled(sample_table().print(tree, take_apart)) }
-
-fn reprinted(text: Str) -> Text { printed(sample_table().read(tokens_of(text), build)) }
-
-test reprinted {
-  "( ( a ) )"             => "a"
-  "a + ( b * c )"         => "a + b * c"
-  "( a + b ) * c"         => "( a + b ) * c"
-  "( a - b ) - ( c - d )" => "a - b - ( c - d )"
-  "( a ^ b ) ^ ( c ^ d )" => "( a ^ b ) ^ c ^ d"
-  "( a < b ) = ( c < d )" => "( a < b ) = ( c < d )"
-  "- ( - a )"             => "- - a"
-  "- ( a * b )"           => "- ( a * b )"
-  "( - a ) ^ ( - b )"     => "( - a ) ^ - b"
-  "( - a ) !"             => "( - a ) !"
-  "++ ( a ++ )"           => "++ a ++"
+test "a pair is only printed where the levels would group the tokens differently" {
+  levels = sample_levels()
+  expect reprinted(levels, "( ( a ) )") == "a"
+  expect reprinted(levels, "a + ( b * c )") == "a + b * c"
+  expect reprinted(levels, "( a + b ) * c") == "( a + b ) * c"
+  expect reprinted(levels, "( a - b ) - ( c - d )") == "a - b - ( c - d )"
+  expect reprinted(levels, "( a ^ b ) ^ ( c ^ d )") == "( a ^ b ) ^ c ^ d"
+  expect reprinted(levels, "( a < b ) = ( c < d )") == "( a < b ) = ( c < d )"
+  expect reprinted(levels, "- ( - a )") == "- - a"
+  expect reprinted(levels, "- ( a * b )") == "- ( a * b )"
+  expect reprinted(levels, "( - a ) ^ ( - b )") == "( - a ) ^ - b"
+  expect reprinted(levels, "( - a ) !") == "( - a ) !"
+  expect reprinted(levels, "++ ( a ++ )") == "++ a ++"
 }
 
 test "a loose prefix operator after a tighter one is only grouped if it would swallow what follows" {
-  expect reprinted("a * ( not b )") == "a * not b"
-  expect reprinted("- ( not a )") == "- not a"
-  expect reprinted("a * ( not ( b + c ) )") == "a * not b + c"
-  expect reprinted("( a * ( not b ) ) or c") == "a * not b or c"
-  expect reprinted("a * ( not b ) + c") == "( a * not b ) + c"
+  levels = sample_levels()
+  expect reprinted(levels, "a * ( not b )") == "a * not b"
+  expect reprinted(levels, "- ( not a )") == "- not a"
+  expect reprinted(levels, "a * ( not ( b + c ) )") == "a * not b + c"
+  expect reprinted(levels, "( a * ( not b ) ) or c") == "a * not b or c"
+  expect reprinted(levels, "a * ( not b ) + c") == "( a * not b ) + c"
 }
 
 test "a loose postfix operator mirrors that" {
-  expect reprinted("( a ? ) * b") == "a ? * b"
-  expect reprinted("( ( a + b ) ? ) * c") == "a + b ? * c"
-  expect reprinted("a + ( b ? ) * c") == "a + ( b ? * c )"
+  levels = sample_levels()
+  expect reprinted(levels, "( a ? ) * b") == "a ? * b"
+  expect reprinted(levels, "( ( a + b ) ? ) * c") == "a + b ? * c"
+  expect reprinted(levels, "a + ( b ? ) * c") == "a + ( b ? * c )"
 }
 
 test "one pair is used where it can do the work of two" {
-  expect reprinted("a or ( b ? ) * ( not c ) + d") == "a or ( b ? * not c ) + d"
+  levels = sample_levels()
+  expect reprinted(levels, "a or ( b ? ) * ( not c ) + d") == "a or ( b ? * not c ) + d"
 }
 
 test "an operator that isn't in the table is refused" {
+  levels = sample_levels()
   a = Tree.leaf("a")
-  expect printed(:between("&", a, a)) fails UnknownOperator { symbol: "&", fixity: :infix }
-  expect printed(:between("!", a, a)) fails UnknownOperator { symbol: "!", fixity: :infix }
-  expect printed(:after("+", a)) fails UnknownOperator { symbol: "+", fixity: :postfix }
-  expect printed(:after("!", :before("*", a))) fails UnknownOperator {
+  expect printed(levels, :between("&", a, a)) fails UnknownOperator { symbol: "&", fixity: :infix }
+  expect printed(levels, :between("!", a, a)) fails UnknownOperator { symbol: "!", fixity: :infix }
+  expect printed(levels, :after("+", a)) fails UnknownOperator { symbol: "+", fixity: :postfix }
+  expect printed(levels, :after("!", :before("*", a))) fails UnknownOperator {
     symbol: "*",
     fixity: :prefix,
   }

@@ -1,48 +1,48 @@
 import fixity { ReadError, Shape }
-import ./helpers { Tree, bracketed, build, sample_table, tokens_of }
+import ./helpers { Tree, build, error_in, grouped, sample_levels, sample_table, tokens_of }
 
-// Reads the text, and shows how it was grouped.
-fn grouped(text: Str) -> Text { sample_table().read(tokens_of(text), bracketed) }
-
-test grouped {
-  "a"              => "a"
-  "( ( a ) )"      => "a"
-  "a + b * c"      => "[a + [b * c]]"
-  "a * b + c"      => "[[a * b] + c]"
-  "( a + b ) * c"  => "[[a + b] * c]"
-  "a - b + c"      => "[[a - b] + c]"
-  "a ^ b ^ c"      => "[a ^ [b ^ c]]"
-  "- a * b"        => "[[- a] * b]"
-  "- a ^ b !"      => "[- [a ^ [b !]]]"
-  "a - - b"        => "[a - [- b]]"
-  "++ a ++"        => "[++ [a ++]]"
-  "not a or b ?"   => "[[[not a] or b] ?]"
-  "( a < b ) = c"  => "[[a < b] = c]"
-  "a < b or b < c" => "[[a < b] or [b < c]]"
+test "operators group as their levels and the parentheses say" {
+  levels = sample_levels()
+  expect grouped(levels, "a") == "a"
+  expect grouped(levels, "( ( a ) )") == "a"
+  expect grouped(levels, "a + b * c") == "[a + [b * c]]"
+  expect grouped(levels, "a * b + c") == "[[a * b] + c]"
+  expect grouped(levels, "( a + b ) * c") == "[[a + b] * c]"
+  expect grouped(levels, "a - b + c") == "[[a - b] + c]"
+  expect grouped(levels, "a ^ b ^ c") == "[a ^ [b ^ c]]"
+  expect grouped(levels, "- a * b") == "[[- a] * b]"
+  expect grouped(levels, "- a ^ b !") == "[- [a ^ [b !]]]"
+  expect grouped(levels, "a - - b") == "[a - [- b]]"
+  expect grouped(levels, "++ a ++") == "[++ [a ++]]"
+  expect grouped(levels, "not a or b ?") == "[[[not a] or b] ?]"
+  expect grouped(levels, "( a < b ) = c") == "[[a < b] = c]"
+  expect grouped(levels, "a < b or b < c") == "[[a < b] or [b < c]]"
 }
 
 test "a loose prefix or postfix operator reaches as far beside a tighter one as anywhere else" {
-  expect grouped("a * not b + c or d") == "[[a * [not [b + c]]] or d]"
-  expect grouped("a ^ - b * c") == "[[a ^ [- b]] * c]"
-  expect grouped("- not a + b") == "[- [not [a + b]]]"
-  expect grouped("a < not b < c") == "[a < [not [b < c]]]"
-  expect grouped("a + b ? * c") == "[[[a + b] ?] * c]"
+  levels = sample_levels()
+  expect grouped(levels, "a * not b + c or d") == "[[a * [not [b + c]]] or d]"
+  expect grouped(levels, "a ^ - b * c") == "[[a ^ [- b]] * c]"
+  expect grouped(levels, "- not a + b") == "[- [not [a + b]]]"
+  expect grouped(levels, "a < not b < c") == "[a < [not [b < c]]]"
+  expect grouped(levels, "a + b ? * c") == "[[[a + b] ?] * c]"
 }
 
 test "an error points to the offending token" {
-  expect grouped("") fails ReadError { at: 0, problem: :expected_operand }
-  expect grouped("a +") fails ReadError { at: 2, problem: :expected_operand }
-  expect grouped("a + * b") fails ReadError { at: 2, problem: :expected_operand }
-  expect grouped("! a") fails ReadError { at: 0, problem: :expected_operand }
-  expect grouped("( )") fails ReadError { at: 1, problem: :expected_operand }
-  expect grouped("a b") fails ReadError { at: 1, problem: :expected_operator }
-  expect grouped("a ( b )") fails ReadError { at: 1, problem: :expected_operator }
-  expect grouped("a not b") fails ReadError { at: 1, problem: :expected_operator }
-  expect grouped("a & b") fails ReadError { at: 1, problem: :unknown_symbol }
-  expect grouped("a + & b") fails ReadError { at: 2, problem: :unknown_symbol }
-  expect grouped("a < b + c = d") fails ReadError { at: 5, problem: :chained }
-  expect grouped("( a ) + b )") fails ReadError { at: 5, problem: :unopened }
-  expect grouped("( a * ( b + ( c ) !") fails ReadError { at: 3, problem: :unclosed }
+  levels = sample_levels()
+  expect grouped(levels, "") fails ReadError { at: 0, problem: :expected_operand }
+  expect grouped(levels, "a +") fails ReadError { at: 2, problem: :expected_operand }
+  expect grouped(levels, "a + * b") fails ReadError { at: 2, problem: :expected_operand }
+  expect grouped(levels, "! a") fails ReadError { at: 0, problem: :expected_operand }
+  expect grouped(levels, "( )") fails ReadError { at: 1, problem: :expected_operand }
+  expect grouped(levels, "a b") fails ReadError { at: 1, problem: :expected_operator }
+  expect grouped(levels, "a ( b )") fails ReadError { at: 1, problem: :expected_operator }
+  expect grouped(levels, "a not b") fails ReadError { at: 1, problem: :expected_operator }
+  expect grouped(levels, "a & b") fails ReadError { at: 1, problem: :unknown_symbol }
+  expect grouped(levels, "a + & b") fails ReadError { at: 2, problem: :unknown_symbol }
+  expect grouped(levels, "a < b + c = d") fails ReadError { at: 5, problem: :chained }
+  expect grouped(levels, "( a ) + b )") fails ReadError { at: 5, problem: :unopened }
+  expect grouped(levels, "( a * ( b + ( c ) !") fails ReadError { at: 3, problem: :unclosed }
 }
 
 test "an error prints its place and its problem" {
@@ -50,13 +50,7 @@ test "an error prints its place and its problem" {
 }
 
 test "nothing is built from malformed tokens" {
-  var built = 0
-  expect sample_table().read(tokens_of("a + b * c )"), (take shape: Shape<Text, Text, Tree>) => {
-    built += 1
-    build(shape)
-  }) fails ReadError { at: 5, .. }
-
-  expect built == 0
+  expect error_in(sample_levels(), "a + b * c )") == ReadError { at: 5, problem: :unopened }
 }
 
 data NoFactorials {}
