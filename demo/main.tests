@@ -1,4 +1,4 @@
-import system { FakeStdout }
+import system { FakeEnv, FakeStdout }
 
 fn tidied(line: Str) -> Text {
   var stdout = FakeStdout.new()
@@ -273,4 +273,32 @@ test "so does any short text that's accepted, however its words run together" {
   for (line, tidy_line) in short_formulas(pieces + ["(", ")", " "]) {
     expect_settled(line, tidy_line)
   }
+}
+
+test "a symbol that the demo lacks is refused, and so is an empty formula" {
+  message = "this symbol isn't an operator"
+  expect has_caret("$A$1", 0, message)
+  expect has_caret("A1&B1", 2, message)
+  expect has_caret(`"x"`, 0, message)
+  expect has_caret("", 0, "expected an operand")
+}
+
+// Runs the command, and returns its exit code and what it printed.
+fn run(arguments: List<Text>) -> (u8, Text) {
+  var stdout = FakeStdout.new()
+  status = with Console = edit stdout, Env = FakeEnv { arguments } { main() }
+  (status, stdout.out.utf8_lossy())
+}
+
+test "with no arguments, the command tidies its samples" {
+  (status, output) = run([])
+  expect status == 0
+  expect output
+    == "((A1+B1)*(C1%))-(2^(-n))  =>  (A1 + B1) * C1% - 2 ^ -n\n"
+      + "A1 = (not (B1 > 0))  =>  A1 = not B1 > 0\n"
+      + "(A1 = (not B1)) = C1  =>  (A1 = not B1) = C1\n"
+}
+
+test "the command goes on after a mistake, and exits with 1" {
+  expect run(["A1+", "(B1)"]) == (1, "A1+\n   ^ expected an operand\n(B1)  =>  B1\n")
 }

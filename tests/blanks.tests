@@ -1,7 +1,7 @@
 // Blank arguments, by example.
 
-import fixity { Level, ReadError, UnknownOperator }
-import ./helpers { Tree, call, error_in, kept, printed, reprinted }
+import fixity { Level, ReadError, Shape, Table, UnknownOperator }
+import ./helpers { Tree, build, call, error_in, kept, printed, reprinted, tokens_of }
 
 fn levels_with(calls: Level<Text>) -> List<Level<Text>> {
   [:prefix(["not"]), :left(["+"]), :left(["*"]), :prefix(["-"]), calls]
@@ -97,4 +97,35 @@ test "a separator that's also infix only has blanks beside it directly inside a 
 test "plain calls have no blanks" {
   expect error_in(levels_with(:calls(",")), "f ( a , , b )")
     == ReadError { at: 4, problem: :expected_operand }
+}
+
+test "a loose call that ends in a blank groups as any loose call does" {
+  levels: List<Level<Text>> = [:calls_with_blanks(","), :left(["+"])]
+  expect kept(levels, "a + f ( b , )") == "<[a + f]; b; _>"
+  expect kept(levels, "a + ( f ( b , ) )") == "[a + <f; b; _>]"
+  expect reprinted(levels, "( f ( b , ) ) + a") == "f ( b , ) + a"
+}
+
+test "what follows a blank, or a call of blanks, is read as it would be anywhere" {
+  levels: List<Level<Text>> = [:calls_with_blanks(",")]
+  expect kept(levels, "f ( , ) ( , a )") == "<<f; _; _>; _; a>"
+  expect error_in(levels, "f ( , ) )") == ReadError { at: 4, problem: :unopened }
+  expect error_in(levels, "f ( , ) ,") == ReadError { at: 4, problem: :stray_separator }
+  expect error_in(levels, "f ( , & )") == ReadError { at: 3, problem: :unknown_symbol }
+}
+
+data NoBlanks {}
+
+test "a `build` that fails on a blank isn't called again, and its failure passes through" {
+  operators = Table<Text>.new([:left(["+"]), :calls_with_blanks(",")])
+  var has_failed = false
+  expect operators.read(tokens_of("f ( a , , g ( ) )"), (take shape: Shape<Text, Text, Tree>) => {
+    expect not has_failed
+    if shape is :blank(_) {
+      has_failed = true
+      fail NoBlanks {}
+    }
+
+    build(shape)
+  }) fails NoBlanks {}
 }

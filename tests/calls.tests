@@ -102,6 +102,13 @@ test "a separator that's also infix only separates directly inside a call" {
   expect reprinted(levels, "f ( x * ( ( a , b ) + c ) )") == "f ( x * ( a , b + c ) )"
 }
 
+test "a separator that's non-associative is only chained where it doesn't separate" {
+  levels: List<Level<Text>> = [:non_associative([","]), :calls(",")]
+  expect kept(levels, "f ( a , b , c )") == "<f; a; b; c>"
+  expect error_in(levels, "a , b , c") == ReadError { at: 3, problem: :chained }
+  expect error_in(levels, "f ( ( a , b , c ) )") == ReadError { at: 6, problem: :chained }
+}
+
 test "a separator that's also prefix can begin an argument" {
   levels = call_levels() + [:prefix([","])]
   expect kept(levels, "f ( a , , b )") == "<f; a; [, b]>"

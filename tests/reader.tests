@@ -45,6 +45,12 @@ test "an error points to the offending token" {
   expect grouped(levels, "( a * ( b + ( c ) !") fails ReadError { at: 3, problem: :unclosed }
 }
 
+test "a table of no levels reads only an atom and its parentheses" {
+  expect grouped([], "( ( a ) )") == "a"
+  expect error_in([], "a + b") == ReadError { at: 1, problem: :unknown_symbol }
+  expect error_in([], "a ( b )") == ReadError { at: 1, problem: :expected_operator }
+}
+
 test "an error prints its place and its problem" {
   expect "{ReadError { at: 2, problem: :expected_operand }}" == "at token 2: expected an operand"
 }
