@@ -268,7 +268,7 @@ test "a tidied formula reads as the same tree, and tidying it again changes noth
   }
 }
 
-test "so does any short text that's accepted, however its words run together" {
+test "any short text that's accepted keeps its tree when tidied, and then stays as it is" {
   pieces = each("not A1 or ,", "not A1 : %", "1e 5 - :", "A1 < > =", "2 - ^ %").words().list()
   for (line, tidy_line) in short_formulas(pieces + ["(", ")", " "]) {
     expect_settled(line, tidy_line)

@@ -22,7 +22,7 @@ test "a sum that's its own left operand can be stopped" {
   expect calls == 1_001
 }
 
-test "so can definitions that each use the one before twice" {
+test "definitions that each use the one before twice can be stopped" {
   // A shape borrows its operands, so the indexes have to outlive the loop.
   indexes = List.filled_by(59, index => Int(index))
   var definitions: List<Shape<Text, Text, read Int>> = [:atom("a")], calls = 0

@@ -171,27 +171,27 @@ test "every short run of tokens gets the model's tree or the model's error" {
   compare_from(levels, Table.new(levels), [], tokens_of("a ( ) ? not < - ^ ++ &"), 7)
 }
 
-test "so does every short run with calls, whatever else their separator is" {
+test "every short run with calls reads as in the model, whatever else their separator is" {
   var levels: List<Level<Text>> = [:prefix(["not"]), :non_associative(["<"]), :postfix(["!"])]
   levels.insert(each(0, 2, 3), :calls(","))
   levels.insert(each(0, 4), each(:left([]), :right([","]), :non_associative([","]), :prefix([","])))
   compare_from(levels, Table.new(levels), [], tokens_of("a ( ) , not < !"), 7)
 }
 
-test "so do longer runs of calls, groups and separators" {
+test "longer runs of calls, groups and separators read as in the model" {
   levels: List<Level<Text>> =
     each([:calls(",")], [:left([","]), :calls(",")], [:calls(","), :left([","])])
   compare_from(levels, Table.new(levels), [], tokens_of("a ( ) ,"), 12)
 }
 
-test "so does every short run where blanks are allowed" {
+test "every short run reads as in the model where blanks are allowed" {
   var levels: List<Level<Text>> = [:prefix(["not"]), :non_associative(["<"]), :postfix(["!"])]
   levels.insert(each(0, 2, 3), :calls_with_blanks(","))
   levels.insert(each(0, 4), each(:left([]), :right([","]), :non_associative([","])))
   compare_from(levels, Table.new(levels), [], tokens_of("a ( ) , not < !"), 7)
 }
 
-test "so do longer runs of calls, groups and blanks" {
+test "longer runs of calls, groups and blanks read as in the model" {
   levels: List<Level<Text>> = [:calls_with_blanks(","), :left(each([], [","]))]
   compare_from(levels, Table.new(levels), [], tokens_of("a ( ) ,"), 11)
 }
@@ -209,15 +209,15 @@ fn is_ambiguous(levels: [Level<Text>], symbol: Str) -> Bool {
 test "any table is refused if it's ambiguous, and otherwise reads as the model does" (
   rows: List<(Kind, List<Sign>)>,
 ) {
-  compare_table(levels_of(rows))
+  compare_table(levels_from_rows(rows))
 }
 
-test "so is any table with calls" (
+test "any table with calls is refused if it's ambiguous, and otherwise reads as the model does" (
   rows: List<(Kind, List<Sign>)>,
   calls: (u8, Sign),
   more: (u8, Sign)?,
 ) {
-  var levels = levels_of(rows)
+  var levels = levels_from_rows(rows)
   for added in [some(calls), more] {
     if added is some((place, sign)) {
       levels.insert(Int(place) % (levels.size + 1), :calls(sign.name))
@@ -227,13 +227,17 @@ test "so is any table with calls" (
   compare_table(levels)
 }
 
-test "so is any table with blanks" (rows: List<(Kind, List<Sign>)>, place: u8, sign: Sign) {
-  var levels = levels_of(rows)
+test "any table with blanks is refused if it's ambiguous, and otherwise reads as the model does" (
+  rows: List<(Kind, List<Sign>)>,
+  place: u8,
+  sign: Sign,
+) {
+  var levels = levels_from_rows(rows)
   levels.insert(Int(place) % (levels.size + 1), :calls_with_blanks(sign.name))
   compare_table(levels)
 }
 
-fn levels_of(rows: [(Kind, List<Sign>)]) -> List<Level<Text>> {
+fn levels_from_rows(rows: [(Kind, List<Sign>)]) -> List<Level<Text>> {
   rows.map(((kind, signs)) => level_of(kind, signs.map(sign => sign.name)))
 }
 

@@ -5,13 +5,13 @@ import fixity { Level, Table, Token }
 import ./helpers { Kind, Tree, build, level_of, take_apart }
 
 // Each level has one operator, which is named after its rank.
-fn levels_of(kinds: [Kind]) -> List<Level<Text>> {
+fn numbered_levels(kinds: [Kind]) -> List<Level<Text>> {
   List.filled_by(kinds.size, rank => level_of(kinds[rank], ["{rank}"]))
 }
 
 // Adds a level of calls. Its separator is the operator at `shared`, if there's one that can be.
 fn with_calls(kinds: [Kind], rank: Int, shared: Int) -> List<Level<Text>> {
-  var levels = levels_of(kinds)
+  var levels = numbered_levels(kinds)
   levels.insert(rank, :calls(if kinds.get(shared) is some(:postfix) { "," } else { "{shared}" }))
   levels
 }
@@ -62,11 +62,16 @@ fn tree_of(levels: [Level<Text>], picks: [(u8, u8)], first_leaf: Int = 0) -> Tre
 type Kinds = List<Kind> where it.size > 0
 
 test "any tree reads back, and needs each of its pairs" (kinds: Kinds, picks: List<(u8, u8)>) {
-  levels = levels_of(kinds)
+  levels = numbered_levels(kinds)
   expect_both_promises(Table.new(levels), tree_of(levels, picks))
 }
 
-test "so does any tree with calls" (kinds: Kinds, rank: u8, shared: u8, picks: List<(u8, u8)>) {
+test "any tree with calls reads back, and needs each of its pairs" (
+  kinds: Kinds,
+  rank: u8,
+  shared: u8,
+  picks: List<(u8, u8)>,
+) {
   levels = with_calls(kinds, Int(rank) % (kinds.size + 1), Int(shared) % (kinds.size + 1))
   expect_both_promises(Table.new(levels), tree_of(levels, picks))
 }
@@ -102,13 +107,13 @@ fn all_pairs(levels: [Level<Text>], size: Int) -> List<(Tree, Tree)> {
   pairs
 }
 
-test "so does every tree of three operators, with every table of three levels" {
-  levels = levels_of([each(Kind.all), each(Kind.all), each(Kind.all)])
+test "every tree of three operators reads back and needs its pairs, with any three levels" {
+  levels = numbered_levels([each(Kind.all), each(Kind.all), each(Kind.all)])
   operators = Table.new(levels)
   for tree in all_trees(levels, 3) { expect_both_promises(operators, tree) }
 }
 
-test "so does every tree of three, with calls and every two other levels" {
+test "every tree of three reads back and needs its pairs, with calls and any two other levels" {
   levels = with_calls([each(Kind.all), each(Kind.all)], each(0..3), each(0..3))
   operators = Table.new(levels)
   for tree in all_trees(levels, 3) { expect_both_promises(operators, tree) }
@@ -158,10 +163,13 @@ fn expect_no_shorter_writing(operators: Table<Text>, tree: Tree) {
 // It takes five operators, with a loose prefix and postfix among them, for the place of a pair to
 // change how many are needed.
 test "no other way to write a tree is shorter" {
-  expect_shortest(levels_of([:postfix, :prefix, each(Kind.left, :right, :non_associative)]), 5)
+  expect_shortest(
+    numbered_levels([:postfix, :prefix, each(Kind.left, :right, :non_associative)]),
+    5,
+  )
 }
 
-test "nor is it with calls, where a pair may also shield a separator" {
+test "no other way to write a tree with calls is shorter, though a pair may shield a separator" {
   kinds: List<Kind> = each([:prefix, :left], [:left, :prefix], [:postfix, :right], [:left, :left])
   shared =
     kinds.find_last_where(kind => kind is :left | :right) else panic("each has an infix level")
