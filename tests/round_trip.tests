@@ -9,11 +9,34 @@ fn numbered_levels(kinds: [Kind]) -> List<Level<Text>> {
   List.filled_by(kinds.size, rank => level_of(kinds[rank], ["{rank}"]))
 }
 
-// Adds a level of calls. Its separator is the operator at `shared`, if there's one that can be.
-fn with_calls(kinds: [Kind], rank: Int, shared: Int) -> List<Level<Text>> {
+// Numbered levels, with a level of calls at `rank`. Its separator is the operator at `shared`,
+// unless that would make the table ambiguous.
+fn with_calls(
+  kinds: [Kind],
+  rank: Int,
+  shared: Int,
+  allows_blanks: Bool = false,
+) -> List<Level<Text>> {
+  would_clash =
+    kinds.get(shared) is some(kind) and (kind == :postfix or (kind == :prefix and allows_blanks))
+  separator = if would_clash { "," } else { "{shared}" }
   var levels = numbered_levels(kinds)
-  levels.insert(rank, :calls(if kinds.get(shared) is some(:postfix) { "," } else { "{shared}" }))
+  levels.insert(rank, if allows_blanks { :calls_with_blanks(separator) } else { :calls(separator) })
   levels
+}
+
+// The blanks that a generated call gets among its arguments, if it has any. There's one for each
+// bit of `places`. An atom can stand in for each, to show how the call would print without them.
+data Blanks { places: u8 = 0, stand_in: Tree? = none }
+
+fn call_with(blanks: Blanks, separator: Text, callee: Tree, take arguments: List<Tree>) -> Tree {
+  for at in 0..8 {
+    if arguments.size > 0 and ((blanks.places >> at) & 1) == 1 {
+      arguments.insert(at % (arguments.size + 1), blanks.stand_in else :blank(separator))
+    }
+  }
+
+  :call(separator, callee, arguments)
 }
 
 fn reads_as(operators: Table<Text>, tokens: [Token<Text, Text>], tree: Tree) -> Bool {
@@ -39,22 +62,27 @@ fn expect_both_promises(operators: Table<Text>, tree: Tree) {
 }
 
 // Builds a tree of any shape. Each pick chooses the top operator, and how to share out the rest.
-fn tree_of(levels: [Level<Text>], picks: [(u8, u8)], first_leaf: Int = 0) -> Tree {
+fn tree_of(
+  levels: [Level<Text>],
+  picks: [(u8, u8)],
+  blanks: Blanks = Blanks {},
+  first_leaf: Int = 0,
+) -> Tree {
   (choice, share) = picks.first() else return :leaf("x{first_leaf}")
   rest = picks[1..]
   cut = Int(share) % picks.size
   match levels[Int(choice) % levels.size] {
-    :prefix(symbols) => :before(symbols[0], tree_of(levels, rest, first_leaf))
-    :postfix(symbols) => :after(symbols[0], tree_of(levels, rest, first_leaf))
+    :prefix(symbols) => :before(symbols[0], tree_of(levels, rest, blanks, first_leaf))
+    :postfix(symbols) => :after(symbols[0], tree_of(levels, rest, blanks, first_leaf))
     :left(symbols) | :right(symbols) | :non_associative(symbols) => {
-      left = tree_of(levels, rest[..cut], first_leaf)
-      :between(symbols[0], left, tree_of(levels, rest[cut..], first_leaf + cut + 1))
+      left = tree_of(levels, rest[..cut], blanks, first_leaf)
+      :between(symbols[0], left, tree_of(levels, rest[cut..], blanks, first_leaf + cut + 1))
     }
     :calls(separator) | :calls_with_blanks(separator) => {
       // The first pick of each run only makes room for the argument's leaf.
       runs = rest[cut..].chunks(Int(choice) / levels.size % 8 + 1)
-      arguments = runs.map(run => tree_of(levels, run[1..], first_leaf + run.size))
-      :call(separator, tree_of(levels, rest[..cut], first_leaf), arguments)
+      arguments = runs.map(run => tree_of(levels, run[1..], blanks, first_leaf + run.size))
+      call_with(blanks, separator, tree_of(levels, rest[..cut], blanks, first_leaf), arguments)
     }
   }
 }
@@ -77,10 +105,10 @@ test "any tree with calls reads back, and needs each of its pairs" (
 }
 
 // Every tree with exactly this many operators and calls. A call has at most two arguments.
-fn all_trees(levels: [Level<Text>], size: Int) -> List<Tree> {
+fn all_trees(levels: [Level<Text>], size: Int, blanks: Blanks = Blanks {}) -> List<Tree> {
   if size == 0 { return [:leaf("x")] }
-  operands = all_trees(levels, size - 1)
-  pairs = all_pairs(levels, size - 1)
+  operands = all_trees(levels, size - 1, blanks)
+  pairs = all_pairs(levels, size - 1, blanks)
   levels.flat_map(level => match level {
     :prefix(symbols) => operands.map(tree => Tree.before(symbols[0], tree))
     :postfix(symbols) => operands.map(tree => Tree.after(symbols[0], tree))
@@ -89,17 +117,17 @@ fn all_trees(levels: [Level<Text>], size: Int) -> List<Tree> {
     :calls(separator) | :calls_with_blanks(separator) => operands.map(
       callee => Tree.call(separator, callee, [])
     )
-      + pairs.map(((callee, argument)) => Tree.call(separator, callee, [argument]))
-      + pairs.map(((first, second)) => Tree.call(separator, :leaf("f"), [first, second]))
+      + pairs.map(((callee, argument)) => call_with(blanks, separator, callee, [argument]))
+      + pairs.map(((first, second)) => call_with(blanks, separator, :leaf("f"), [first, second]))
   })
 }
 
 // Every two trees with this many operators and calls between them.
-fn all_pairs(levels: [Level<Text>], size: Int) -> List<(Tree, Tree)> {
+fn all_pairs(levels: [Level<Text>], size: Int, blanks: Blanks) -> List<(Tree, Tree)> {
   var pairs = List<(Tree, Tree)>()
   for cut in 0..=size {
-    rights = all_trees(levels, size - cut)
-    for left in all_trees(levels, cut) {
+    rights = all_trees(levels, size - cut, blanks)
+    for left in all_trees(levels, cut, blanks) {
       for right in rights { pairs.push((left, right)) }
     }
   }
@@ -149,15 +177,13 @@ fn all_writings(tree: Tree) -> List<List<Token<Text, Text>>> {
   bare + grouped
 }
 
-fn expect_shortest(levels: [Level<Text>], tree_size: Int) {
+fn expect_shortest(levels: [Level<Text>], tree_size: Int, blanks: Blanks = Blanks {}) {
   operators = Table.new(levels)
-  for tree in all_trees(levels, tree_size) { expect_no_shorter_writing(operators, tree) }
-}
-
-fn expect_no_shorter_writing(operators: Table<Text>, tree: Tree) {
-  size = operators.print(tree, take_apart).size
-  expect all_writings(tree)
-    .all(tokens => tokens.size >= size or not reads_as(operators, tokens, tree))
+  for tree in all_trees(levels, tree_size, blanks) {
+    size = operators.print(tree, take_apart).size
+    expect all_writings(tree)
+      .all(tokens => tokens.size >= size or not reads_as(operators, tokens, tree))
+  }
 }
 
 // It takes five operators, with a loose prefix and postfix among them, for the place of a pair to
@@ -229,43 +255,6 @@ fn with_operand(top: Tree, operand: Tree) -> Tree {
   }
 }
 
-// The same levels, but their calls allow blanks. A separator that's prefix gives way to a comma.
-fn allowing_blanks(levels: [Level<Text>]) -> List<Level<Text>> {
-  levels.map(level => {
-    :calls(separator) = level else return level
-    :calls_with_blanks(if levels.has(:prefix([separator])) { "," } else { separator })
-  })
-}
-
-// Puts `filler` among the arguments of each call that has some, wherever `places` has a bit.
-fn with_fillers(tree: Tree, filler: Tree, places: u8) -> Tree {
-  match tree {
-    :leaf(_) | :blank(_) => tree
-    :before(symbol, operand) => :before(symbol, with_fillers(operand, filler, places))
-    :after(symbol, operand) => :after(symbol, with_fillers(operand, filler, places))
-    :between(symbol, left, right) =>
-      :between(symbol, with_fillers(left, filler, places), with_fillers(right, filler, places))
-    :call(separator, callee, arguments) => {
-      var filled = arguments.map(argument => with_fillers(argument, filler, places))
-      for at in 0..8 {
-        if filled.size > 0 and ((places >> at) & 1) == 1 {
-          filled.insert(at % (filled.size + 1), filler)
-        }
-      }
-
-      :call(separator, with_fillers(callee, filler, places), filled)
-    }
-  }
-}
-
-fn blank_of(levels: [Level<Text>]) -> Tree {
-  for level in levels {
-    if level is :calls_with_blanks(separator) { return :blank(separator) }
-  }
-
-  panic("the levels allow blanks")
-}
-
 test "a tree with blanks keeps both promises, and prints as it would with atoms there" (
   kinds: Kinds,
   rank: u8,
@@ -273,23 +262,22 @@ test "a tree with blanks keeps both promises, and prints as it would with atoms 
   picks: List<(u8, u8)>,
   places: u8,
 ) {
-  levels =
-    allowing_blanks(with_calls(kinds, Int(rank) % (kinds.size + 1), Int(shared) % (kinds.size + 1)))
+  levels = with_calls(
+    kinds,
+    Int(rank) % (kinds.size + 1),
+    Int(shared) % (kinds.size + 1),
+    allows_blanks: true,
+  )
   operators = Table.new(levels)
-  tree = tree_of(levels, picks)
-  with_blanks = with_fillers(tree, blank_of(levels), places)
+  with_blanks = tree_of(levels, picks, Blanks { places })
   expect_both_promises(operators, with_blanks)
 
-  with_atoms = operators.print(with_fillers(tree, :leaf("_"), places), take_apart)
-  expect operators.print(with_blanks, take_apart) == with_atoms.filter(token => token != :atom("_"))
+  with_atoms = tree_of(levels, picks, Blanks { places, stand_in: :leaf("_") })
+  expect operators.print(with_blanks, take_apart)
+    == operators.print(with_atoms, take_apart).filter(token => token != :atom("_"))
 }
 
 test "no other way to write a tree with blanks is shorter" {
-  levels = allowing_blanks(with_calls([:prefix, :left], each(0..3), 1))
-  operators = Table.new(levels)
-  for plain in all_trees(levels, 3) {
-    for places in [u8(1), 2, 7] {
-      expect_no_shorter_writing(operators, with_fillers(plain, blank_of(levels), places))
-    }
-  }
+  levels = with_calls([:prefix, :left], each(0..3), 1, allows_blanks: true)
+  expect_shortest(levels, 3, Blanks { places: each(1, 2, 7) })
 }
