@@ -2,50 +2,23 @@
 // or blanks. Each has to come back unchanged within 10 seconds, where quadratic work would take
 // hours.
 
-import fixity { ReadError, Shape, Table, Token }
+import fixity { ReadError, Shape, Table }
+import ./char_tree { Tree, build, error_in, take_apart, tokens_of }
 
 const count = 1_000_000
 
-type Tree = leaf | blank | between(Char, Tree, Tree) | call(Tree, List<Tree>)
-data NotATree {}
+data NotInTable {}
 
-fn build(take shape: Shape<Char, Char, Tree>) -> Tree {
-  match take shape {
-    :atom(_) => :leaf
-    :infix(symbol, left, right) => :between(symbol, left, right)
-    :call(_, callee, arguments) => :call(callee, arguments)
-    :blank(_) => :blank
-    :prefix(_, _) | :postfix(_, _) => fail NotATree {}
-  }
-}
-
-fn take_apart(tree: Tree) -> Shape<Char, Char, read Tree> {
-  match tree {
-    :leaf => :atom('x')
-    :blank => :blank(',')
-    :between(symbol, left, right) => :infix(symbol, left, right)
-    :call(callee, arguments) => :call(',', callee, arguments.map(argument => argument))
-  }
-}
-
-fn token_of(char: Char) -> Token<Char, Char> {
-  match char {
-    'x' => :atom(char)
-    '(' => :open
-    ')' => :close
-    else => :symbol(char)
-  }
-}
-
-fn error_in(operators: Table<Char>, text: Str) -> ReadError? {
-  _ = operators.read(text.char_list().map(token_of), build) catch ReadError(error) { return error }
-  none
+// A `build` that can fail, so that the package's claims are also proved for one of those.
+fn checked_build(take shape: Shape<Char, Char, Tree>) -> Tree {
+  if shape is :prefix(_, _) | :postfix(_, _) { fail NotInTable {} }
+  build(shape)
 }
 
 fn comes_back_in_time(operators: Table<Char>, text: Str) -> Bool {
-  tokens = text.char_list().map(token_of)
+  tokens = tokens_of(text)
   start = Clock.monotonic()
-  if operators.print(operators.read(tokens, build), take_apart) != tokens {
+  if operators.print(operators.read(tokens, checked_build), take_apart) != tokens {
     Log.line("`{text.first_bytes(12)}…` came back changed")
     return false
   }
