@@ -107,12 +107,10 @@ fn flatten<Atom: Owned, Symbol: Owned, Node, E>(
 // as strong would take an operand away from it. Looking at the top operator isn't enough, since
 // `a * not b` ends in a loose `not` that would swallow a `+ c`.
 // A separator is exposed too, if it's an infix operator outside all of the parentheses.
-data Edges {
-  left: Int = tightest,
-  right: Int = tightest,
-  has_separator: Bool = false,
-  is_blank: Bool = false,
-}
+data Edges { left: Int, right: Int, has_separator: Bool }
+
+// What a node's parent needs to know of it. A blank has no tokens, so it has no edges.
+type Outline<Symbol> = expression(Edges) | blank(read Symbol)
 
 // Which of a step's operands are in parentheses, and whether its whole expression needs a pair if
 // it turns out to be an argument.
@@ -136,12 +134,12 @@ fn Table.choose_groups<Symbol, Atom: Owned>(self, steps: [Step<Atom, Symbol>]) -
   }
 
   proof if term_of(steps) is some(term) { @known_has_no_stray_blank(term) }
-  var chosen = List<Groups>(), operands = List<Edges>()
+  var chosen = List<Groups>(), outlines = List<Outline<Symbol>>()
   chosen.reserve(steps.size)
   for at, step in steps {
     invariant chosen.size == at
     invariant if terms_of(steps[..at]) is some(terms) {
-      runs_of(steps[..at], chosen) is some(runs) and @prints_each(terms, runs, operands)
+      runs_of(steps[..at], chosen) is some(runs) and @prints_each(terms, runs, outlines)
     }
 
     proof start_has_terms(steps, at + 1)
@@ -156,49 +154,70 @@ fn Table.choose_groups<Symbol, Atom: Owned>(self, steps: [Step<Atom, Symbol>]) -
       @listed_are_printed(separator, terms[terms.size - count..], runs[runs.size - count..])
     }
 
-    (left_power, right_power) = @powers_of(step)
-    var groups = Groups {}
-    var edges = Edges {
-      has_separator: step is :infix(symbol) and @is_separator(symbol),
-      is_blank: step is :blank(_),
-    }
-
-    // A call's own parentheses cover the edges of its arguments. If the only one were a blank, the
-    // call would read back as having none.
-    if step is :call(_, count) {
-      arguments = pop_arguments(edit operands, count)
-      if arguments is [only] { @refuse_blank(only) }
-    }
-
-    if right_power is some(power) {
-      operand = pop_operand(edit operands)
-      @refuse_blank(operand)
-      groups.right = operand.left <= power
-      edges.right = if groups.right { power } else { min(power, operand.right) }
-      if operand.has_separator and not groups.right { edges.has_separator = true }
-    }
-
-    if left_power is some(power) {
-      operand = pop_operand(edit operands)
-      @refuse_blank(operand)
-      groups.left = operand.right <= power
-      edges.left = if groups.left { power } else { min(power, operand.left) }
-      if operand.has_separator and not groups.left { edges.has_separator = true }
-    }
-
-    groups.as_argument = edges.has_separator
-    chosen.push(groups)
-    operands.push(edges)
+    chosen.push(@group_operands(step, edit outlines))
   }
 
-  if operands is [whole] { @refuse_blank(whole) }
+  _ = pop_expression(edit outlines)  // The whole tree can't be a blank.
   chosen
 }
 
-// Fails if this is a blank. `powers_of` has already checked that it has the table's separator.
-fn Table.refuse_blank(self, operand: Edges) fails UnknownOperator<Symbol> {
-  if operand.is_blank and @calls is some(calls) {
-    fail UnknownOperator { symbol: calls.separator, fixity: :blank }
+// Chooses one step's pairs, and replaces the outlines of its operands with its own.
+fn Table.group_operands<Symbol, Atom: Owned>(
+  self,
+  step: Step<Atom, Symbol>,
+  edit outlines: List<Outline<Symbol>>,
+) -> Groups fails UnknownOperator<Symbol> {
+  from step
+
+  (left_power, right_power) = @powers_of(step)
+  if step is :blank(separator) {
+    outlines.push(:blank(separator))
+    return Groups {}
+  }
+
+  var left = Side {}, right = Side {}
+  if step is :call(_, count) { drop_arguments(edit outlines, count) }
+  if right_power is some(power) { right = right_side(power, pop_expression(edit outlines)) }
+  if left_power is some(power) { left = left_side(power, pop_expression(edit outlines)) }
+
+  has_separator =
+    left.has_separator or right.has_separator or (step is :infix(symbol) and @is_separator(symbol))
+  outlines.push(:expression(Edges { left: left.edge, right: right.edge, has_separator }))
+  Groups { left: left.is_grouped, right: right.is_grouped, as_argument: has_separator }
+}
+
+// One side of an operator: whether the operand there gets a pair, and what's left exposed. The
+// defaults are for a side that has no operand.
+data Side { is_grouped: Bool = false, edge: Int = tightest, has_separator: Bool = false }
+
+fn left_side(power: Power, operand: Edges) -> Side {
+  if operand.right <= power { return Side { is_grouped: true, edge: power } }
+  Side { edge: min(power, operand.left), has_separator: operand.has_separator }
+}
+
+fn right_side(power: Power, operand: Edges) -> Side {
+  if operand.left <= power { return Side { is_grouped: true, edge: power } }
+  Side { edge: min(power, operand.right), has_separator: operand.has_separator }
+}
+
+// This is where a blank that's out of place is refused. Every node comes through here, unless it's
+// one of several arguments.
+fn pop_expression<Symbol: Owned + Copy>(edit outlines: List<Outline<Symbol>>) -> Edges
+    fails UnknownOperator<Symbol> {
+  match pop_operand(edit outlines) {
+    :expression(edges) => edges
+    :blank(symbol) => fail UnknownOperator { symbol, fixity: :blank }
+  }
+}
+
+// A call's own parentheses cover the edges of its arguments. A lone one has to be an expression,
+// since with a blank the call would read back as having none.
+fn drop_arguments<Symbol: Owned + Copy>(edit outlines: List<Outline<Symbol>>, count: Size)
+    fails UnknownOperator<Symbol> {
+  if count == 1 {
+    _ = pop_expression(edit outlines)
+  } else {
+    outlines.truncate(start_of_arguments(outlines, count))
   }
 }
 

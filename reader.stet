@@ -317,7 +317,7 @@ fn assemble<Atom: Owned, Symbol: Owned, Node, E>(
       }
       :postfix(symbol) => :postfix(symbol, pop_operand(edit nodes))
       :call(separator, count) => {
-        arguments = pop_arguments(edit nodes, count)
+        arguments = nodes.split_off(start_of_arguments(nodes, count))
         :call(separator, pop_operand(edit nodes), arguments)
       }
       :blank(separator) => :blank(separator)
@@ -333,7 +333,7 @@ fn pop_operand<T>(edit operands: List<T>) -> T {
   operands.pop() else panic("each operator's step comes after its operands")
 }
 
-fn pop_arguments<T>(edit operands: List<T>, count: Size) -> List<T> {
+fn start_of_arguments<T>(operands: [T], count: Size) -> Size {
   if count > operands.size { panic("each call's step comes after its arguments") }
-  operands.split_off(operands.size - count)
+  operands.size - count
 }

@@ -210,20 +210,29 @@ proof fn Table.listed_are_known<Symbol, Atom>(self, terms: [Term<Atom, Symbol>])
   if terms.size > 0 { @listed_are_known(terms[..terms.size - 1]) }
 }
 
-// Whether each term prints as its run, and has the edges that were worked out for it.
+// Whether each term prints as its run, and has the outline that was worked out for it.
 spec fn Table.prints_each<Symbol, Atom>(
   self,
   terms: [Term<Atom, Symbol>],
   runs: [Run<Atom, Symbol>],
-  edges: [Edges],
+  outlines: [Outline<Symbol>],
 ) -> Bool {
-  runs.size == terms.size and edges.size == terms.size and every i, term in terms {
-    @knows_argument(term)
-      and edges[i].is_blank == (term is :blank(_))
-      and identical(runs[i], @run_of(term))
-      and edges[i].has_separator == @exposes_separator(term)
-      and edges[i].left == @left_edge(term)
-      and edges[i].right == @right_edge(term)
+  runs.size == terms.size and outlines.size == terms.size and every i, term in terms {
+    @knows_argument(term) and identical(runs[i], @run_of(term)) and @has_outline(term, outlines[i])
+  }
+}
+
+spec fn Table.has_outline<Symbol, Atom>(
+  self,
+  term: Term<Atom, Symbol>,
+  outline: Outline<Symbol>,
+) -> Bool {
+  match outline {
+    :blank(separator) => term is :blank(symbol) and identical(symbol, separator)
+    :expression(edges) => term is not :blank(_)
+      and edges.has_separator == @exposes_separator(term)
+      and edges.left == @left_edge(term)
+      and edges.right == @right_edge(term)
   }
 }
 
