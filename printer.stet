@@ -49,7 +49,9 @@ pub fn Table.print<Symbol, Atom: Owned + Copy, Node, E>(
     term_of(flatten(tree, take_apart)) is some(term) and @objects_to(term, symbol, fixity)
   }
 
-  // Any other failure is the very one that `take_apart` gave.
+  // Any other failure is the very one that `take_apart` gave. `stet prove` calls this empty for a
+  // `take_apart` that can't fail. For one that can, as in proved.stet, nothing else rules out a
+  // failure that's swapped for another.
   claim if flattening(tree, take_apart) fails problem { fails error and identical(error, problem) }
 
   steps = flatten(tree, take_apart)
@@ -60,6 +62,8 @@ fn flatten<Atom: Owned, Symbol: Owned, Node, E>(
   tree: Node,
   take_apart: fn(Node) -> Shape<Atom, Symbol, read Node> fails E,
 ) -> List<Step<Atom, Symbol>> fails E {
+  // These two halves have to be one claim. Alone, the half about a failure is refused for a
+  // `take_apart` that has effects, as in test/effects.stet.
   claim if succeeds {
     term_of(result) is some(term) and describes(term, tree, take_apart)
   } else {
@@ -133,7 +137,9 @@ fn Table.choose_groups<Symbol, Atom: Owned>(self, steps: [Step<Atom, Symbol>]) -
     @objects_to(term, symbol, fixity)
   }
 
+  // Finding one blank that's out of place is enough to refuse the tree.
   proof if term_of(steps) is some(term) { @known_has_no_stray_blank(term) }
+
   var chosen = List<Groups>(), outlines = List<Outline<Symbol>>()
   chosen.reserve(steps.size)
   for at, step in steps {
@@ -142,10 +148,18 @@ fn Table.choose_groups<Symbol, Atom: Owned>(self, steps: [Step<Atom, Symbol>]) -
       runs_of(steps[..at], chosen) is some(runs) and @prints_each(terms, runs, outlines)
     }
 
+    // The step's operands came before it, so they're on the stack.
     proof start_has_terms(steps, at + 1)
+
+    // If the table lacks this step's operator, the tree has to be refused, and does use that
+    // operator.
     proof @knows_each_step(steps, at)
     proof uses_each_step(steps, at)
+
+    // A blank that's out of place under this step is out of place in the whole tree.
     proof start_has_no_stray_blank(steps, at + 1)
+
+    // The invariant is about each argument, but a call's term holds them together as `Arguments`.
     proof if step is :call(separator, count)
         and terms_of(steps[..at]) is some(terms)
         and runs_of(steps[..at], chosen) is some(runs)

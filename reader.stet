@@ -290,6 +290,9 @@ fn assemble<Atom: Owned, Symbol: Owned, Node, E>(
   build: fn(take Shape<Atom, Symbol, Node>) -> Node fails E,
 ) -> Node fails E {
   claim if succeeds and term_of(steps) is some(term) { is_built(term, result, build) }
+
+  // `stet prove` calls this empty for a `build` that can't fail. For one that can, the claim above
+  // would let this always fail, and `read` couldn't promise to accept well-formed tokens.
   claim if term_of(steps) is some(term) and built(term, build) succeeds { succeeds }
 
   var nodes = List<Node>()
