@@ -119,45 +119,37 @@ fn Reader.start_operand(
     }
   }
 
+  // The arms for each kind of token stay together, since they're slower apart.
   match tokens[at] {
     :atom(atom) => {
       @steps.push(:atom(atom))
       @has_operand = true
     }
-    :symbol(symbol) => {
-      if operators.prefixes.get(symbol) is some(power) {
-        @waiting.push(:prefix(symbol, power))
-      } else if @call_at_argument() is some((_, count)) and operators.allows_blank(symbol) {
-        @steps.push(:blank(symbol))
-        @openings[@openings.size - 1] = :call(symbol, one_more(count))
-      } else {
-        fail operators.misplaced(symbol, at, :expected_operand)
-      }
-    }
+    :symbol(symbol) if operators.prefixes.get(symbol) is some(power) =>
+      @waiting.push(:prefix(symbol, power))
+    // An argument that ends where it starts is a blank, as in `f(, a)`.
+    :symbol(symbol) if @earlier_arguments() is not none and operators.allows_blank(symbol) =>
+      @add_blank(symbol)
+    :symbol(symbol) => fail operators.misplaced(symbol, at, :expected_operand)
     :open => @open_group(at, :operand)
-    :close => {
-      // Only a call's own parentheses may be empty, and then it has no arguments.
-      (separator, count) = @call_at_argument()
-        else fail ReadError { at, problem: :expected_operand }
-      if count == 0 {
-        @steps.push(:call(separator, 0))
-      } else if operators.allows_blank(separator) {
-        @steps.push(:blank(separator))
-        @steps.push(:call(separator, one_more(count)))
-      } else {
-        fail ReadError { at, problem: :expected_operand }
-      }
-
+    // `f()` has no arguments, even where blanks are allowed.
+    :close if @earlier_arguments() == 0 => @close_group()
+    // After a separator, the last argument can be a blank too, as in `f(a,)`.
+    :close
+        if @earlier_arguments() is not none
+          and operators.calls is some(calls)
+          and calls.allows_blanks => {
+      @add_blank(calls.separator)
       @close_group()
     }
+    :close => fail ReadError { at, problem: :expected_operand }
   }
 }
 
-// If the operand that has to start would begin an argument, this returns the call's separator and
-// the number of its earlier arguments.
-fn Reader.call_at_argument(self) -> (Symbol, Size)? {
-  if @waiting.last() is some(:group(_)) and @openings.last() is some(:call(separator, count)) {
-    return (separator, count)
+// If the operand that has to start would begin an argument, this returns the number before it.
+fn Reader.earlier_arguments(self) -> Size? {
+  if @waiting.last() is some(:group(_)) and @openings.last() is some(:call(_, count)) {
+    return count
   }
 
   none
@@ -189,11 +181,9 @@ fn Reader.follow_operand(
     operators.pull([tokens[at]], @openings.last() is some(:call(_, _))),
   )
   match tokens[at] {
-    :symbol(symbol)
-        if @openings.last() is some(:call(separator, count)) and separator == symbol => {
+    :symbol(symbol) if @openings.last() is some(:call(separator, _)) and separator == symbol => {
       apply_stronger(loosest, edit @waiting, edit @steps)
-      @openings[@openings.size - 1] = :call(symbol, one_more(count))
-      @has_operand = false
+      @end_argument()
     }
     :symbol(symbol) => {
       follower = operators.followers.get(symbol) else {
@@ -217,11 +207,22 @@ fn Reader.follow_operand(
     :close => {
       apply_stronger(loosest, edit @waiting, edit @steps)
       opening = @openings.last() else fail ReadError { at, problem: :unopened }
-      if opening is :call(separator, count) { @steps.push(:call(separator, one_more(count))) }
+      if opening is :call(_, _) { @end_argument() }
       @close_group()
     }
     :atom(_) => fail ReadError { at, problem: :expected_operator }
   }
+}
+
+fn Reader.add_blank(edit self, separator: Symbol) {
+  @steps.push(:blank(separator))
+  @end_argument()
+}
+
+// Makes the latest operand an argument of the innermost call.
+fn Reader.end_argument(edit self) {
+  if edit @openings.last() is some(:call(_, count)) { count = one_more(count) }
+  @has_operand = false
 }
 
 // A plain sum here would be a guard that only the claims remove, so each user would have to prove
@@ -242,9 +243,10 @@ fn Reader.open_group(edit self, at: Size, take opening: Opening<Symbol>) {
   @has_operand = false
 }
 
+// Closes the innermost parenthesis. If it's a call's own, that finishes the call.
 fn Reader.close_group(edit self) {
   _ = @waiting.pop()
-  _ = @openings.pop()
+  if @openings.pop() is some(:call(separator, count)) { @steps.push(:call(separator, count)) }
   @has_operand = true
 }
 
