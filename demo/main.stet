@@ -3,7 +3,7 @@
 
 must only panic explicitly
 
-import fixity { Shape, Table, Token }
+import fixity { ReadError, Shape, Table, Token }
 
 pub type Formula =
   | value(Text)  // A number, a cell or a function's name.
@@ -73,7 +73,12 @@ pub proof fn tidying_is_safe_and_shortest(formula: Formula, other: [Token<Text, 
 // Spelling and spacing are the caller's job, so the rest of this file is up to you.
 
 // A token's text, and the column where it starts.
-data Word { text: Text, column: Size }
+data Word {
+  text: Text,
+  column: Size,
+  is_alphanumeric: Bool,  // It's a number or a name, and not punctuation.
+  is_touching: Bool,      // There's no space between it and the word before.
+}
 
 fn is_word_char(char: Char) -> Bool { char is 'a'..='z' | 'A'..='Z' | '0'..='9' | '.' }
 
@@ -85,68 +90,78 @@ fn has_signed_exponent(word: Str, rest: [Char]) -> Bool {
     and digits.bytes.all(byte => byte.is_digit() or byte == '.')
 }
 
-// Whether a word and the character after it are a comparison such as `<=`.
-fn is_comparison(word: Str, char: Char) -> Bool { "{word}{char}" is "<=" | ">=" | "<>" }
+// Whether the character in this column is part of the word that it touches.
+fn continues(word: Word, chars: [Char], column: Size) -> Bool {
+  require column < chars.size
+
+  match chars[column] {
+    char if is_word_char(char) => word.is_alphanumeric
+    '=' => word.text is "<" | ">"
+    '>' => word.text == "<"
+    else => has_signed_exponent(word.text, chars[column..])
+  }
+}
 
 fn split_words(line: Str) -> List<Word> {
   chars = line.char_list()
-  var words = List<Word>(), is_in_word = false
+  var words = List<Word>(), is_touching = false
   for column, char in chars {
-    if is_in_word
-        and (is_word_char(char)
-          or has_signed_exponent(words[words.size - 1].text, chars[column..])) {
-      words[words.size - 1].text.push_char(char)
-    } else if words.last() is some(last)
-        and last.column + 1 == column
-        and is_comparison(last.text, char) {
-      words[words.size - 1].text.push_char(char)
+    if is_touching and edit words.last() is some(last) and continues(last, chars, column) {
+      last.text.push_char(char)
+    } else if char.is_space() {
+      is_touching = false
     } else {
-      if not char.is_space() { words.push(Word { text: "{char}", column }) }
-      is_in_word = is_word_char(char)
+      words.push(Word { text: "{char}", column, is_alphanumeric: is_word_char(char), is_touching })
+      is_touching = true
     }
   }
 
   words
 }
 
-fn token_of(word: Str) -> Token<Text, Text> {
-  match word {
+fn token_of(word: Word, later: [Word]) -> Token<Text, Text> {
+  match word.text {
     "(" => :open
     ")" => :close
-    "and" | "or" | "not" => :symbol(word)
-    else => if word.char_list().any(is_word_char) { :atom(word) } else { :symbol(word) }
+    // In `not(A1)`, it's the name of a spreadsheet's function.
+    "not" if later is [next, ..] and next.text == "(" and next.is_touching => :atom(word.text)
+    "and" | "or" | "not" => :symbol(word.text)
+    else => if word.is_alphanumeric { :atom(word.text) } else { :symbol(word.text) }
   }
 }
 
-// Whether an opening parenthesis follows the word at this index, with no space between.
-fn touches_parenthesis(words: [Word], at: Int) -> Bool {
-  words.get(at) is some(word)
-    and words.get(at + 1) is some(next)
-    and next.text == "("
-    and next.column == word.column + word.text.char_count()
-}
-
-// The package lets any operand be called, but here only a name that touches its parenthesis can be,
-// since in a spreadsheet a space there intersects two ranges. Any other opening parenthesis after
-// an operand is passed as an atom. That's refused where it stands, like any second operand.
 fn tokens_of(words: [Word]) -> List<Token<Text, Text>> {
-  var tokens = List<Token<Text, Text>>()
-  for at, word in words {
-    is_called_not = word.text == "not" and touches_parenthesis(words, at)
-    is_misplaced = word.text == "("
-      and tokens.last() is some(last)
-      and ends_operand(last)
-      and not (is_name(last) and touches_parenthesis(words, at - 1))
-    tokens.push(if is_called_not or is_misplaced { :atom(word.text) } else { token_of(word.text) })
-  }
-
-  tokens
+  List.filled_by(words.size, at => token_of(words[at], words[at + 1..]))
 }
 
 fn ends_operand(token: Token<Text, Text>) -> Bool { token is :atom(_) | :close | :symbol("%") }
 
 fn is_name(token: Token<Text, Text>) -> Bool {
   token is :atom(text) and text.get(0) is some(first) and first.is_letter()
+}
+
+// The package lets any operand be called, but here only a name that touches its parenthesis can be,
+// since in a spreadsheet a space there intersects two ranges. This finds the first parenthesis that
+// would begin any other call.
+fn find_refused_call(words: [Word], tokens: [Token<Text, Text>]) -> Size? {
+  require tokens.size == words.size
+
+  for at in 1..tokens.size {
+    callee = tokens[at - 1]
+    is_call = tokens[at] is :open and ends_operand(callee)
+    if is_call and not (is_name(callee) and words[at].is_touching) { return at }
+  }
+
+  none
+}
+
+fn read_formula(operators: Table<Text>, words: [Word]) -> Formula {
+  tokens = tokens_of(words)
+  at = find_refused_call(words, tokens) else return operators.read(tokens, build)
+
+  // A mistake before the refused call comes first, but a parenthesis may still be open there.
+  _ = operators.read(tokens[..at], build) catch ReadError { problem: :unclosed, .. } {}
+  fail ReadError { at, problem: :expected_operator }
 }
 
 fn spell(tokens: [Token<Text, Text>]) -> Text {
@@ -181,7 +196,7 @@ fn with_plain_spaces(line: Str) -> Text {
 // Prints the line tidied, or else points to its mistake and returns false.
 fn tidy(operators: Table<Text>, line: Str) -> Bool {
   words = split_words(line)
-  formula = operators.read(tokens_of(words), build) catch error {
+  formula = read_formula(operators, words) catch error {
     column = if error.at == words.size { line.char_count() } else { words[error.at].column }
     Console.print("{with_plain_spaces(line)}\n{" ".repeat(column)}^ {error.problem.message}")
     return false

@@ -251,9 +251,7 @@ test "a call's parenthesis has to touch its name" {
   expect tidies_to("A1:(LOG10( B1 ))", "A1:LOG10(B1)")
 }
 
-fn tree_of(line: Str) -> Formula {
-  formula_operators().read(tokens_of(split_words(line)), build)
-}
+fn tree_of(line: Str) -> Formula { read_formula(formula_operators(), split_words(line)) }
 
 fn expect_settled(line: Str, tidy_line: Str) {
   expect tree_of(tidy_line) == tree_of(line)
