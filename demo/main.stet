@@ -3,7 +3,7 @@
 
 must only panic explicitly
 
-import fixity { ReadError, Shape, Table, Token }
+import fixity { Problem, ReadError, Shape, Table, Token }
 
 pub type Formula =
   | value(Text)  // A number, a cell or a function's name.
@@ -183,6 +183,19 @@ fn spell(tokens: [Token<Text, Text>]) -> Text {
   line
 }
 
+data Mistake { column: Size, problem: Problem }
+
+// Returns the line without its spare parentheses, or fails with its first mistake.
+fn tidy(operators: Table<Text>, line: Str) -> Text {
+  words = split_words(line)
+  formula = read_formula(operators, words) catch ReadError { at, problem } {
+    column = if at == words.size { line.char_count() } else { words[at].column }
+    fail Mistake { column, problem }
+  }
+
+  spell(operators.print(formula, take_apart))
+}
+
 // A tab or a line break isn't one column wide, so it would push a mistake away from its caret.
 fn with_plain_spaces(line: Str) -> Text {
   var plain = ""
@@ -193,17 +206,8 @@ fn with_plain_spaces(line: Str) -> Text {
   plain
 }
 
-// Prints the line tidied, or else points to its mistake and returns false.
-fn tidy(operators: Table<Text>, line: Str) -> Bool {
-  words = split_words(line)
-  formula = read_formula(operators, words) catch error {
-    column = if error.at == words.size { line.char_count() } else { words[error.at].column }
-    Console.print("{with_plain_spaces(line)}\n{" ".repeat(column)}^ {error.problem.message}")
-    return false
-  }
-
-  Console.print("{line}  =>  {spell(operators.print(formula, take_apart))}")
-  true
+fn with_caret(line: Str, mistake: Mistake) -> Text {
+  "{with_plain_spaces(line)}\n{" ".repeat(mistake.column)}^ {mistake.problem.message}"
 }
 
 fn main() -> u8 {
@@ -215,7 +219,13 @@ fn main() -> u8 {
 
   var status: u8 = 0
   for line in lines {
-    if not tidy(operators, line) { status = 1 }
+    tidy_line = tidy(operators, line) catch Mistake(mistake) {
+      Console.print(with_caret(line, mistake))
+      status = 1
+      continue
+    }
+
+    Console.print("{line}  =>  {tidy_line}")
   }
 
   status

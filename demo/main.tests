@@ -1,38 +1,33 @@
 import system { FakeEnv, FakeStdout }
 
-fn tidied(line: Str) -> Text {
-  var stdout = FakeStdout.new()
-  _ = with Console = edit stdout { tidy(formula_operators(), line) }
-  stdout.out.utf8_lossy()
-}
+fn tidied(line: Str) -> Text { tidy(formula_operators(), line) }
 
 test "a formula is printed without its spare parentheses" {
-  expect tidied("((A1+B1)*(C1%))-(2^(-n))")
-    == "((A1+B1)*(C1%))-(2^(-n))  =>  (A1 + B1) * C1% - 2 ^ -n\n"
-  expect tidied("A1 = (not B1)") == "A1 = (not B1)  =>  A1 = not B1\n"
+  expect tidied("((A1+B1)*(C1%))-(2^(-n))") == "(A1 + B1) * C1% - 2 ^ -n"
+  expect tidied("A1 = (not B1)") == "A1 = not B1"
 }
 
 test "a mistake gets a caret under it" {
-  expect tidied("10 * (A1") == "10 * (A1\n     ^ this parenthesis is never closed\n"
-  expect tidied("10 *") == "10 *\n    ^ expected an operand\n"
+  expect has_caret("10 * (A1", 5, "this parenthesis is never closed")
+  expect has_caret("10 *", 4, "expected an operand")
 }
 
 test "the caret is under the mistake in a formula that has a tab or a line break" {
-  expect tidied("A1\t+ )") == "A1 + )\n     ^ expected an operand\n"
-  expect tidied("A1 +\nB1 C1") == "A1 + B1 C1\n        ^ expected an infix or postfix operator\n"
+  expect has_caret("A1\t+ )", 5, "expected an operand")
+  expect has_caret("A1 +\nB1 C1", 8, "expected an infix or postfix operator")
 }
 
 test "a mistake is shown in the same way, whatever kind of space a formula has" {
   lines = [" A1 + )", "A1  B1", "2 * ( A1 ", "2 * ", "SUM(A1:C3 (B2:D4))", "MAX (-1,not(A1),(2%))"]
   chars = List.filled_by(0x10000, code => u32(code)).filter_map(code => Char.of(code))
   for space in chars.filter(char => char.is_space()) {
-    for line in lines { expect tidied(line.replace(" ", "{space}")) == tidied(line) }
+    for line in lines { expect run([line.replace(" ", "{space}")]) == run([line]) }
   }
 }
 
 test "a number keeps the sign of its exponent" {
-  expect tidied("2*(1E+5)") == "2*(1E+5)  =>  2 * 1E+5\n"
-  expect tidied("A1*1e-5") == "A1*1e-5  =>  A1 * 1e-5\n"
+  expect tidied("2*(1E+5)") == "2 * 1E+5"
+  expect tidied("A1*1e-5") == "A1 * 1e-5"
 }
 
 // Numbers in each notation, and names that look like the start of one.
@@ -54,41 +49,38 @@ test "tidying never splits a value, or joins it to its neighbor" {
     for right in values {
       tidy_line = "{left} {symbol} {right}"
       for line in ["{left}{symbol}{right}", "({left}){symbol}({right})", tidy_line] {
-        expect tidied(line) == "{line}  =>  {tidy_line}\n"
+        expect tidied(line) == "{tidy_line}"
       }
     }
   }
 }
 
-fn tidies_to(line: Str, tidy_line: Str) -> Bool { tidied(line) == "{line}  =>  {tidy_line}\n" }
-
 test "calls and ranges are tidied" {
-  expect tidies_to(
-    "IF((A1>=0),ROUND((SUM(B1:B9))*(1+(C1%)),2),NOW())",
-    "IF(A1 >= 0, ROUND(SUM(B1:B9) * (1 + C1%), 2), NOW())",
-  )
-  expect tidies_to("A1:(INDEX(B1:B9,2))", "A1:INDEX(B1:B9, 2)")
-  expect tidies_to("MAX(-1,not(A1),(2%))", "MAX(-1, not(A1), 2%)")
-  expect tidies_to("-((A1 : B1):C1)%", "-A1:B1:C1%")
-  expect tidies_to("A1:(B1:C1)", "A1:(B1:C1)")
+  expect tidied("IF((A1>=0),ROUND((SUM(B1:B9))*(1+(C1%)),2),NOW())")
+    == "IF(A1 >= 0, ROUND(SUM(B1:B9) * (1 + C1%), 2), NOW())"
+  expect tidied("A1:(INDEX(B1:B9,2))") == "A1:INDEX(B1:B9, 2)"
+  expect tidied("MAX(-1,not(A1),(2%))") == "MAX(-1, not(A1), 2%)"
+  expect tidied("-((A1 : B1):C1)%") == "-A1:B1:C1%"
+  expect tidied("A1:(B1:C1)") == "A1:(B1:C1)"
 }
 
 test "an argument may be left blank" {
-  expect tidies_to("SUM(A1,,B1)", "SUM(A1, , B1)")
-  expect tidies_to("IF((A1>0),,(B1))", "IF(A1 > 0, , B1)")
-  expect tidies_to("VLOOKUP(A1,B:C,2,)", "VLOOKUP(A1, B:C, 2,)")
-  expect tidies_to("IF( , , )", "IF(, ,)")
-  expect tidies_to("IF(,-1,)-NOW( )", "IF(, -1,) - NOW()")
+  expect tidied("SUM(A1,,B1)") == "SUM(A1, , B1)"
+  expect tidied("IF((A1>0),,(B1))") == "IF(A1 > 0, , B1)"
+  expect tidied("VLOOKUP(A1,B:C,2,)") == "VLOOKUP(A1, B:C, 2,)"
+  expect tidied("IF( , , )") == "IF(, ,)"
+  expect tidied("IF(,-1,)-NOW( )") == "IF(, -1,) - NOW()"
 }
 
 test "a comma only separates arguments" {
-  expect tidied("SUM(A1+,B1)") == "SUM(A1+,B1)\n       ^ expected an operand\n"
-  expect tidied("SUM((A1,B1))")
-    == "SUM((A1,B1))\n       ^ this separator belongs between a call's arguments\n"
+  expect has_caret("SUM(A1+,B1)", 7, "expected an operand")
+  expect has_caret("SUM((A1,B1))", 7, "this separator belongs between a call's arguments")
 }
 
+// Whether the command refuses the formula, and shows it on one line with this caret below.
 fn has_caret(line: Str, column: Int, message: Str) -> Bool {
-  tidied(line) == "{line}\n{" ".repeat(column)}^ {message}\n"
+  shown = line.replace("\t", " ").replace("\n", " ")
+  run([line]) == (1, "{shown}\n{" ".repeat(column)}^ {message}\n")
 }
 
 test "only a word that begins with a letter can be called" {
@@ -102,24 +94,24 @@ test "only a word that begins with a letter can be called" {
 
 test "a comparison of two characters is one operator, beside `<`" {
   symbol = each("<=", ">=", "<>")
-  expect tidies_to("(A1+1){symbol}(-B1)", "A1 + 1 {symbol} -B1")
+  expect tidied("(A1+1){symbol}(-B1)") == "A1 + 1 {symbol} -B1"
   expect has_caret("A1<B1{symbol}C1", 5, "this operator doesn't associate, so it needs parentheses")
   expect has_caret("A1{symbol[..1]} {symbol[1..]}B1", 4, "expected an operand")
   expect has_caret("A1{symbol}=B1", 4, "expected an operand")
 }
 
 test "a power keeps the parentheses that a spreadsheet needs" {
-  expect tidies_to("EXP(-(A1^2)/2)", "EXP(-(A1 ^ 2) / 2)")
-  expect tidies_to("(-A1)^2", "-A1 ^ 2")
-  expect tidies_to("2^(3^2)", "2 ^ (3 ^ 2)")
-  expect tidies_to("(2^3)^2", "2 ^ 3 ^ 2")
+  expect tidied("EXP(-(A1^2)/2)") == "EXP(-(A1 ^ 2) / 2)"
+  expect tidied("(-A1)^2") == "-A1 ^ 2"
+  expect tidied("2^(3^2)") == "2 ^ (3 ^ 2)"
+  expect tidied("(2^3)^2") == "2 ^ 3 ^ 2"
 }
 
 test "a sign is tighter than `%` and `^`, and looser than a range" {
-  expect tidies_to("-(A1%)", "-(A1%)")
-  expect tidies_to("(-A1)%", "-A1%")
-  expect tidies_to("(2^(-n))^(3%)", "2 ^ -n ^ 3%")
-  expect tidies_to("-(A1:B2)", "-A1:B2")
+  expect tidied("-(A1%)") == "-(A1%)"
+  expect tidied("(-A1)%") == "-A1%"
+  expect tidied("(2^(-n))^(3%)") == "2 ^ -n ^ 3%"
+  expect tidied("-(A1:B2)") == "-A1:B2"
 }
 
 // A spreadsheet's order of operators, with the demo's `or`, `and` and `not` below them. It's
@@ -187,34 +179,29 @@ fn all_formulas(size: Int) -> List<Text> {
   formulas
 }
 
-// The tidied formula, or none if the line is refused.
-fn tidy_form(line: Str) -> Text? {
-  output = tidied(line)
-  (try output.strip_prefix("{line}  =>  ")).trim_suffix("\n")
-}
-
 test "a spreadsheet groups any tidied formula as it did the original" {
-  for line in all_formulas(each(1..=3)) {
-    tidy_line = tidy_form(line) else panic("{line} was refused")
-    expect spreadsheet_grouping(tidy_line) == line
-  }
+  for line in all_formulas(each(1..=3)) { expect spreadsheet_grouping(tidied(line)) == line }
 }
 
 test "`not` is called if a parenthesis touches it, and is otherwise the operator" {
-  expect tidies_to("not(A1)+1", "not(A1) + 1")
-  expect tidies_to("not (A1)+1", "not A1 + 1")
-  expect tidies_to("not ((A1 or B1))", "not (A1 or B1)")
-  expect tidies_to("not\t(not(A1,B1))", "not not(A1, B1)")
-  expect tidies_to("A1 and(B1)", "A1 and B1")
-  expect tidies_to("A1 or(B1)", "A1 or B1")
+  expect tidied("not(A1)+1") == "not(A1) + 1"
+  expect tidied("not (A1)+1") == "not A1 + 1"
+  expect tidied("not ((A1 or B1))") == "not (A1 or B1)"
+  expect tidied("not\t(not(A1,B1))") == "not not(A1, B1)"
+  expect tidied("A1 and(B1)") == "A1 and B1"
+  expect tidied("A1 or(B1)") == "A1 or B1"
 }
 
 // Each text of up to six of these pieces that the demo accepts, with what it's tidied to.
 fn short_formulas(pieces: [Str]) -> List<(Text, Text)> {
+  operators = formula_operators()
   var lines: List<Text> = [""], formulas = List<(Text, Text)>()
   for _ in 0..6 {
     lines = lines.flat_map(line => pieces.map(piece => line + piece))
-    formulas.extend(lines.filter_map(line => (line, try tidy_form(line))))
+    for line in lines {
+      tidy_line = tidy(operators, line) catch Mistake(_) { continue }
+      formulas.push((line, tidy_line))
+    }
   }
 
   formulas
@@ -248,21 +235,21 @@ test "a call's parenthesis has to touch its name" {
   expect has_caret("SUM(A1:C3 B2:D4)", 10, message)
   expect has_caret("MAX (-1,not(A1),(2%))", 4, message)
   expect has_caret("NOW  ()", 5, message)
-  expect tidies_to("A1:(LOG10( B1 ))", "A1:LOG10(B1)")
+  expect tidied("A1:(LOG10( B1 ))") == "A1:LOG10(B1)"
 }
 
 fn tree_of(line: Str) -> Formula { read_formula(formula_operators(), split_words(line)) }
 
 fn expect_settled(line: Str, tidy_line: Str) {
   expect tree_of(tidy_line) == tree_of(line)
-  expect tidies_to(tidy_line, tidy_line)
+  expect tidied(tidy_line) == tidy_line
 }
 
 test "a tidied formula reads as the same tree, and tidying it again changes nothing" {
   operand = each("A1", "1e", "not(A1)", "IF(,not (2),)")
   for formula in all_formulas(3) {
     line = formula.replace("A1", operand)
-    expect_settled(line, tidy_form(line) else panic("{line} was refused"))
+    expect_settled(line, tidied(line))
   }
 }
 
