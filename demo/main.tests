@@ -1,10 +1,70 @@
 import system { FakeEnv, FakeStdout }
+import ./spreadsheet
 
 fn tidied(line: Str) -> Text { tidy(formula_operators(), line) }
 
-test "a formula is printed without its spare parentheses" {
-  expect tidied("((A1+B1)*(C1%))-(2^(-n))") == "(A1 + B1) * C1% - 2 ^ -n"
-  expect tidied("A1 = (not B1)") == "A1 = not B1"
+// Runs the command, and returns its exit code and what it printed.
+fn run(arguments: List<Text>) -> (u8, Text) {
+  var stdout = FakeStdout.new()
+  status = with Console = edit stdout, Env = FakeEnv { arguments } { main() }
+  (status, stdout.out.utf8_lossy())
+}
+
+// Whether the command refuses the formula, and shows it on one line with this caret below.
+fn has_caret(line: Str, column: Int, message: Str) -> Bool {
+  shown = line.replace("\t", " ").replace("\n", " ")
+  run([line]) == (1, "{shown}\n{" ".repeat(column)}^ {message}\n")
+}
+
+// Every formula with exactly this many operators, with a pair around each operation.
+fn all_formulas(size: Int) -> List<Text> {
+  if size == 0 { return ["A1"] }
+  var formulas = List<Text>()
+  for operand in all_formulas(size - 1) {
+    formulas.extend(["(- {operand})", "(not {operand})", "({operand}%)"])
+  }
+
+  for cut in 0..size {
+    for left in all_formulas(cut) {
+      for right in all_formulas(size - 1 - cut) {
+        for symbol in "or and = < > <= >= <> + - * / ^ :".words() {
+          formulas.push("({left} {symbol} {right})")
+        }
+      }
+    }
+  }
+
+  formulas
+}
+
+// Each text of up to six of these pieces that the demo accepts, with what it's tidied to.
+fn short_formulas(pieces: [Str]) -> List<(Text, Text)> {
+  operators = formula_operators()
+  var lines: List<Text> = [""], formulas = List<(Text, Text)>()
+  for _ in 0..6 {
+    lines = lines.flat_map(line => pieces.map(piece => line + piece))
+    for line in lines {
+      tidy_line = tidy(operators, line) catch Mistake(_) { continue }
+      formulas.push((line, tidy_line))
+    }
+  }
+
+  formulas
+}
+
+// The command, and how it shows a mistake.
+
+test "with no arguments, the command tidies its samples" {
+  (status, output) = run([])
+  expect status == 0
+  expect output
+    == "((A1+B1)*(C1%))-(2^(-n))  =>  (A1 + B1) * C1% - 2 ^ -n\n"
+      + "A1 = (not (B1 > 0))  =>  A1 = not B1 > 0\n"
+      + "(A1 = (not B1)) = C1  =>  (A1 = not B1) = C1\n"
+}
+
+test "the command goes on after a mistake, and exits with 1" {
+  expect run(["A1+", "(B1)"]) == (1, "A1+\n   ^ expected an operand\n(B1)  =>  B1\n")
 }
 
 test "a mistake gets a caret under it" {
@@ -23,6 +83,24 @@ test "a mistake is shown in the same way, whatever kind of space a formula has" 
   for space in chars.filter(char => char.is_space()) {
     for line in lines { expect run([line.replace(" ", "{space}")]) == run([line]) }
   }
+}
+
+// Splitting a formula into words.
+
+test "a symbol that the demo lacks is refused, and so is an empty formula" {
+  message = "this symbol isn't an operator"
+  expect has_caret("$A$1", 0, message)
+  expect has_caret("A1&B1", 2, message)
+  expect has_caret(`"x"`, 0, message)
+  expect has_caret("", 0, "expected an operand")
+}
+
+test "a comparison of two characters is one operator, beside `<`" {
+  symbol = each("<=", ">=", "<>")
+  expect tidied("(A1+1){symbol}(-B1)") == "A1 + 1 {symbol} -B1"
+  expect has_caret("A1<B1{symbol}C1", 5, "this operator doesn't associate, so it needs parentheses")
+  expect has_caret("A1{symbol[..1]} {symbol[1..]}B1", 4, "expected an operand")
+  expect has_caret("A1{symbol}=B1", 4, "expected an operand")
 }
 
 test "a number keeps the sign of its exponent" {
@@ -49,11 +127,41 @@ test "tidying never splits a value, or joins it to its neighbor" {
     for right in values {
       tidy_line = "{left} {symbol} {right}"
       for line in ["{left}{symbol}{right}", "({left}){symbol}({right})", tidy_line] {
-        expect tidied(line) == "{tidy_line}"
+        expect tidied(line) == tidy_line
       }
     }
   }
 }
+
+// The order of operators.
+
+test "a formula is printed without its spare parentheses" {
+  expect tidied("((A1+B1)*(C1%))-(2^(-n))") == "(A1 + B1) * C1% - 2 ^ -n"
+  expect tidied("A1 = (not B1)") == "A1 = not B1"
+}
+
+test "a power keeps the parentheses that a spreadsheet needs" {
+  expect tidied("EXP(-(A1^2)/2)") == "EXP(-(A1 ^ 2) / 2)"
+  expect tidied("(-A1)^2") == "-A1 ^ 2"
+  expect tidied("2^(3^2)") == "2 ^ (3 ^ 2)"
+  expect tidied("(2^3)^2") == "2 ^ 3 ^ 2"
+}
+
+test "a sign is tighter than `%` and `^`, and looser than a range" {
+  expect tidied("-(A1%)") == "-(A1%)"
+  expect tidied("(-A1)%") == "-A1%"
+  expect tidied("(2^(-n))^(3%)") == "2 ^ -n ^ 3%"
+  expect tidied("-(A1:B2)") == "-A1:B2"
+}
+
+test "a spreadsheet groups any tidied formula as it did the original" {
+  for line in all_formulas(each(1..=3)) {
+    words: List<Text> = split_words(tidied(line)).map(word => word.text)
+    expect spreadsheet.grouping(words) == line
+  }
+}
+
+// Calls.
 
 test "calls and ranges are tidied" {
   expect tidied("IF((A1>=0),ROUND((SUM(B1:B9))*(1+(C1%)),2),NOW())")
@@ -77,12 +185,6 @@ test "a comma only separates arguments" {
   expect has_caret("SUM((A1,B1))", 7, "this separator belongs between a call's arguments")
 }
 
-// Whether the command refuses the formula, and shows it on one line with this caret below.
-fn has_caret(line: Str, column: Int, message: Str) -> Bool {
-  shown = line.replace("\t", " ").replace("\n", " ")
-  run([line]) == (1, "{shown}\n{" ".repeat(column)}^ {message}\n")
-}
-
 test "only a word that begins with a letter can be called" {
   callee = each("2", "(A1)", ".5", "1e5", "A1%", "SUM(A1)", "A1:2")
 
@@ -92,95 +194,13 @@ test "only a word that begins with a letter can be called" {
   expect has_caret("*{line}", 0, "expected an operand")
 }
 
-test "a comparison of two characters is one operator, beside `<`" {
-  symbol = each("<=", ">=", "<>")
-  expect tidied("(A1+1){symbol}(-B1)") == "A1 + 1 {symbol} -B1"
-  expect has_caret("A1<B1{symbol}C1", 5, "this operator doesn't associate, so it needs parentheses")
-  expect has_caret("A1{symbol[..1]} {symbol[1..]}B1", 4, "expected an operand")
-  expect has_caret("A1{symbol}=B1", 4, "expected an operand")
-}
-
-test "a power keeps the parentheses that a spreadsheet needs" {
-  expect tidied("EXP(-(A1^2)/2)") == "EXP(-(A1 ^ 2) / 2)"
-  expect tidied("(-A1)^2") == "-A1 ^ 2"
-  expect tidied("2^(3^2)") == "2 ^ (3 ^ 2)"
-  expect tidied("(2^3)^2") == "2 ^ 3 ^ 2"
-}
-
-test "a sign is tighter than `%` and `^`, and looser than a range" {
-  expect tidied("-(A1%)") == "-(A1%)"
-  expect tidied("(-A1)%") == "-A1%"
-  expect tidied("(2^(-n))^(3%)") == "2 ^ -n ^ 3%"
-  expect tidied("-(A1:B2)") == "-A1:B2"
-}
-
-// A spreadsheet's order of operators, with the demo's `or`, `and` and `not` below them. It's
-// written apart from the demo's table, so that it can judge that.
-table spreadsheet_rank(word: Str, is_prefix: Bool) -> Int {
-  ":"                                       | false => 10
-  "-"                                       | true  => 9
-  "%"                                       | false => 8
-  "^"                                       | false => 7
-  "*" or "/"                                | false => 6
-  "+" or "-"                                | false => 5
-  "=" or "<" or ">" or "<=" or ">=" or "<>" | false => 4
-  "not"                                     | true  => 3
-  "and"                                     | false => 2
-  "or"                                      | false => 1
-  _                                         | _     => 0
-}
-
-// Reads as far as an operator of this rank reaches. A spreadsheet groups every tie from the left.
-fn spreadsheet_operand(edit words: List<Text>, rank: Int) -> Text {
-  var left = words.remove(0)
-  if left == "(" {
-    left = spreadsheet_operand(edit words, 0)
-    expect words.remove(0) == ")"
-  } else if spreadsheet_rank(left, true) > 0 {
-    left = "({left} {spreadsheet_operand(edit words, spreadsheet_rank(left, true))})"
-  }
-
-  while not words.is_empty() and spreadsheet_rank(words[0], false) > rank {
-    symbol = words.remove(0)
-    left = if symbol == "%" {
-      "({left}%)"
-    } else {
-      "({left} {symbol} {spreadsheet_operand(edit words, spreadsheet_rank(symbol, false))})"
-    }
-  }
-
-  left
-}
-
-// A formula that has no calls, with a pair around each operation that a spreadsheet would see.
-fn spreadsheet_grouping(line: Str) -> Text {
-  var words: List<Text> = split_words(line).map(word => word.text)
-  spreadsheet_operand(edit words, 0)
-}
-
-// Every formula with exactly this many operators, with a pair around each operation.
-fn all_formulas(size: Int) -> List<Text> {
-  if size == 0 { return ["A1"] }
-  var formulas = List<Text>()
-  for operand in all_formulas(size - 1) {
-    formulas.extend(["(- {operand})", "(not {operand})", "({operand}%)"])
-  }
-
-  for cut in 0..size {
-    for left in all_formulas(cut) {
-      for right in all_formulas(size - 1 - cut) {
-        for symbol in "or and = < > <= >= <> + - * / ^ :".words() {
-          formulas.push("({left} {symbol} {right})")
-        }
-      }
-    }
-  }
-
-  formulas
-}
-
-test "a spreadsheet groups any tidied formula as it did the original" {
-  for line in all_formulas(each(1..=3)) { expect spreadsheet_grouping(tidied(line)) == line }
+test "a call's parenthesis has to touch its name" {
+  message = "expected an infix or postfix operator"
+  expect has_caret("SUM(A1:C3 (B2:D4))", 10, message)
+  expect has_caret("SUM(A1:C3 B2:D4)", 10, message)
+  expect has_caret("MAX (-1,not(A1),(2%))", 4, message)
+  expect has_caret("NOW  ()", 5, message)
+  expect tidied("A1:(LOG10( B1 ))") == "A1:LOG10(B1)"
 }
 
 test "`not` is called if a parenthesis touches it, and is otherwise the operator" {
@@ -192,51 +212,14 @@ test "`not` is called if a parenthesis touches it, and is otherwise the operator
   expect tidied("A1 or(B1)") == "A1 or B1"
 }
 
-// Each text of up to six of these pieces that the demo accepts, with what it's tidied to.
-fn short_formulas(pieces: [Str]) -> List<(Text, Text)> {
-  operators = formula_operators()
-  var lines: List<Text> = [""], formulas = List<(Text, Text)>()
-  for _ in 0..6 {
-    lines = lines.flat_map(line => pieces.map(piece => line + piece))
-    for line in lines {
-      tidy_line = tidy(operators, line) catch Mistake(_) { continue }
-      formulas.push((line, tidy_line))
-    }
-  }
-
-  formulas
-}
-
-// The names that a spreadsheet would call, which are those that touch an opening parenthesis. The
-// demo's own `and` and `or` aren't names.
-fn called_names(line: Str) -> List<Text> {
-  var names = List<Text>(), word = ""
-  for byte in line.bytes {
-    if byte == '(' and word.size > 0 and word[0].is_letter() and word is not "and" | "or" {
-      names.push(word)
-    }
-
-    if byte.is_letter() or byte.is_digit() { word.push(byte) } else { word.clear() }
-  }
-
-  names
-}
-
 test "tidying keeps every call, and makes no other" {
   name = each("not", "NOT", "and", "or", "SUM")
   for (line, tidy_line) in short_formulas([name, "A1", "2", "(", ")", " ", ",", "-"]) {
-    expect called_names(tidy_line) == called_names(line)
+    expect spreadsheet.called_names(tidy_line) == spreadsheet.called_names(line)
   }
 }
 
-test "a call's parenthesis has to touch its name" {
-  message = "expected an infix or postfix operator"
-  expect has_caret("SUM(A1:C3 (B2:D4))", 10, message)
-  expect has_caret("SUM(A1:C3 B2:D4)", 10, message)
-  expect has_caret("MAX (-1,not(A1),(2%))", 4, message)
-  expect has_caret("NOW  ()", 5, message)
-  expect tidied("A1:(LOG10( B1 ))") == "A1:LOG10(B1)"
-}
+// Reading a tidied formula again.
 
 fn tree_of(line: Str) -> Formula { read_formula(formula_operators(), split_words(line)) }
 
@@ -258,32 +241,4 @@ test "any short text that's accepted keeps its tree when tidied, and then stays 
   for (line, tidy_line) in short_formulas(pieces + ["(", ")", " "]) {
     expect_settled(line, tidy_line)
   }
-}
-
-test "a symbol that the demo lacks is refused, and so is an empty formula" {
-  message = "this symbol isn't an operator"
-  expect has_caret("$A$1", 0, message)
-  expect has_caret("A1&B1", 2, message)
-  expect has_caret(`"x"`, 0, message)
-  expect has_caret("", 0, "expected an operand")
-}
-
-// Runs the command, and returns its exit code and what it printed.
-fn run(arguments: List<Text>) -> (u8, Text) {
-  var stdout = FakeStdout.new()
-  status = with Console = edit stdout, Env = FakeEnv { arguments } { main() }
-  (status, stdout.out.utf8_lossy())
-}
-
-test "with no arguments, the command tidies its samples" {
-  (status, output) = run([])
-  expect status == 0
-  expect output
-    == "((A1+B1)*(C1%))-(2^(-n))  =>  (A1 + B1) * C1% - 2 ^ -n\n"
-      + "A1 = (not (B1 > 0))  =>  A1 = not B1 > 0\n"
-      + "(A1 = (not B1)) = C1  =>  (A1 = not B1) = C1\n"
-}
-
-test "the command goes on after a mistake, and exits with 1" {
-  expect run(["A1+", "(B1)"]) == (1, "A1+\n   ^ expected an operand\n(B1)  =>  B1\n")
 }
