@@ -6,8 +6,8 @@ pub module
 must only panic explicitly
 
 part operators, reader, printer, grammar, laws
-part proofs/reading, proofs/printing, proofs/round_trip, proofs/fewest, proofs/errors
-part proofs/grouping, proofs/arguments
+part proofs/words, proofs/reading, proofs/printing
+part proofs/round_trip, proofs/fewest, proofs/errors, proofs/grouping, proofs/arguments
 
 // Where a symbol stands: before its operand, between two of them, after its operand, between the
 // arguments of a call, or beside an argument that's left blank.

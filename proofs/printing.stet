@@ -2,33 +2,6 @@
 
 part of fixity
 
-// Whether the table has each of a term's operators, and each blank is one of several arguments.
-spec fn Table.knows<Symbol, Atom>(self, term: Term<Atom, Symbol>) -> Bool {
-  match term {
-    :atom(_) => true
-    :prefix(symbol, operand) => @prefixes.has(symbol) and @knows(operand)
-    :infix(symbol, left, right) => @right_power(symbol) > loosest and @knows(left) and @knows(right)
-    :postfix(symbol, operand) =>
-      @followers.has(symbol) and @right_power(symbol) == loosest and @knows(operand)
-    :call(separator, callee, arguments) => @has(separator, :call)
-      and @knows(callee)
-      and @knows_each(arguments)
-      and not arguments.is_lone_blank()
-    :blank(_) => false
-  }
-}
-
-spec fn Table.knows_argument<Symbol, Atom>(self, term: Term<Atom, Symbol>) -> Bool {
-  if term is :blank(separator) { @has(separator, :blank) } else { @knows(term) }
-}
-
-spec fn Table.knows_each<Symbol, Atom>(self, arguments: Arguments<Atom, Symbol>) -> Bool {
-  match arguments {
-    :empty => true
-    :more(earlier, last) => @knows_each(earlier) and @knows_argument(last)
-  }
-}
-
 spec fn Table.left_edge<Symbol, Atom>(self, term: Term<Atom, Symbol>) -> Int {
   match term {
     :atom(_) | :blank(_) | :prefix(_, _) => tightest
@@ -115,6 +88,18 @@ spec fn Table.printed_each<Symbol, Atom>(
   } else {
     @printed_each(separator, earlier) + [:symbol(separator)] + tokens
   }
+}
+
+// Whether a neighbor is as strong as the term's edge, or a call would take its separator.
+spec fn Table.needs_pair<Symbol, Atom>(
+  self,
+  context: Context<Atom, Symbol>,
+  term: Term<Atom, Symbol>,
+  pull: Int,
+) -> Bool {
+  @left_edge(term) <= @hold(context)
+    or @right_edge(term) <= pull
+    or (context.in_call() and @exposes_separator(term))
 }
 
 // An operand's tokens, and whether they get a pair as an argument.
@@ -357,48 +342,6 @@ proof fn filling_a_step<Atom, Symbol>(
     filling_an_operand(slots, runs[..runs.size - count], groups.left)
     filling_arguments(slots + operand_slots(groups.left) + [:token(:open)], runs, separator, count)
   }
-}
-
-// Whether taking the user's node apart, all the way down, never fails and gives this term.
-spec fn describes<Atom, Symbol, Node, E>(
-  term: Term<Atom, Symbol>,
-  node: Node,
-  take_apart: fn(Node) -> Shape<Atom, Symbol, read Node> fails E,
-) -> Bool {
-  decreases term.size()
-
-  shape = take_apart(node) catch _ { return false }
-  match term {
-    :atom(atom) => shape is :atom(found) and identical(found, atom)
-    :prefix(symbol, operand) => shape is :prefix(found, inner)
-      and identical(found, symbol)
-      and describes(operand, inner, take_apart)
-    :postfix(symbol, operand) => shape is :postfix(found, inner)
-      and identical(found, symbol)
-      and describes(operand, inner, take_apart)
-    :infix(symbol, left, right) => shape is :infix(found, first, second)
-      and identical(found, symbol)
-      and describes(left, first, take_apart)
-      and describes(right, second, take_apart)
-    :call(separator, callee, arguments) => shape is :call(found, first, others)
-      and identical(found, separator)
-      and describes(callee, first, take_apart)
-      and describes_each(arguments, others.map(other => other), take_apart)
-    :blank(separator) => shape is :blank(found) and identical(found, separator)
-  }
-}
-
-spec fn describes_each<Atom, Symbol, Node, E>(
-  arguments: Arguments<Atom, Symbol>,
-  nodes: [Node],
-  take_apart: fn(Node) -> Shape<Atom, Symbol, read Node> fails E,
-) -> Bool {
-  decreases arguments.size()
-
-  :more(earlier, last) = arguments else return nodes.is_empty()
-  nodes.size > 0
-    and describes_each(earlier, nodes[..nodes.size - 1], take_apart)
-    and describes(last, nodes[nodes.size - 1], take_apart)
 }
 
 proof fn listed_are_described<Atom, Symbol, Node, E>(

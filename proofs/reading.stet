@@ -2,53 +2,6 @@
 
 part of fixity
 
-// The terms that the steps leave side by side, or none if an operator lacks an operand.
-spec fn terms_of<Atom, Symbol>(steps: [Step<Atom, Symbol>]) -> [Term<Atom, Symbol>]? {
-  claim if result is some(terms) { terms.size <= steps.size }
-
-  step = steps.last() else return []
-  terms = try terms_of(steps[..steps.size - 1])
-  last = terms.size - 1
-  match step {
-    :atom(atom) => terms + [:atom(atom)]
-    :blank(separator) => terms + [:blank(separator)]
-    :prefix(symbol) => if last < 0 { none } else { terms[..last] + [:prefix(symbol, terms[last])] }
-    :postfix(symbol) => if last < 0 {
-      none
-    } else {
-      terms[..last] + [:postfix(symbol, terms[last])]
-    }
-    :infix(symbol) => if last < 1 {
-      none
-    } else {
-      terms[..last - 1] + [:infix(symbol, terms[last - 1], terms[last])]
-    }
-    :call(separator, count) => if last < count {
-      none
-    } else {
-      callee = last - count
-      terms[..callee] + [:call(separator, terms[callee], listed(terms[callee + 1..]))]
-    }
-  }
-}
-
-spec fn listed<Atom, Symbol>(terms: [Term<Atom, Symbol>]) -> Arguments<Atom, Symbol> {
-  last = terms.last() else return :empty
-  :more(listed(terms[..terms.size - 1]), last)
-}
-
-// The arguments of the last step, if it's a call.
-spec fn last_arguments<Atom, Symbol>(steps: [Step<Atom, Symbol>]) -> [Term<Atom, Symbol>] {
-  some(:call(_, count)) = steps.last() else return []
-  terms = terms_of(steps[..steps.size - 1]) else return []
-  if count <= terms.size { terms[terms.size - count..] } else { [] }
-}
-
-spec fn term_of<Atom, Symbol>(steps: [Step<Atom, Symbol>]) -> Term<Atom, Symbol>? {
-  terms = try terms_of(steps)
-  if terms.size == 1 { terms[0] } else { none }
-}
-
 // All that's to the left of an operand, from the inside out.
 spec type Context<Atom, Symbol> =
   | outermost
@@ -75,26 +28,6 @@ spec fn Context.in_call(self) -> Bool {
     :prefix(outer, _) | :infix(outer, _, _) => outer.in_call()
     :call(_, _, _, _) => true
   }
-}
-
-spec fn Table.prefix_power(self, symbol: Symbol) -> Int {
-  if @prefixes.get(symbol) is some(power) { power } else { loosest }
-}
-
-spec fn Table.left_power(self, symbol: Symbol) -> Int {
-  if @followers.get(symbol) is some(follower) { follower.left } else { loosest }
-}
-
-spec fn Table.right_power(self, symbol: Symbol) -> Int {
-  if @followers.get(symbol) is some(follower) and follower.right is some(power) {
-    power
-  } else {
-    loosest
-  }
-}
-
-spec fn Table.call_power(self) -> Int {
-  if @calls is some(calls) { calls.power } else { loosest }
 }
 
 // How strongly an operand is held by what comes before it.
@@ -543,14 +476,6 @@ proof fn Table.applying_settles<Symbol, Atom>(
   }
 }
 
-spec fn is_built<Atom, Symbol, Node, E>(
-  term: Term<Atom, Symbol>,
-  node: Node,
-  build: fn(take Shape<Atom, Symbol, Node>) -> Node fails E,
-) -> Bool {
-  identical(built(term, build) catch _ { return false }, node)
-}
-
 proof fn listed_are_built<Atom, Symbol, Node, E>(
   terms: [Term<Atom, Symbol>],
   nodes: [Node],
@@ -574,14 +499,6 @@ proof fn listed_can_be_built<Atom, Symbol, Node, E>(
   }
 
   if terms.size > 0 { listed_can_be_built(terms[..terms.size - 1], build) }
-}
-
-proof fn start_has_terms<Atom, Symbol>(steps: [Step<Atom, Symbol>], count: Int) {
-  require 0 <= count <= steps.size
-
-  claim if terms_of(steps) is not none { terms_of(steps[..count]) is not none }
-
-  if count < steps.size { start_has_terms(steps[..steps.size - 1], count) }
 }
 
 // If the terms that some steps make can be built, so can those of the steps at their start.

@@ -8,18 +8,6 @@ proof fn Table.edges_are_powers<Symbol, Atom>(self, term: Term<Atom, Symbol>) {
   claim @left_edge(term) > loosest, @right_edge(term) > loosest
 }
 
-// Whether a neighbor is as strong as the term's edge, or a call would take its separator.
-spec fn Table.needs_pair<Symbol, Atom>(
-  self,
-  context: Context<Atom, Symbol>,
-  term: Term<Atom, Symbol>,
-  pull: Int,
-) -> Bool {
-  @left_edge(term) <= @hold(context)
-    or @right_edge(term) <= pull
-    or (context.in_call() and @exposes_separator(term))
-}
-
 // A printed term is read as one operand, wherever it needs no pair.
 proof fn Table.term_reads_back<Symbol, Atom>(
   self,
@@ -127,40 +115,6 @@ proof fn Table.operand_reads_back<Symbol, Atom>(
     @term_reads_back(:group(context), term, [:close] + rest)
   } else {
     @term_reads_back(context, term, rest)
-  }
-}
-
-spec fn Term.size(self) -> Int {
-  claim result >= 1
-
-  match self {
-    :atom(_) | :blank(_) => 1
-    :prefix(_, operand) | :postfix(_, operand) => operand.size() + 1
-    :infix(_, left, right) => left.size() + right.size() + 1
-    :call(_, callee, arguments) => callee.size() + arguments.size() + 1
-  }
-}
-
-// The number of nodes in the arguments, and one more for each argument.
-spec fn Arguments.size(self) -> Int {
-  claim result >= 0
-
-  match self {
-    :empty => 0
-    :more(earlier, last) => earlier.size() + last.size() + 1
-  }
-}
-
-spec fn owned<Atom, Symbol, Node>(
-  shape: Shape<Atom, Symbol, read Node>,
-) -> Shape<Atom, Symbol, Node> {
-  match shape {
-    :atom(atom) => :atom(atom)
-    :prefix(symbol, operand) => :prefix(symbol, operand)
-    :infix(symbol, left, right) => :infix(symbol, left, right)
-    :postfix(symbol, operand) => :postfix(symbol, operand)
-    :call(separator, callee, arguments) => :call(separator, callee, arguments.map(node => node))
-    :blank(separator) => :blank(separator)
   }
 }
 
