@@ -6,7 +6,8 @@ pub module
 must only panic explicitly
 
 part operators, reader, printer, grammar, laws
-part proofs/words, proofs/reading, proofs/printing
+part proofs/words, proofs/reading
+part proofs/printing, proofs/flattening, proofs/printer_loops, proofs/refusals
 part proofs/round_trip, proofs/fewest, proofs/errors, proofs/grouping, proofs/arguments
 
 // Where a symbol stands: before its operand, between two of them, after its operand, between the
