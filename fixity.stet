@@ -6,7 +6,8 @@ pub module
 must only panic explicitly
 
 part operators, reader, printer, grammar, laws
-part proofs/words, proofs/reading
+part proofs/words
+part proofs/reading, proofs/progress, proofs/reader_loop, proofs/assembling
 part proofs/printing, proofs/flattening, proofs/printer_loops, proofs/refusals
 part proofs/round_trip, proofs/fewest, proofs/errors, proofs/grouping, proofs/arguments
 
