@@ -76,7 +76,7 @@ proof fn Table.exposed_is_bare<Symbol, Atom>(
 
   if term is :prefix(symbol, operand) {
     is_grouped = @left_edge(operand) <= @prefix_power(symbol)
-    @operand_is_bare(front + [:symbol(symbol)], operand, is_grouped)
+    @operand_is_balanced(front + [:symbol(symbol)], operand, is_grouped)
     prove identical(
       front + @printed(term),
       front + [:symbol(symbol)] + grouped_if(is_grouped, @printed(operand)),
@@ -85,7 +85,7 @@ proof fn Table.exposed_is_bare<Symbol, Atom>(
 
   if term is :postfix(symbol, operand) {
     is_grouped = @right_edge(operand) <= @left_power(symbol)
-    @operand_is_bare(front, operand, is_grouped)
+    @operand_is_balanced(front, operand, is_grouped)
     prove identical(
       front + @printed(term),
       front + grouped_if(is_grouped, @printed(operand)) + [:symbol(symbol)],
@@ -96,20 +96,21 @@ proof fn Table.exposed_is_bare<Symbol, Atom>(
     is_left_grouped = @right_edge(left) <= @left_power(symbol)
     is_right_grouped = @left_edge(right) <= @right_power(symbol)
     middle = front + grouped_if(is_left_grouped, @printed(left)) + [:symbol(symbol)]
-    @operand_is_bare(front, left, is_left_grouped)
-    @operand_is_bare(middle, right, is_right_grouped)
+    @operand_is_balanced(front, left, is_left_grouped)
+    @operand_is_balanced(middle, right, is_right_grouped)
     prove identical(front + @printed(term), middle + grouped_if(is_right_grouped, @printed(right)))
   }
 
   if term is :call(separator, callee, arguments) {
     is_grouped = @right_edge(callee) <= @call_power()
     middle = front + grouped_if(is_grouped, @printed(callee)) + [:open]
-    @operand_is_bare(front, callee, is_grouped)
-    @arguments_are_not_bare(middle, separator, arguments)
+    @operand_is_balanced(front, callee, is_grouped)
+    @arguments_are_balanced(middle, separator, arguments)
   }
 }
 
-proof fn Table.operand_is_bare<Symbol, Atom>(
+// A printed operand closes its own parentheses, and a pair around it hides any separator.
+proof fn Table.operand_is_balanced<Symbol, Atom>(
   self,
   front: [Token<Atom, Symbol>],
   term: Term<Atom, Symbol>,
@@ -126,7 +127,8 @@ proof fn Table.operand_is_bare<Symbol, Atom>(
   if is_grouped { @exposed_is_bare(front + [:open], term) } else { @exposed_is_bare(front, term) }
 }
 
-proof fn Table.arguments_are_not_bare<Symbol, Atom>(
+// Printed arguments close their own parentheses, and their call's pair hides their separators.
+proof fn Table.arguments_are_balanced<Symbol, Atom>(
   self,
   front: [Token<Atom, Symbol>],
   separator: Symbol,
@@ -147,6 +149,6 @@ proof fn Table.arguments_are_not_bare<Symbol, Atom>(
     front + @printed_each(separator, earlier) + [:symbol(separator)]
   }
 
-  @arguments_are_not_bare(front, separator, earlier)
-  if last is not :blank(_) { @operand_is_bare(middle, last, @exposes_separator(last)) }
+  @arguments_are_balanced(front, separator, earlier)
+  if last is not :blank(_) { @operand_is_balanced(middle, last, @exposes_separator(last)) }
 }

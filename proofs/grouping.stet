@@ -2,13 +2,6 @@
 
 part of fixity
 
-// Whether the table was made from these levels.
-spec fn Table.is_for(self, levels: [Level<Symbol>]) -> Bool {
-  opaque
-
-  @has_exactly(levels)
-}
-
 // How strongly an operator of this rank holds the operand after it.
 spec fn hold_of<Symbol>(levels: [Level<Symbol>], rank: Int) -> Int {
   if rank < 0 {
@@ -28,7 +21,7 @@ spec fn pull_of<Symbol>(levels: [Level<Symbol>], rank: Int) -> Int {
 }
 
 proof fn Table.powers_follow_ranks(self, levels: [Level<Symbol>], symbol: Symbol) {
-  require @is_for(levels)
+  require @has_exactly(levels)
 
   claim if rank_of(levels, symbol, :prefix) is some(rank) {
     levels[rank] is :prefix(_) and @prefix_power(symbol) == hold_of(levels, rank)
@@ -72,7 +65,7 @@ proof fn Table.spelled_is_read<Symbol, Atom>(
 ) {
   spec is_read = identical(@read_operand(context, run + rest), @read_onward(context, term, rest))
 
-  require @is_for(levels), spells_between(levels, run, term, before, after, context.in_call())
+  require @has_exactly(levels), spells_between(levels, run, term, before, after, context.in_call())
   require @hold(context) == hold_of(levels, before),
     @pull(rest, context.in_call()) == pull_of(levels, after)
   require before >= no_rank, after >= no_rank
@@ -161,7 +154,7 @@ proof fn Table.spelled_are_read<Symbol, Atom>(
     run.is_empty()
   }
 
-  require @is_for(levels), spells_arguments(levels, run, separator, arguments)
+  require @has_exactly(levels), spells_arguments(levels, run, separator, arguments)
   require @has(separator, :call), can_follow(separator, arguments, rest)
   decreases (run.size, 2)
 
@@ -195,7 +188,7 @@ proof fn Table.argument_is_read<Symbol, Atom>(
   term: Term<Atom, Symbol>,
   rest: [Token<Atom, Symbol>],
 ) {
-  require @is_for(levels)
+  require @has_exactly(levels)
   require context is :call(_, separator, _, earlier)
     and @has(separator, :call)
     and spells_argument(levels, run, separator, term)
@@ -328,7 +321,7 @@ proof fn Table.neighbors_follow_ranks<Symbol, Atom>(
   context: Context<Atom, Symbol>,
   rest: [Token<Atom, Symbol>],
 ) {
-  require @is_for(levels)
+  require @has_exactly(levels)
 
   claim @hold(context) == hold_of(levels, rank_before(levels, context))
   claim @pull(rest, context.in_call())
@@ -345,7 +338,7 @@ proof fn Table.chained_is_a_tie<Symbol, Atom>(
   earlier: [Token<Atom, Symbol>],
   token: Token<Atom, Symbol>,
 ) {
-  require @is_for(levels)
+  require @has_exactly(levels)
 
   claim if @progress(earlier) is some(progress)
       and @advanced(progress, token) is none
@@ -379,7 +372,7 @@ proof fn Table.operand_is_spelled<Symbol, Atom>(
     true
   }
 
-  require @is_for(levels), 0 <= at <= tokens.size, spells_context(levels, tokens, at, context)
+  require @has_exactly(levels), 0 <= at <= tokens.size, spells_context(levels, tokens, at, context)
   decreases (tokens.size - at, context.depth())
 
   claim is_spelled
@@ -434,7 +427,7 @@ proof fn Table.onward_is_spelled<Symbol, Atom>(
     true
   }
 
-  require @is_for(levels), 0 <= start < at <= tokens.size
+  require @has_exactly(levels), 0 <= start < at <= tokens.size
   require spells_context(levels, tokens, start, context)
   require spells_between(levels, tokens[start..at], term, before, after, context.in_call())
   decreases (tokens.size - at, context.depth())
@@ -507,7 +500,7 @@ proof fn Table.after_argument_is_spelled<Symbol, Atom>(
     true
   }
 
-  require @is_for(levels), 0 <= start <= at < tokens.size
+  require @has_exactly(levels), 0 <= start <= at < tokens.size
   require spells_context(levels, tokens, start, context)
   require context is :call(_, separator, _, earlier)
     and spells_argument(levels, tokens[start..at], separator, term)
