@@ -257,22 +257,23 @@ pub spec fn Table.has(self, symbol: Symbol, fixity: Fixity) -> Bool {
   }
 }
 
-// Whether two levels are both of calls, or share a symbol that a reader would meet in the same
-// place, which is either before an operand or after one. Parentheses tell a separator from an infix
-// operator, but not from a postfix one. After a blank, a separator stands where a prefix one would.
+// Whether two levels are both of calls, or have a symbol in common that they can't share.
 spec fn Level.clashes_with<Symbol: Key>(self, other: Level<Symbol>) -> Bool {
-  if self is :calls_with_blanks(separator) and other.declares(separator, :prefix) { return true }
-  if other is :calls_with_blanks(separator) and @declares(separator, :prefix) { return true }
-  if self is :calls(separator) | :calls_with_blanks(separator) {
-    return other.is_of_calls() or other.declares(separator, :postfix)
-  }
-
-  if other is :calls(separator) | :calls_with_blanks(separator) {
-    return @declares(separator, :postfix)
-  }
-
-  (self is :prefix(_)) == (other is :prefix(_))
+  if @is_of_calls() and other.is_of_calls() { return true }
+  not (can_share(self, other) or can_share(other, self))
     and any symbol in @symbols() { other.symbols().has(symbol) }
+}
+
+// The kinds of level between which a reader can tell a symbol's two meanings apart. Each pair is
+// listed in just one order.
+spec fn can_share<Symbol>(one: Level<Symbol>, other: Level<Symbol>) -> Bool {
+  match one {
+    // Nothing else stands where an operand has to start, except a separator after a blank.
+    :prefix(_) => other is not :prefix(_) | :calls_with_blanks(_)
+    // Parentheses tell a separator from an infix operator, but not from a postfix one.
+    :left(_) | :right(_) | :non_associative(_) => other.is_of_calls()
+    :postfix(_) | :calls(_) | :calls_with_blanks(_) => false
+  }
 }
 
 // A level that has only this symbol, with this fixity.
