@@ -313,3 +313,5 @@ pub proof fn sums_print_well(sum: Sum, other: [Token<Int, Char>]) {
 - The demo's work on text: how it splits a formula into tokens, decides what's a call, spells the tokens and places its caret. Tests compare its order of operators with a model of a spreadsheet's, on every formula of up to three operators, and check on short texts that it neither makes a call nor loses one.
 - That the demo's tidied text reads there as the same tree, and doesn't change when it's tidied again.
 - What the examples above print. A script pastes each into a new project, runs them, and checks their proof.
+
+tests/ has the tests that `stet test` runs, and the demo's are beside it. test/ has the scripts, which are whole programs for the largest inputs and for what a user's own project would see. `stet test --scripts` runs those too.

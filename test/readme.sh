@@ -21,7 +21,8 @@ paste_example() {
   ' "$package/README.md" > main.stet
 }
 
-for example in 4 3 2 1; do
+count=$(grep -c '^import ' "$package/README.md")
+for example in $(seq "$count"); do
   paste_example "$example"
   sed -n 's|.*Console\.print(.*)  // ||p' main.stet > expected.txt
   test -s expected.txt
@@ -33,6 +34,7 @@ done
 
 # The first example's `build` takes any prefix operator for `-`. With a second one in the table, `+ 1`
 # and `- 1` would read as the same tree, so the law of the shortest tokens mustn't apply.
+paste_example 1
 sed "s/:prefix(\['-'\])/:prefix(['-', '+'])/" main.stet > changed.txt
 mv changed.txt main.stet
 if stet prove sums_print_well > report.txt 2>&1; then
