@@ -1,7 +1,14 @@
 # fixity
-Prints and reads your own expression trees from one table of prefix, infix and postfix operators and calls, with only the parentheses that are needed to get the same tree back. Both directions work on tokens, so spelling and spacing are up to you. Both take linear time, and a tree can be of any depth.
+This package prints your own expression trees with only the parentheses that are needed, and reads them back. A spreadsheet could use it to show formulas, and a search tool to save and reload filters.
+
+One table of operators drives both directions. They work on tokens, so spelling and spacing are up to you. Both take linear time, and a tree can be of any depth.
 
 Add it to your project with `stet add DIR local/fixity`, where DIR is this folder.
+
+## A first example
+You keep your own tree type, and write two functions for it. `take_apart` gives a node's `Shape`, such as an atom, or an operator and its operands. `build` makes a node from a `Shape`. An atom is a leaf of your tree, such as a number or a name, and a symbol names an operator.
+
+Save this as main.stet, and run it with `stet run main.stet`. The comment after each `Console.print` shows what it prints.
 
 ```stet
 import local/fixity { Shape, Table, Token }
@@ -50,12 +57,39 @@ fn main() {
 
 [The demo](#the-demo) is a whole program that works from text to text.
 
-## The functions
-| Function | What it does | How it fails |
-|-|-|-|
-| `Table.new(levels)` | Makes a table. Each level is `:left`, `:right` or `:non_associative` for infix operators, or `:prefix` or `:postfix`. One may be `:calls(separator)` or `:calls_with_blanks(separator)`. | `Ambiguous`, if a symbol is both infix and postfix, or has one fixity at two levels. A prefix symbol may also be infix, as `-` is, or postfix, as `++` is. It also fails for two levels of calls, with `:call` as both of its fixities, for a separator that's also postfix, with `:call` and `:postfix`, and for one that's also prefix where blanks are allowed, with `:blank` and `:prefix`. |
-| `print(tree, take_apart)` | Returns the tree's tokens. | `UnknownOperator`, if the tree uses an operator that isn't in the table. Its fixity is `:call` if the tree has a call, and the table has no calls with that separator. It's `:blank` if a blank is the trouble. A failure of `take_apart` passes through. |
-| `read(tokens, build)` | Returns the tree that the tokens spell. It only calls `build` if they're all well formed. | `ReadError`, whose `at` is the index of the offending token, or the number of tokens if they end too soon. A failure of `build` passes through. |
+## Making a table
+`Table.new(levels)` makes a table from its levels of precedence, which go from the loosest to the tightest.
+
+| Level | What it means |
+|-|-|
+| `:left(symbols)` | These operators are infix, and `a - b - c` is `(a - b) - c`. |
+| `:right(symbols)` | These are infix, and `a ^ b ^ c` is `a ^ (b ^ c)`. |
+| `:non_associative(symbols)` | These are infix, and `a < b < c` is an error. |
+| `:prefix(symbols)` | These come before their operand, as in `-a`. |
+| `:postfix(symbols)` | These come after their operand, as in `a!`. |
+| `:calls(separator)` | An operand can be [called with arguments](#calls-with-arguments), as in `f(a, b)`. |
+| `:calls_with_blanks(separator)` | An operand can be called, and an argument can be [left blank](#blank-arguments), as in `f(a, , b)`. |
+
+The way that a symbol is used is its *fixity*. An operator's is `:prefix`, `:infix` or `:postfix`. A separator's is `:call`, and also `:blank` if its level allows blanks.
+
+A prefix symbol may also be infix, as `-` is, or postfix, as `++` is. But `Table.new` refuses a table that could be read in two ways. It fails with an `Ambiguous`, which names a symbol and two fixities, in the order of their levels:
+
+| A table is refused if | The error's fixities |
+|-|-|
+| A symbol has the same fixity at two levels. | That fixity, twice |
+| A symbol is both infix and postfix. | `:infix` and `:postfix` |
+| There are two levels of calls. | `:call`, twice |
+| The separator is also postfix. | `:call` and `:postfix` |
+| The separator is also prefix, and blanks are allowed. | `:blank` and `:prefix` |
+
+## Printing and reading
+`operators.print(tree, take_apart)` returns the tree's tokens. If the tree uses an operator that isn't in the table, it fails with an `UnknownOperator`, which names the symbol and its fixity. That fixity is `:call` if the table has no calls with that separator, and `:blank` if a blank is the trouble.
+
+`operators.read(tokens, build)` returns the tree that the tokens spell, and only calls `build` if they're all well formed. Otherwise it fails with a `ReadError`, whose `at` is the index of the offending token, or the number of tokens if they end too soon.
+
+Your two functions may fail too, and their failures pass through as they are. So take care if they use this package themselves:
+- If your `build` calls `read` on other tokens, such as a saved formula, catch that `ReadError` there, and fail with a type of your own. Otherwise it passes through with an `at` that counts the other tokens, and may be past the end of yours.
+- If your `take_apart` calls `print`, do the same with its `UnknownOperator`. Otherwise that passes through as it is, and can't be told from one about the tree that you're printing.
 
 A symbol can be of any type that can be a Map's key, and an atom of any type that you own and can copy. If your nodes live in a list, use their indexes as the tree, with `read Int` for the operands, but beware of [cycles and shared nodes](#cycles-and-shared-nodes).
 
@@ -229,7 +263,16 @@ fn main() {
 If the tree also has an operator, a call or a blank that's refused, you may get either failure.
 
 ## The demo
-demo/main.stet tidies spreadsheet formulas, and puts a caret under a mistake. Try it with `stet run demo/main.stet -- '(SUM(A1:A9,B1)*2)+(C1%)'`.
+demo/main.stet tidies spreadsheet formulas, and puts a caret under a mistake.
+
+```console
+$ stet run demo/main.stet -- '(SUM(A1:A9,B1)*2)+(C1%)' 'A1+'
+(SUM(A1:A9,B1)*2)+(C1%)  =>  SUM(A1:A9, B1) * 2 + C1%
+A1+
+   ^ expected an operand
+```
+
+It exits with 1 if any formula has a mistake. With no arguments, it tidies three samples.
 
 It reads only part of a spreadsheet's language: numbers, names such as `A1`, calls and the operators below. It refuses quoted text, `$A$1`, `&`, and ranges that are intersected by a space. `and`, `or` and `not` are operators of its own, which a spreadsheet doesn't have.
 
@@ -254,12 +297,12 @@ Only a name can be called, and its opening parenthesis has to touch it. So `MAX(
 ## What's proved
 These hold for every table and every finite tree, with or without calls and blanks.
 
-Printing and reading back, as long as your two functions undo each other:
-- A printed tree reads back as the same tree.
-- No shorter run of tokens reads as that tree. So if you remove any printed pair of parentheses, the rest reads differently or fails.
-- `print` never refuses a tree that `read` made with the same table.
+Printing and reading back:
+- **Round trip.** A printed tree reads back as the same tree, as long as `build` gives a node back from its own parts.
+- **Shortest output.** No shorter run of tokens reads as that tree, as long as `take_apart` gives back the parts that a node was built from. So if you remove any printed pair of parentheses, the rest reads differently or fails.
+- **What's read can be printed.** `print` never refuses a tree that `read` made with the same table, as long as `take_apart` gives back the parts that a node was built from, and can't fail.
 
-The first of those needs `build` to give a node back from its own parts. The other two need `take_apart` to give back the parts that a node was built from, though only for atoms and the table's own operators, calls and blanks.
+These rules are for a `build` that can't fail. `take_apart` only has to give back the parts of atoms, and of the table's own operators, calls and blanks.
 
 Grouping:
 - Operators group as their levels and associativity say, and a call groups as a postfix operator does. `read` accepts exactly the tokens that spell a tree, and builds that tree unless `build` fails. `spells` in grammar.stet has the full rule.
@@ -268,7 +311,7 @@ Grouping:
 - Each argument is read and printed as it would be alone, whatever is around it. It gets one more pair of parentheses exactly when an infix separator would otherwise split it.
 
 Refusals:
-- `Table.new` refuses exactly the tables that are listed under [The functions](#the-functions). Its error names two things that the table really has, and that would be refused on their own.
+- `Table.new` refuses exactly the tables that are listed under [Making a table](#making-a-table). Its error names two things that the table really has, and that would be refused on their own.
 - Unless `take_apart` fails, `print` refuses a tree exactly when it has an operator or a call that the table lacks, or a blank that's listed under [Blank arguments](#blank-arguments). Its error names a symbol and a fixity that are at fault.
 - `print` returns tokens only if `take_apart` succeeds for every node. Any failure but a refusal is the one that `take_apart` gave for a node of the tree.
 - A `ReadError` points to the first token that can't continue an expression. The tokens before it could be completed, and nothing after it could mend them.
@@ -278,15 +321,15 @@ Refusals:
 
 Where the proofs stop:
 - They take your two functions to have no effects, and say nothing of a call in which one of them panics. Counting calls is an effect.
-- The first three rules take `build` not to fail, and the third takes `take_apart` not to either. Those about errors take `build` not to fail with a `ReadError`.
+- The rules about errors take `build` not to fail with a `ReadError`.
 - They're checked with Int for symbols and atoms, and some also with Text or Char.
-- The first two rules are also checked for three real trees: the first example's, the demo's and the one in proved.stet. The last two trees have calls and blanks.
+- The round trip and the shortest output are also checked for real trees: `Sum` in the first example, `Formula` in the demo and `Tree` in proved.stet. `Formula` and `Tree` have calls and blanks.
 - The rules are checked for one `take_apart` that can fail, which is in proved.stet.
 - `print` is only proved not to panic for the tree in proved.stet.
 
 Under `must not panic`, call `read` and `print` from functions of your own that say `claim never panics`, as `tokens_for` in proved.stet does. A direct call is refused.
 
-To prove the first two rules for your own tree, cite the lemmas in laws.stet, and run `stet prove`. For the first example:
+To prove the round trip and the shortest output for your own tree, cite the lemmas in laws.stet, and run `stet prove`. For `Sum`, add this to the first example:
 
 ```stet
 pub proof fn sums_print_well(sum: Sum, other: [Token<Int, Char>]) {
@@ -304,14 +347,16 @@ pub proof fn sums_print_well(sum: Sum, other: [Token<Int, Char>]) {
 }
 ```
 
+As `stet prove` will tell you, this proof holds unless the example's `build` panics. It only does that for a postfix operator, a call or a blank, which its table doesn't have.
+
 ## What's only tested
-- Other types of symbol and atom, and functions that have effects.
-- That `read` stops at the first failure of `build`, and passes that one on.
-- That `print` calls `take_apart` no more once it has failed, and that counting its calls stops a cycle or shared nodes.
-- That `print` ends for a finite tree, that depth is no limit, and the time that both calls take. A script reads, prints and refuses trees that are a million operators deep, and another reads and prints a million nested calls, a million chained ones, a million arguments and a million blanks, each within 10 seconds.
-- That `build` is called once for each node, and never for malformed tokens. Tests count its calls as they compare the reader with a recursive model, on every short run of tokens and on generated tables.
-- The demo's work on text: how it splits a formula into tokens, decides what's a call, spells the tokens and places its caret. Tests compare its order of operators with a model of a spreadsheet's, on every formula of up to three operators, and check on short texts that it neither makes a call nor loses one.
-- That the demo's tidied text reads there as the same tree, and doesn't change when it's tidied again.
-- What the examples above print. A script pastes each into a new project, runs them, and checks their proof.
+- The package works with other types of symbol and atom, and with functions that have effects.
+- `read` stops at the first failure of `build`, and passes that one on.
+- `print` calls `take_apart` no more once it has failed, and counting its calls stops a cycle or shared nodes.
+- `print` ends for a finite tree, depth is no limit, and both directions take linear time. A script reads, prints and refuses trees that are a million operators deep, and another reads and prints a million nested calls, a million chained ones, a million arguments and a million blanks, each within 10 seconds.
+- `build` is called once for each node, and never for malformed tokens. Tests count its calls as they compare the reader with a recursive model, on every short run of tokens and on generated tables.
+- The demo's work on text has no proofs. It splits a formula into tokens, decides what's a call, spells the tokens and places its caret. Tests compare its order of operators with a model of a spreadsheet's, on every formula of up to three operators, and check on short texts that it neither makes a call nor loses one.
+- The demo's tidied text reads there as the same tree, and doesn't change when it's tidied again.
+- The examples above print what they show. A script pastes each into a new project, runs it and checks its proofs. It runs the demo's command too.
 
 tests/ has the tests that `stet test` runs, and the demo's are beside it. test/ has the scripts, which are whole programs for the largest inputs and for what a user's own project would see. `stet test --scripts` runs those too.

@@ -1,6 +1,7 @@
 #!/bin/sh
 # Follows README.md as a new user would. It adds the package to an empty project, and pastes in each
 # example, which has to print what the comment after each `Console.print` says, and pass its proofs.
+# The demo's command has to print what's shown below it.
 set -eu
 
 package=$PWD
@@ -43,3 +44,11 @@ if stet prove sums_print_well > report.txt 2>&1; then
 fi
 
 grep keeps_parts report.txt
+
+# The demo's command has a formula with a mistake, so it exits with 1.
+command=$(sed -n 's/^\$ //p' "$package/README.md")
+awk '/^```$/ { is_output = 0 } is_output; /^\$ / { is_output = 1 }' "$package/README.md" > expected.txt
+status=0
+(cd "$package" && sh -c "$command") > printed.txt || status=$?
+diff expected.txt printed.txt
+test "$status" -eq 1
