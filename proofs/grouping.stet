@@ -353,7 +353,6 @@ proof fn Table.chained_is_a_tie<Symbol, Atom>(
     @settled_is_known(progress.context, term, @pull([token], progress.context.in_call()))
     (context, _) = @settled(progress.context, term, @pull([token], progress.context.in_call()))
     if token is :symbol(symbol) { @powers_follow_ranks(levels, symbol) }
-    if @calls is some(calls) { @powers_follow_ranks(levels, calls.separator) }
     if context is :prefix(_, other) | :infix(_, _, other) { @powers_follow_ranks(levels, other) }
   }
 }
@@ -511,7 +510,6 @@ proof fn Table.after_argument_is_spelled<Symbol, Atom>(
 
   :call(outer, separator, callee, earlier) = context else return
   arguments = Arguments<Atom, Symbol>.more(earlier, term)
-  @powers_follow_ranks(levels, separator)
   prove every first in 0..start {
     every open in first..start {
       if spells_context(levels, tokens, first, outer)
