@@ -302,7 +302,7 @@ Printing and reading back:
 - **Shortest output.** No shorter run of tokens reads as that tree, as long as `take_apart` gives back the parts that a node was built from. So if you remove any printed pair of parentheses, the rest reads differently or fails.
 - **What's read can be printed.** `print` never refuses a tree that `read` made with the same table, as long as `take_apart` gives back the parts that a node was built from, and can't fail.
 
-These rules are for a `build` that can't fail. `take_apart` only has to give back the parts of atoms, and of the table's own operators, calls and blanks.
+For printing and reading back, the proofs take `build` not to fail. `take_apart` only has to give back the parts of atoms, and of the table's own operators, calls and blanks.
 
 Grouping:
 - Operators group as their levels and associativity say, and a call groups as a postfix operator does. `read` accepts exactly the tokens that spell a tree, and builds that tree unless `build` fails. `spells` in grammar.stet has the full rule.
